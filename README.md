@@ -1,0 +1,2 @@
+# Bargaining for Cluster Time
+A TCP server that answers a request for cluster time with counteroffers.

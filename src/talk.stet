@@ -1,0 +1,68 @@
+// Handles one connection: it signs the caller in, and then answers each line.
+import net
+import server/auth_throttle
+import server/config
+import server/listener
+import ./protocol { Request }
+import ./refusal { Refusal }
+import ./replies
+import ./state { database }
+import ./units
+
+const max_line_size = 4_096
+
+pub const options: listener.Options = listener.Options {
+  request_read_timeout: 60s,
+  shutdown_timeout: 4s,
+  files_per_connection: 0,
+}
+
+pub fn handle_connection(edit connection: listener.Connection, tokens: config.Tokens) {
+  first_line = next_line(edit connection)
+  caller = identify(connection.socket, first_line, tokens) catch refusal {
+    // The caller may be speaking another protocol, so its later lines mustn't be read.
+    return connection.send(replies.refused(refusal))
+  }
+
+  connection.send("OK hello {caller}\n")
+  loop {
+    line = next_line(edit connection)
+    request = protocol.parse(line) catch refusal {
+      connection.send(replies.refused(refusal))
+      continue
+    }
+
+    connection.send(respond(caller, request))
+    if request is :quit { return }
+  }
+}
+
+fn next_line(edit connection: listener.Connection) -> Text {
+  connection.mark_idle()  // A shutdown doesn't wait for a connection that is between requests.
+  connection.read_line(max_line_size).utf8_lossy()
+}
+
+fn identify(socket: net.Conn, line: Str, tokens: config.Tokens) -> Text {
+  token = protocol.parse_login(line) else fail Refusal.login
+  match auth_throttle.verify_token_text(socket, token, tokens) {
+    :valid(name) => name
+    :invalid => fail Refusal.login
+    :try_later => fail Refusal.busy
+  }
+}
+
+fn respond(caller: Str, request: Request) -> Text {
+  match request {
+    :bookings =>
+      replies.bookings(database.state().bookings_of(caller, units.clock_minute(Clock.now())))
+    :quit => "OK bye\n"
+  }
+}
+
+pub fn send_goodbye(socket: net.Conn, reason: listener.EndReason) {
+  match reason {
+    :full => _ = Net.write(socket, replies.refused(:busy))
+    :too_long => _ = Net.write(socket, replies.refused(:long))
+    :draining | :idle | :stopped(_) | :closed | :aborted => {}
+  }
+}
