@@ -6,8 +6,21 @@ pub data Slot { machine: Text, start: Minute, end: Minute } where start < end
 
 pub fn Slot.length(self) -> Int { @end - @start }
 
+pub spec fn Slot.covers(self, machine: Str, minute: Int) -> Bool {
+  @machine == machine and @start <= minute < @end
+}
+
+pub type Resource = processors | memory
+
 // What a job occupies while it runs.
 pub data Demand { processors: Processors, memory: Megabytes }
+
+pub spec fn Demand.amount(self, resource: Resource) -> Int {
+  match resource {
+    :processors => @processors
+    :memory => @memory
+  }
+}
 
 pub data Plan { demand: Demand, pieces: List<Slot> }
   where pieces.size > 0 and every i in 1..pieces.size { pieces[i - 1].end <= pieces[i].start }
@@ -20,4 +33,13 @@ pub fn Plan.has_ended(self, now: Minute) -> Bool { @finish() <= now }
 
 pub fn Plan.processor_minutes(self) -> Int {
   @demand.processors * @pieces.sum(piece => piece.length())
+}
+
+// How much of a machine's resource this plan occupies in one minute.
+pub spec fn Plan.load(self, machine: Str, resource: Resource, minute: Int) -> Int {
+  @pieces.sum(piece => if piece.covers(machine, minute) { @demand.amount(resource) } else { 0 })
+}
+
+pub spec fn total_load(plans: [Plan], machine: Str, resource: Resource, minute: Int) -> Int {
+  plans.sum(plan => plan.load(machine, resource, minute))
 }

@@ -1,0 +1,151 @@
+// How one machine's load rises and falls, and where that leaves gaps.
+import ./cluster { Machine }
+import ./plan { Demand, Plan, Resource, Slot, total_load }
+import ./units { Minute }
+
+// From the minute `at` on, the load is greater by these amounts, which may be negative.
+data Change { at: Minute, processors: Int, memory: Int }
+
+spec fn Change.amount(self, resource: Resource) -> Int {
+  match resource {
+    :processors => @processors
+    :memory => @memory
+  }
+}
+
+spec fn load_from(changes: [Change], resource: Resource, minute: Int) -> Int {
+  changes.sum(change => if change.at <= minute { change.amount(resource) } else { 0 })
+}
+
+pub type Timeline { pub readonly machine: Machine, changes: List<Change> }
+  claim every i in 0..@changes.size {
+    every j in 0..i { @changes[j].at <= @changes[i].at }
+  }
+
+pub spec fn Timeline.load(self, resource: Resource, minute: Int) -> Int {
+  load_from(@changes, resource, minute)
+}
+
+pub spec fn Timeline.has_room(self, demand: Demand, minute: Int) -> Bool {
+  @load(:processors, minute) + demand.processors <= @machine.capacity(:processors)
+    and @load(:memory, minute) + demand.memory <= @machine.capacity(:memory)
+}
+
+pub fn Timeline.new(machine: Machine, plans: [Plan]) -> Timeline {
+  claim result.machine == machine
+  claim every resource: Resource {
+    every minute: Minute {
+      result.load(resource, minute) == total_load(plans, machine.name, resource, minute)
+    }
+  }
+
+  var changes = List<Change>()
+  for at, plan in plans {
+    invariant every resource: Resource {
+      every minute: Minute {
+        load_from(changes, resource, minute)
+          == total_load(plans[..at], machine.name, resource, minute)
+      }
+    }
+
+    add_changes(edit changes, machine.name, plan)
+  }
+
+  changes.sort_by_int(change => change.at)
+  Timeline { machine, changes }
+}
+
+fn add_changes(edit changes: List<Change>, machine: Str, plan: Plan) {
+  claim every resource: Resource {
+    every minute: Minute {
+      load_from(changes, resource, minute)
+        == load_from(old changes, resource, minute) + plan.load(machine, resource, minute)
+    }
+  }
+
+  Demand { processors, memory } = plan.demand
+  for at, piece in plan.pieces {
+    invariant every resource: Resource {
+      every minute: Minute {
+        load_from(changes, resource, minute)
+          == load_from(old changes, resource, minute)
+            + plan.pieces[..at].sum(done => if done.covers(machine, minute) {
+              plan.demand.amount(resource)
+            } else {
+              0
+            })
+      }
+    }
+
+    if piece.machine != machine { continue }
+    changes.push(Change { at: piece.start, processors, memory })
+    changes.push(Change { at: piece.end, processors: -processors, memory: -memory })
+  }
+}
+
+// The stretches between `from` and `until` in which the machine has room for the demand, in order.
+pub fn Timeline.gaps(self, demand: Demand, from: Minute, until: Minute) -> List<Slot> {
+  claim every gap in result {
+    @is_gap(gap, demand) and from <= gap.start and gap.end <= until
+  }
+
+  var gaps = List<Slot>(), processors = 0, memory = 0
+
+  // The sweep has reached `reached`, and there has been room since `opened`.
+  var opened: Minute = from, reached: Minute = from
+  for i in 0..=@changes.size {
+    invariant from <= opened <= reached and (opened == reached or reached <= until)
+    invariant processors == @changes[..i].sum(change => change.amount(:processors))
+    invariant memory == @changes[..i].sum(change => change.amount(:memory))
+    invariant reached >= until or every j in 0..i { @changes[j].at <= reached }
+    invariant every minute in opened..reached { @has_room(demand, minute) }
+    invariant every gap in gaps {
+      @is_gap(gap, demand) and from <= gap.start and gap.end <= until
+    }
+
+    steady_until: Minute = if i < @changes.size { min(@changes[i].at, until) } else { until }
+    if reached < steady_until {
+      prove every minute in reached..steady_until {
+        @load(:processors, minute) == processors and @load(:memory, minute) == memory
+      } by {
+        load_between_changes(@changes, i, :processors, minute)
+        load_between_changes(@changes, i, :memory, minute)
+      }
+
+      if processors + demand.processors > @machine.capacity(:processors)
+          or memory + demand.memory > @machine.capacity(:memory) {
+        if opened < reached {
+          gaps.push(Slot { machine: @machine.name, start: opened, end: reached })
+        }
+
+        opened = steady_until
+      }
+
+      reached = steady_until
+    }
+
+    if i < @changes.size {
+      processors += @changes[i].processors
+      memory += @changes[i].memory
+    }
+  }
+
+  if opened < reached {
+    gaps.push(Slot { machine: @machine.name, start: opened, end: reached })
+  }
+
+  gaps
+}
+
+pub spec fn Timeline.is_gap(self, slot: Slot, demand: Demand) -> Bool {
+  slot.machine == @machine.name
+    and every minute in slot.start..slot.end { @has_room(demand, minute) }
+}
+
+// Between two changes, the load is the sum of those that have passed.
+proof fn load_between_changes(changes: [Change], passed: Int, resource: Resource, minute: Int) {
+  require 0 <= passed <= changes.size
+  require every i, change in changes { (change.at <= minute) == (i < passed) }
+  claim load_from(changes, resource, minute)
+    == changes[..passed].sum(change => change.amount(resource))
+}
