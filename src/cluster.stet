@@ -23,6 +23,11 @@ fn has_distinct_names(machines: [Machine]) -> Bool {
 }
 
 pub fn Cluster.find(self, name: Str) -> read Machine? {
+  claim if result is some(found) { found.name == name and @machines.has(found) }
+  claim every machine in @machines {
+    if machine.name == name { result is some(found) and found == machine }
+  }
+
   @machines.first_where(machine => machine.name == name)
 }
 

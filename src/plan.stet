@@ -43,3 +43,13 @@ pub spec fn Plan.load(self, machine: Str, resource: Resource, minute: Int) -> In
 pub spec fn total_load(plans: [Plan], machine: Str, resource: Resource, minute: Int) -> Int {
   plans.sum(plan => plan.load(machine, resource, minute))
 }
+
+// A plan's pieces don't overlap, so it occupies its demand once or not at all.
+pub proof fn occupies_once(plan: Plan, machine: Str, resource: Resource, minute: Int) {
+  claim plan.load(machine, resource, minute)
+    == if plan.pieces.any(piece => piece.covers(machine, minute)) {
+      plan.demand.amount(resource)
+    } else {
+      0
+    }
+}

@@ -1,15 +1,22 @@
 // The saved bookings. Only this module can change them.
 import server/saved_state
 import server/store
-import ./plan { Plan }
+import ./cluster { Cluster }
+import ./plan { occupies_once, Plan, Resource, total_load }
+import ./refusal { Refusal }
+import ./timeline
 import ./units { Minute }
+
+// Quotas on the bookings that haven't ended.
+const max_bookings = 10_000
+const max_bookings_each = 1_000
 
 pub type BookingId = distinct Int
 
 // A booking's owner, and its id.
 type Key = (Text, BookingId)
 
-pub type State { bookings: store.Table<Key, Plan> = store.Table() }
+pub type State { bookings: store.Table<Key, Plan> = store.Table(), last_id: Int = 0 }
 
 pub State is store.Tables
 
@@ -29,4 +36,71 @@ pub State is saved_state.Stored {
 pub fn State.bookings_of(self, owner: Str, now: Minute) -> List<(BookingId, Plan)> {
   owned = @bookings.all().under(owner).to_list()
   owned.filter_map(((key, plan)) => if plan.has_ended(now) { none } else { (key.1, plan) })
+}
+
+pub fn State.plans(self) -> List<Plan> {
+  claim every machine: Text {
+    every resource: Resource {
+      every minute: Minute {
+        total_load(result, machine, resource, minute) == @load(machine, resource, minute)
+      }
+    }
+  }
+
+  @bookings.all().values()
+}
+
+// How much of a machine's resource is booked in one minute.
+pub spec fn State.load(self, machine: Str, resource: Resource, minute: Int) -> Int {
+  @bookings.entries().sum(((_, plan)) => plan.load(machine, resource, minute))
+}
+
+pub fn State.book(edit self, cluster: Cluster, owner: Str, plan: Plan, now: Minute) -> BookingId {
+  // Nothing that was promised is moved or removed.
+  claim every key: Key {
+    if (old @bookings).row(key) is some(promised) { @bookings.row(key) == promised }
+  }
+
+  // No machine is overfilled, in any minute.
+  claim every machine in cluster.machines {
+    every resource: Resource {
+      every minute: Minute {
+        @load(machine.name, resource, minute)
+          <= max(machine.capacity(resource), (old self).load(machine.name, resource, minute))
+      }
+    }
+  }
+
+  // The one new booking is this plan, which is in the future and on the cluster's machines.
+  claim if succeeds {
+    @bookings.row((owner, result)) == plan
+      and @bookings.differs_only_at(old @bookings, (owner, result))
+      and plan.start() > now
+      and every piece in plan.pieces {
+        any machine in cluster.machines { machine.name == piece.machine }
+      }
+  }
+
+  claim if fails { identical(self, old self) }
+
+  if plan.start() <= now { fail Refusal.late }
+  if @bookings.count_under(owner) >= max_bookings_each { fail Refusal.quota }
+  if @bookings.size() >= max_bookings { fail Refusal.full }
+  if not timeline.has_room_for(cluster, @plans(), plan) { fail Refusal.taken }
+  prove every machine in cluster.machines {
+    every resource: Resource {
+      every minute: Minute {
+        plan.load(machine.name, resource, minute) == 0
+          or @load(machine.name, resource, minute) + plan.load(machine.name, resource, minute)
+            <= machine.capacity(resource)
+      }
+    }
+  } by {
+    occupies_once(plan, machine.name, resource, minute)
+  }
+
+  @last_id += 1
+  id = BookingId(@last_id)
+  @bookings.insert((owner, id), plan)
+  id
 }

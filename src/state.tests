@@ -1,4 +1,4 @@
-import ./samples { plan_on }
+import ./samples { any_plan, lab, plan_on, spare }
 
 test "a researcher sees their own bookings, until they end" {
   var state = State {}
@@ -15,4 +15,56 @@ test "the store refuses a change that moves a booking" {
   after.bookings.put(("ann", BookingId(1)), plan_on("oak", 4, 1, 61))
   saved_state.run_rules(before, after, edit tx)
   expect tx.broken_rule is not none
+}
+
+test "a machine can be filled exactly, and no further" {
+  var state = State {}
+  expect state.book(lab, "ann", plan_on("oak", 5, 10, 20), 0) == BookingId(1)
+  expect state.book(lab, "bob", plan_on("oak", 4, 19, 30), 0) fails :taken
+  expect state.book(lab, "bob", plan_on("oak", 4, 1, 30), 0) fails :taken
+  expect state.book(lab, "bob", plan_on("oak", 3, 1, 30), 0) == BookingId(2)
+  expect state.book(lab, "bob", plan_on("oak", 5, 20, 30), 0) == BookingId(3)
+}
+
+test "a plan is refused if it has begun, or if its machine doesn't exist" {
+  var state = State {}
+  expect state.book(lab, "ann", plan_on("oak", 1, 10, 20), 10) fails :late
+  expect state.book(lab, "ann", plan_on("yew", 1, 10, 20), 9) fails :taken
+}
+
+test "a plan is booked exactly when it overfills no machine" (count: u8) {
+  var state = State {}
+  for _ in 0..count % 24 {
+    plan = any_plan()
+    with_plan = state.plans() + [plan]
+    var fits = plan.start() > 0
+    for machine in lab.machines {
+      for minute in 0..60 {
+        (processors, memory) = spare(machine, with_plan, minute)
+        if processors < 0 or memory < 0 { fits = false }
+      }
+    }
+
+    _ = state.book(lab, "ann", plan, 0) catch _ {}
+    expect (state.plans() == with_plan) == fits
+  }
+}
+
+// A state in which each of these researchers has used their quota, with bookings that end at 2.
+fn with_full_quotas(researchers: Int) -> State {
+  var state = State { last_id: researchers * 1_000 }
+  for id in 0..researchers * 1_000 {
+    state.bookings.insert(("user{id / 1_000}", BookingId(id)), plan_on("elm", 1, 1, 2))
+  }
+
+  state
+}
+
+test "one researcher's quota doesn't stop another, until the server is full" {
+  var state = with_full_quotas(1)
+  expect state.book(lab, "user0", plan_on("oak", 1, 10, 20), 0) fails :quota
+  expect state.book(lab, "ann", plan_on("oak", 1, 10, 20), 0) == BookingId(1_001)
+
+  state = with_full_quotas(10)
+  expect state.book(lab, "ann", plan_on("oak", 1, 10, 20), 0) fails :full
 }

@@ -1,5 +1,5 @@
 // How one machine's load rises and falls, and where that leaves gaps.
-import ./cluster { Machine }
+import ./cluster { Cluster, Machine }
 import ./plan { Demand, Plan, Resource, Slot, total_load }
 import ./units { Minute }
 
@@ -135,6 +135,51 @@ pub fn Timeline.gaps(self, demand: Demand, from: Minute, until: Minute) -> List<
   }
 
   gaps
+}
+
+// Whether the cluster has room for this plan beside those that are booked.
+pub fn has_room_for(cluster: Cluster, booked: [Plan], plan: Plan) -> Bool {
+  claim if result {
+    every piece in plan.pieces {
+      any machine in cluster.machines { machine.name == piece.machine }
+    }
+  }
+
+  claim if result {
+    every machine in cluster.machines {
+      every piece in plan.pieces { fits_beside(booked, machine, piece, plan.demand) }
+    }
+  }
+
+  for at, piece in plan.pieces {
+    invariant every done in plan.pieces[..at] {
+      any machine in cluster.machines { machine.name == done.machine }
+    }
+
+    invariant every machine in cluster.machines {
+      every done in plan.pieces[..at] { fits_beside(booked, machine, done, plan.demand) }
+    }
+
+    host = cluster.find(piece.machine) else return false
+    if not Timeline(host, booked).gaps(plan.demand, piece.start, piece.end).has(piece) {
+      return false
+    }
+
+    prove fits_beside(booked, host, piece, plan.demand)
+  }
+
+  true
+}
+
+pub spec fn fits_beside(booked: [Plan], machine: Machine, piece: Slot, demand: Demand) -> Bool {
+  every resource: Resource {
+    every minute: Minute {
+      if piece.covers(machine.name, minute) {
+        total_load(booked, machine.name, resource, minute) + demand.amount(resource)
+          <= machine.capacity(resource)
+      }
+    }
+  }
 }
 
 pub spec fn Timeline.is_gap(self, slot: Slot, demand: Demand) -> Bool {
