@@ -10,6 +10,10 @@ pub spec fn Slot.covers(self, machine: Str, minute: Int) -> Bool {
   @machine == machine and @start <= minute < @end
 }
 
+pub spec fn Slot.contains(self, other: Slot) -> Bool {
+  @machine == other.machine and @start <= other.start and other.end <= @end
+}
+
 pub type Resource = processors | memory
 
 // What a job occupies while it runs.
@@ -32,6 +36,8 @@ pub fn Plan.finish(self) -> Minute { @pieces[@pieces.size - 1].end }
 pub fn Plan.has_ended(self, now: Minute) -> Bool { @finish() <= now }
 
 pub fn Plan.processor_minutes(self) -> Int {
+  claim result == @demand.processors * @pieces.sum(piece => piece.end - piece.start)
+
   @demand.processors * @pieces.sum(piece => piece.length())
 }
 

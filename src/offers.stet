@@ -1,0 +1,65 @@
+// Works out what to offer for a job, given what's already booked.
+import ./cluster { Cluster }
+import ./job { Job, JobSize }
+import ./placement
+import ./plan { Plan, Slot }
+import ./timeline { Timeline }
+import ./units { last_minute, Minute }
+
+// The offers for one job, soonest finish first.
+pub type Quote { pub readonly offers: List<Plan> }
+  // No offer is shown if another finishes sooner while using fewer processor hours.
+  claim every offer in @offers {
+    every other in @offers {
+      other.finish() >= offer.finish() or other.processor_minutes() >= offer.processor_minutes()
+    }
+  }
+
+// No offer starts before `from`.
+pub fn quote(cluster: Cluster, booked: [Plan], job: Job, from: Minute) -> Quote {
+  claim every offer in result.offers { job.is_done_by(offer) }
+
+  timelines = timelines_of(cluster, booked)
+  var candidates = List<Plan>()
+  for size in job.sizes {
+    invariant every plan in candidates { job.is_done_by(plan) }
+
+    gaps = timelines.flat_map(each => each.gaps(job.demand_at(size), from, last_minute))
+    candidates.append(plans_at(job, size, gaps))
+  }
+
+  candidates.sort_by(plan => (plan.finish(), plan.processor_minutes()))
+  Quote { offers: unbeaten(candidates) }
+}
+
+// The smallest machines come first, so that a tie leaves the larger ones free.
+fn timelines_of(cluster: Cluster, booked: [Plan]) -> List<Timeline> {
+  // Each timeline is given just its own pieces, so that it doesn't search all the others.
+  var by_machine = Map<Text, List<Plan>>()
+  for plan in booked {
+    for piece in plan.pieces {
+      by_machine.get_or_insert(piece.machine, [])
+        .push(Plan { demand: plan.demand, pieces: [piece] })
+    }
+  }
+
+  smallest_first = cluster.machines.sorted_by(machine => (machine.processors, machine.memory_gb))
+  smallest_first.map(machine => Timeline(machine, by_machine.get(machine.name) else []))
+}
+
+fn plans_at(job: Job, size: JobSize, gaps: [Slot]) -> List<Plan> {
+  claim if job.sizes.has(size) {
+    every plan in result { job.is_done_by(plan) }
+  }
+
+  piece = placement.whole(gaps, size.running_time) else return []
+  [Plan { demand: job.demand_at(size), pieces: [piece] }]
+}
+
+fn unbeaten(plans: [Plan]) -> List<Plan> {
+  plans.filter(plan => not plans.any(other => beats(other, plan)))
+}
+
+fn beats(plan: Plan, other: Plan) -> Bool {
+  plan.finish() < other.finish() and plan.processor_minutes() < other.processor_minutes()
+}
