@@ -1,29 +1,33 @@
-// bargain --listen HOST:PORT [--data DIR]
+// bargain --listen HOST:PORT --cluster FILE [--data DIR]
 //
 // Answers requests for cluster time with counteroffers. README.md describes the dialogue.
 import cli
 import net
+import settings
 import system
 import tasks
 import server/config
 import server/listener
 import server/saved_state
+import ./cluster { Cluster }
+import ./commands { Lab }
 import ./state { database }
 import ./talk
 
 // Bargains over cluster time. TOKENS lists the researchers, as name:token,name:token.
 data Options is cli.Cli {
   listen: net.Address,  // where callers connect
+  cluster: cli.File,    // the JSON file that lists the machines
   data: cli.File?,      // the folder that holds the bookings (data by default)
 }
 
-fn serve(address: net.Address, tokens: config.Tokens) {
+fn serve(address: net.Address, lab: Lab, tokens: config.Tokens) {
   has_listened = listener.serve(
     address.host,
     address.port,
     talk.options,
     port => Console.line("listening on {address.line_with_port(port)}"),
-    connection => talk.handle_connection(edit connection, tokens),
+    connection => talk.handle_connection(edit connection, lab, tokens),
     talk.send_goodbye,
   )
   if not has_listened { tasks.quit(1) }
@@ -33,8 +37,9 @@ fn main() {
   system.private_file_modes()  // so that this machine's other users can't read what it saves
   options = cli.read<Options>("bargain")
   tokens = config.tokens_from_env("TOKENS")
+  lab = Lab { cluster: settings.json_file<Cluster>(options.cluster.path()) }
   data: Path = options.data?.path() else "data"
   with saved_state.Store = database.open_in(data) {
-    database.upkeep().run(() => serve(options.listen, tokens))
+    database.upkeep().run(() => serve(options.listen, lab, tokens))
   }
 }

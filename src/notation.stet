@@ -1,6 +1,34 @@
-// How the protocol writes times and amounts.
+// How the protocol reads and writes times and amounts.
 import time
 import ./units { Megabytes, Minute }
+
+const minutes_per_unit: [(Str, Int); 3] = [("d", 24 * 60), ("h", 60), ("m", 1)]
+const megabytes_per_unit: [(Str, Int); 3] = [("t", 1 << 20), ("g", 1 << 10), ("m", 1)]
+
+// Reads a length of time such as "2d" or "1h30m", as a number of minutes.
+pub fn parse_duration(text: Str) -> Int? { parse_amount(text, minutes_per_unit) }
+
+// Reads an amount of memory such as "500M" or "64G".
+pub fn parse_memory(text: Str) -> Megabytes? {
+  Megabytes.of(try parse_amount(text, megabytes_per_unit))
+}
+
+// Reads one or more numbers, each followed by its unit, with the larger units first.
+fn parse_amount(text: Str, scales: [(Str, Int)]) -> Int? {
+  if text.is_empty() { return none }
+  lowered = text.lower_ascii()
+  var rest: Str = lowered, total = 0
+  for (unit, scale) in scales {
+    (digits, some(after)) = rest.cut_text(unit) else continue
+    count = try parse_number(digits)
+    total = try total.checked_add(try count.checked_mul(scale))
+    rest = after
+  }
+
+  if rest.is_empty() { total } else { none }
+}
+
+pub fn parse_number(text: Str) -> Int? { Int.of(try text.parse_digits(10)) }
 
 pub fn time_text(minute: Minute) -> Text {
   "{time.format(Moment.from_seconds(minute * 60)).trim_suffix(":00.000Z")}Z"

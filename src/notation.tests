@@ -2,3 +2,17 @@ expect time_text(0) == "1970-01-01T00:00Z"
 expect time_text(units.last_minute) == "9999-12-31T23:59Z"
 expect memory_text(2048) == "2G" and memory_text(1500) == "1500M"
 expect [1, 59, 60, 150].map(hours_text) == ["0.02", "0.98", "1.00", "2.50"]
+
+expect parse_duration("1d2h3m") == 1_563
+  and parse_duration("90M") == 90
+  and parse_duration("0m") == 0
+
+test "a duration needs a number for each unit, in order" {
+  expect parse_duration(
+    each("", "5", "h", "1m1h", "1h1h", "1.5h", "-1h", "+1h", "1h5", "9999999999999999d")
+  ) is none
+}
+
+test "memory reads back as it's written" (memory: Megabytes) {
+  expect parse_memory(memory_text(memory)) == memory
+}

@@ -1,7 +1,10 @@
 // Turns a caller's line into a request.
+import ./job { Job, JobSize, max_sizes, Term }
+import ./notation { parse_duration, parse_memory, parse_number }
 import ./refusal { Refusal }
+import ./units { Processors, RunningTime }
 
-pub type Request = bookings | quit
+pub type Request = job(Job) | bookings
 
 // Returns the token, if this line is a LOGIN.
 pub fn parse_login(line: Str) -> Text? {
@@ -9,10 +12,47 @@ pub fn parse_login(line: Str) -> Text? {
   if verb.equals_no_case_ascii("LOGIN") { token } else { none }
 }
 
+pub fn is_quit(line: Str) -> Bool { line.trim().equals_no_case_ascii("QUIT") }
+
 pub fn parse(line: Str) -> Request {
-  match line.lower_ascii().words().list() {
+  lowered = line.lower_ascii()
+  words = lowered.words().list()
+  match words {
+    ["job", ..] => :job(Job.from_terms(parse_terms(words[1..])))
     ["bookings"] => :bookings
-    ["quit"] => :quit
     else => fail Refusal.unknown
   }
+}
+
+fn parse_terms(words: [Str]) -> List<Term> {
+  var terms = List<Term>(), names = Set<Text>()
+  for word in words {
+    (name, some(value)) = word.cut('=') else fail Refusal.terms
+    if not names.add(name) { fail Refusal.terms }
+    terms.push(parse_term(name, value))
+  }
+
+  terms
+}
+
+fn parse_term(name: Str, value: Str) -> Term {
+  match name {
+    "memory" => :memory(parse_memory(value) else fail Refusal.memory)
+    "sizes" => :sizes(parse_sizes(value) else fail Refusal.sizes)
+    else => fail Refusal.terms
+  }
+}
+
+// Reads a list such as "16:20h,64:6h".
+fn parse_sizes(text: Str) -> List<JobSize>? {
+  var sizes = List<JobSize>()
+  for entry in text.split(',') {
+    (count, duration) = entry.cut(':')
+    processors = try Processors.of(try parse_number(count))
+    running_time = try RunningTime.of(try parse_duration(try duration))
+    if sizes.size == max_sizes or sizes.any(size => size.processors == processors) { return none }
+    sizes.push(JobSize { processors, running_time })
+  }
+
+  sizes
 }

@@ -3,6 +3,10 @@ pub table Refusal | advice: Str {
   unknown         | "that isn't a command"
   long            | "that line is too long"
   login           | "begin with LOGIN and your token"
+  incomplete      | "a job needs memory= and sizes="
+  terms           | "give each term once, as name=value"
+  memory          | "write memory like 500M or 64G, up to 1024T"
+  sizes           | "list up to 16 different processor counts with their running times, like 16:20h,64:5h30m"
   taken           | "that offer's room has been booked"
   late            | "that offer's start has passed"
   quota           | "you have as many bookings as one researcher may"

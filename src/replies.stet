@@ -1,10 +1,29 @@
 // The text of the server's replies. Each ends with one line that begins with OK or ERR.
+import ./cluster { Cluster }
+import ./job { Job }
+import ./negotiation { Negotiation }
 import ./notation { hours_text, memory_text, time_text }
-import ./plan { Plan }
+import ./plan { Demand, Plan }
 import ./refusal { Refusal }
 import ./state { BookingId }
 
 pub fn refused(refusal: Refusal) -> Text { "ERR {refusal.name} {refusal.advice}\n" }
+
+pub fn offers(negotiation: Negotiation) -> Text {
+  var lines = ""
+  for i, plan in negotiation.offers {
+    lines += plan_lines("OFFER {negotiation.first_number + i}", plan)
+  }
+
+  lines
+}
+
+// Names the sizes that no amount of waiting would find room for.
+pub fn oversized(cluster: Cluster, job: Job) -> Text {
+  demands = job.sizes.map(size => job.demand_at(size))
+  too_big = demands.filter(demand => not cluster.machines.any(machine => machine.can_hold(demand)))
+  too_big.map(demand => "TOO-BIG {demand_text(demand)}\n").join("")
+}
 
 pub fn bookings(owned: [(BookingId, Plan)]) -> Text {
   listing = owned.map(((id, plan)) => plan_lines("BOOKING {id}", plan)).join("")
@@ -12,8 +31,7 @@ pub fn bookings(owned: [(BookingId, Plan)]) -> Text {
 }
 
 fn plan_lines(heading: Str, plan: Plan) -> Text {
-  var lines = "{heading} finish={time_text(plan.finish())} processors={plan.demand.processors}"
-  lines += " memory={memory_text(plan.demand.memory)}"
+  var lines = "{heading} finish={time_text(plan.finish())} {demand_text(plan.demand)}"
   lines += " processor-hours={hours_text(plan.processor_minutes())}\n"
   for piece in plan.pieces {
     lines += "  PIECE machine={piece.machine}"
@@ -21,4 +39,8 @@ fn plan_lines(heading: Str, plan: Plan) -> Text {
   }
 
   lines
+}
+
+fn demand_text(demand: Demand) -> Text {
+  "processors={demand.processors} memory={memory_text(demand.memory)}"
 }

@@ -3,11 +3,11 @@ import net
 import server/auth_throttle
 import server/config
 import server/listener
-import ./protocol { Request }
+import ./commands { Lab }
+import ./negotiation { Negotiation }
+import ./protocol
 import ./refusal { Refusal }
 import ./replies
-import ./state { database }
-import ./units
 
 const max_line_size = 4_096
 
@@ -17,7 +17,7 @@ pub const options: listener.Options = listener.Options {
   files_per_connection: 0,
 }
 
-pub fn handle_connection(edit connection: listener.Connection, tokens: config.Tokens) {
+pub fn handle_connection(edit connection: listener.Connection, lab: Lab, tokens: config.Tokens) {
   first_line = next_line(edit connection)
   caller = identify(connection.socket, first_line, tokens) catch refusal {
     // The caller may be speaking another protocol, so its later lines mustn't be read.
@@ -25,15 +25,15 @@ pub fn handle_connection(edit connection: listener.Connection, tokens: config.To
   }
 
   connection.send("OK hello {caller}\n")
+  var negotiation = Negotiation()
   loop {
     line = next_line(edit connection)
-    request = protocol.parse(line) catch refusal {
-      connection.send(replies.refused(refusal))
-      continue
+    if protocol.is_quit(line) { return connection.send("OK bye\n") }
+    reply = commands.run(lab, caller, edit negotiation, protocol.parse(line)) catch refusal {
+      replies.refused(refusal)
     }
 
-    connection.send(respond(caller, request))
-    if request is :quit { return }
+    connection.send(reply)
   }
 }
 
@@ -48,14 +48,6 @@ fn identify(socket: net.Conn, line: Str, tokens: config.Tokens) -> Text {
     :valid(name) => name
     :invalid => fail Refusal.login
     :try_later => fail Refusal.busy
-  }
-}
-
-fn respond(caller: Str, request: Request) -> Text {
-  match request {
-    :bookings =>
-      replies.bookings(database.state().bookings_of(caller, units.clock_minute(Clock.now())))
-    :quit => "OK bye\n"
   }
 }
 

@@ -1,0 +1,22 @@
+test "a job's terms may come in any order and either case" {
+  sizes: List<JobSize> = [
+    JobSize { processors: 8, running_time: 90 },
+    JobSize { processors: 4, running_time: 1_440 },
+  ]
+  expect parse("job  SIZES=8:1h30m,4:1d memory=2G") == :job(Job { memory: 2_048, sizes })
+}
+
+test "a job that's badly described is told which term to mend" {
+  expect parse("JOB {each("", "memory=1G", "sizes=1:1h")}") fails :incomplete
+  expect parse("JOB sizes=1:1h memory={each("", "1", "0G", "-1G", "1025T")}") fails :memory
+  expect parse(
+    "JOB memory=1G sizes={each("", "4", "0:1h", "4:0m", "4:1h,", "4:1h,4:2h")}"
+  ) fails :sizes
+  expect parse("JOB memory=1G sizes=1:1h {each("soon", "color=red", "memory=2G")}") fails :terms
+}
+
+test "a job may have sixteen sizes" {
+  sixteen = List.filled_by(16, i => "{i + 1}:1h").join(",")
+  expect parse("JOB memory=1G sizes={sixteen}") is :job(_)
+  expect parse("JOB memory=1G sizes={sixteen},17:1h") fails :sizes
+}
