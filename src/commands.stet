@@ -1,5 +1,6 @@
 // Carries out a caller's requests, against the clock and the saved bookings.
 import cores
+import server/rules
 import ./cluster { Cluster }
 import ./job { Job }
 import ./negotiation { Negotiation }
@@ -8,25 +9,43 @@ import ./protocol { Request }
 import ./refusal { Refusal }
 import ./replies
 import ./state { database }
-import ./units { clock_minute }
+import ./units { clock_minute, Minute }
 
 // What the operator set when starting the server.
-pub data Lab { cluster: Cluster }
+pub data Lab { cluster: Cluster, lapse: Duration }
+
+// An offer that's made at `now` may be accepted just before it lapses, so it can't start sooner.
+fn Lab.earliest_start(self, now: Moment) -> Minute { clock_minute((now + @lapse).round_up(1m)) }
 
 // Returns the reply.
 pub fn run(lab: Lab, caller: Str, edit negotiation: Negotiation, request: Request) -> Text {
   match request {
     :job(job) => make_offers(lab, edit negotiation, job)
+    :accept(number) => accept(lab, caller, edit negotiation, number)
+    :abandon => {
+      negotiation.end()
+      "OK abandoned\n"
+    }
     :bookings => replies.bookings(database.state().bookings_of(caller, clock_minute(Clock.now())))
   }
 }
 
 fn make_offers(lab: Lab, edit negotiation: Negotiation, job: Job) -> Text {
-  from = clock_minute(Clock.now().round_up(1m))
+  from = lab.earliest_start(Clock.now())
   booked = database.state().plans()
   quote = cores.compute(() => offers.quote(lab.cluster, booked, job, from)) else fail Refusal.busy
   negotiation.propose(quote)
   replies.offers(negotiation)
     + replies.oversized(lab.cluster, job)
     + "OK offers={quote.offers.size}\n"
+}
+
+fn accept(lab: Lab, caller: Str, edit negotiation: Negotiation, number: Int) -> Text {
+  plan = negotiation.offer(number)
+  id = database.change(rules.no_caller(), (state, tx) => {
+    state.book(lab.cluster, caller, plan, clock_minute(tx.now))
+  })
+
+  negotiation.end()
+  replies.booked(id, plan)
 }

@@ -1,4 +1,4 @@
-// bargain --listen HOST:PORT --cluster FILE [--data DIR]
+// bargain --listen HOST:PORT --cluster FILE [--data DIR] [--lapse TIME]
 //
 // Answers requests for cluster time with counteroffers. README.md describes the dialogue.
 import cli
@@ -14,11 +14,14 @@ import ./commands { Lab }
 import ./state { database }
 import ./talk
 
+type Lapse = Duration where 1s <= it <= 24h, "must be from 1s to 24h"
+
 // Bargains over cluster time. TOKENS lists the researchers, as name:token,name:token.
 data Options is cli.Cli {
   listen: net.Address,  // where callers connect
   cluster: cli.File,    // the JSON file that lists the machines
   data: cli.File?,      // the folder that holds the bookings (data by default)
+  lapse: Lapse = 2m,    // how long a caller may be silent before their offers lapse
 }
 
 fn serve(address: net.Address, lab: Lab, tokens: config.Tokens) {
@@ -37,7 +40,7 @@ fn main() {
   system.private_file_modes()  // so that this machine's other users can't read what it saves
   options = cli.read<Options>("bargain")
   tokens = config.tokens_from_env("TOKENS")
-  lab = Lab { cluster: settings.json_file<Cluster>(options.cluster.path()) }
+  lab = Lab { cluster: settings.json_file<Cluster>(options.cluster.path()), lapse: options.lapse }
   data: Path = options.data?.path() else "data"
   with saved_state.Store = database.open_in(data) {
     database.upkeep().run(() => serve(options.listen, lab, tokens))

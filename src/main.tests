@@ -1,6 +1,9 @@
 // These tests run the real main on a simulated network, disk and clock.
+import tasks
 import time
-import server/scenarios { checkpoint, move_clock, send_sigterm, write_bytes }
+import server/scenarios {
+  checkpoint, close, move_clock, power_loss, set_disk_fault, start, wait, send_sigterm, write_bytes,
+}
 
 with scenarios
 
@@ -18,7 +21,7 @@ fn with_server(scenario: fn()) {
     settings: [tokens, "--listen", "127.0.0.1:8090", "--cluster", "cluster.json"],
     files: [("cluster.json", cluster.bytes)],
     () => {
-      set_clock("2027-03-01T08:59:10Z")  // The first offers then start at 09:00.
+      set_clock("2027-03-01T08:57:10Z")  // The first offers then start at 09:00.
       scenario()
     },
   )
@@ -34,9 +37,10 @@ fn send(connection: Str, line: Str) -> Text {
   write_bytes(connection, "{line}\n", 10s).bytes().utf8_lossy().trim_end()
 }
 
-// Opens a connection that's named after the researcher.
-fn log_in(name: Str) {
-  expect send(name, "LOGIN {name}-0123456789abcdef") == "OK hello {name}"
+// Opens a connection. Its name is the researcher's, or that with a suffix, as in "ann-later".
+fn log_in(connection: Str) {
+  (name, _) = connection.cut('-')
+  expect send(connection, "LOGIN {name}-0123456789abcdef") == "OK hello {name}"
 }
 
 test "a researcher signs in, survives a typing mistake, and leaves" {
@@ -85,5 +89,125 @@ test "a job is answered with an offer for each size that fits" {
       "TOO-BIG processors=128 memory=100G",
       "OK offers=2",
     ]
+  })
+}
+
+const all_of_oak = "JOB memory=1G sizes=64:1h"
+
+fn last_line(reply: Str) -> Text { reply.lines().last() else "" }
+
+// The machines and times in a reply.
+fn pieces(reply: Str) -> List<Text> {
+  reply.lines()
+    .filter(line => line.starts_with("  PIECE"))
+    .map(line => line.replace("  PIECE machine=", "").replace("2027-03-", ""))
+}
+
+// Signs the researcher in, and gets them an offer of the whole of oak for an hour.
+fn ask_for_oak(name: Str) {
+  log_in(name)
+  expect last_line(send(name, all_of_oak)) == "OK offers=1"
+}
+
+test "an accepted offer is booked as shown, once, and survives a power failure" {
+  with_server(() => {
+    log_in("ann")
+    shown = send("ann", "JOB memory=100G sizes=16:20h,64:6h").lines()[2..4].join("\n")
+    booking = shown.replace("OFFER 2", "BOOKING 1")
+    expect send("ann", "ACCEPT 2") == "{booking}\nOK booking=1"
+    expect send("ann", "ACCEPT 2").starts_with("ERR lapsed ")
+    expect send("ann", "ACCEPT 1").starts_with("ERR lapsed ")
+
+    power_loss()
+    start([])
+    log_in("ann-later")
+    log_in("bob")
+    expect send("ann-later", "BOOKINGS") == "{booking}\nOK bookings=1"
+    expect send("bob", "BOOKINGS") == "OK bookings=0"
+  })
+}
+
+test "an offer that was abandoned or replaced books nothing" {
+  with_server(() => {
+    ask_for_oak("ann")
+    expect last_line(send("ann", each("ABANDON", all_of_oak))).starts_with("OK ")
+    expect send("ann", "ACCEPT 1").starts_with("ERR lapsed ")
+    expect send("ann", "BOOKINGS") == "OK bookings=0"
+  })
+}
+
+test "a mistake leaves the offers open, and nobody else can accept them" {
+  with_server(() => {
+    ask_for_oak("ann")
+    log_in("bob")
+    expect send("bob", "ACCEPT 1").starts_with("ERR missing ")
+    expect send("ann", "ACCEPT 0").starts_with("ERR missing ")
+    expect send("ann", "ACCEPT 2").starts_with("ERR missing ")
+    expect send("ann", "ACCEPT first").starts_with("ERR number ")
+    expect send("ann", "JOB memory=lots").starts_with("ERR memory ")
+    expect last_line(send("ann", "ACCEPT 1")) == "OK booking=1"
+  })
+}
+
+test "offers lapse after two minutes of silence, and no sooner" {
+  with_server(() => {
+    ask_for_oak("ann")
+    wait(120s)
+    expect send("ann", "BOOKINGS") == "OK bookings=0"
+    expect send("ann", "ACCEPT 1").starts_with("ERR lapsed ")
+
+    set_clock("2027-03-01T09:59:59Z")
+    ask_for_oak("bob")
+    wait(119s)
+    expect last_line(send("bob", "ACCEPT 1")) == "OK booking=1"
+  })
+}
+
+test "talking keeps an offer open, but not past its start" {
+  with_server(() => {
+    ask_for_oak("ann")
+    wait(100s)
+    expect send("ann", "BOOKINGS") == "OK bookings=0"
+    is_late = each(false, true)
+    wait(if is_late { 75s } else { 65s })
+    expect last_line(send("ann", "ACCEPT 1"))
+      .starts_with(if is_late { "ERR late " } else { "OK booking=1" })
+  })
+}
+
+test "when three callers accept the same room at once, one gets it" {
+  with_server(() => {
+    names = ["ann", "bob", "cy"]
+    for name in names { ask_for_oak(name) }
+    replies = simulate(only: [], () => tasks.map(names, name => last_line(send(name, "ACCEPT 1"))))
+    expect replies.count(reply => reply == "OK booking=1") == 1
+    expect replies.count(reply => reply.starts_with("ERR taken ")) == 2
+  })
+}
+
+test "a booking that can't be saved isn't promised" {
+  with_server(() => {
+    ask_for_oak("ann")
+    set_disk_fault(:full)
+    reply = write_bytes("ann", "ACCEPT 1\n", 10s)
+    expect reply.bytes().starts_with("ERR down ") and reply.is_closed()
+    log_in("ann-later")
+    expect send("ann-later", "BOOKINGS") == "OK bookings=0"
+  })
+}
+
+test "whatever fails, a promise is kept and its room isn't offered again" {
+  with_server(() => {
+    ask_for_oak("ann")
+    reply = simulate(() => send("ann", "ACCEPT 1"))
+
+    set_clock("2027-03-01T08:57:30Z")
+    log_in("ann-later")
+    saved = pieces(send("ann-later", "BOOKINGS"))
+    offered = pieces(send("ann-later", all_of_oak))
+    first_hour: List<Text> = ["oak start=01T09:00Z end=01T10:00Z"]
+    was_saved = saved == first_hour and offered == ["oak start=01T10:00Z end=01T11:00Z"]
+    was_dropped = saved.is_empty() and offered == first_hour
+    expect was_saved or (was_dropped and not reply.contains("BOOKING 1"))
   })
 }

@@ -1,6 +1,7 @@
 // The offers that are open to one caller.
 import ./offers { Quote }
 import ./plan { Plan }
+import ./refusal { Refusal }
 
 // Offers are numbered from `first_number`. A number is never used twice, so that a caller who
 // answers an earlier round can't get an offer that they didn't mean.
@@ -8,8 +9,43 @@ pub type Negotiation { pub readonly offers: List<Plan> = [], pub readonly first_
 
 pub fn Negotiation.new() -> Negotiation { Negotiation {} }
 
+pub fn Negotiation.offer(self, number: Int) -> Plan {
+  claim succeeds == (@first_number <= number < @first_number + @offers.size)
+  claim if succeeds { result == @offers[number - @first_number] }
+
+  if number < @first_number {
+    fail if number < 1 { Refusal.missing } else { Refusal.lapsed }
+  }
+
+  @offers.get(number - @first_number) else fail Refusal.missing
+}
+
 // Starts a new round, whose offers replace any that were open.
 pub fn Negotiation.propose(edit self, quote: Quote) {
-  @first_number += @offers.size
+  claim @offers == quote.offers and @first_number == old @first_number + old @offers.size
+
+  @withdraw_offers()
   @offers = quote.offers
+}
+
+// Call this before answering a line, with how long the caller took to send it.
+pub fn Negotiation.note_silence(edit self, silence: Duration, lapse: Duration) {
+  claim if silence >= lapse {
+    @offers.is_empty() and @first_number == old @first_number + old @offers.size
+  } else {
+    identical(self, old self)
+  }
+
+  if silence >= lapse { @withdraw_offers() }
+}
+
+pub fn Negotiation.end(edit self) {
+  claim @offers.is_empty() and @first_number == old @first_number + old @offers.size
+
+  @withdraw_offers()
+}
+
+fn Negotiation.withdraw_offers(edit self) {
+  @first_number += @offers.size
+  @offers.clear()
 }

@@ -4,7 +4,7 @@ import ./notation { parse_duration, parse_memory, parse_number }
 import ./refusal { Refusal }
 import ./units { Processors, RunningTime }
 
-pub type Request = job(Job) | bookings
+pub type Request = job(Job) | accept(Int) | abandon | bookings
 
 // Returns the token, if this line is a LOGIN.
 pub fn parse_login(line: Str) -> Text? {
@@ -19,9 +19,16 @@ pub fn parse(line: Str) -> Request {
   words = lowered.words().list()
   match words {
     ["job", ..] => :job(Job.from_terms(parse_terms(words[1..])))
+    ["accept", ..] => :accept(parse_only_number(words[1..]))
+    ["abandon"] => :abandon
     ["bookings"] => :bookings
     else => fail Refusal.unknown
   }
+}
+
+fn parse_only_number(words: [Str]) -> Int {
+  [word] = words else fail Refusal.number
+  parse_number(word) else fail Refusal.number
 }
 
 fn parse_terms(words: [Str]) -> List<Term> {

@@ -7,9 +7,13 @@ pub table Refusal | advice: Str {
   terms           | "give each term once, as name=value"
   memory          | "write memory like 500M or 64G, up to 1024T"
   sizes           | "list up to 16 different processor counts with their running times, like 16:20h,64:5h30m"
+  number          | "give one number, as in ACCEPT 2"
+  missing         | "you have nothing with that number"
+  lapsed          | "that offer is no longer open"
   taken           | "that offer's room has been booked"
   late            | "that offer's start has passed"
   quota           | "you have as many bookings as one researcher may"
   full            | "the server has as many bookings as it can keep"
+  down            | "that may or may not have been saved, so check BOOKINGS before you try again"
   busy            | "try again later"
 }

@@ -25,6 +25,10 @@ pub fn oversized(cluster: Cluster, job: Job) -> Text {
   too_big.map(demand => "TOO-BIG {demand_text(demand)}\n").join("")
 }
 
+pub fn booked(id: BookingId, plan: Plan) -> Text {
+  plan_lines("BOOKING {id}", plan) + "OK booking={id}\n"
+}
+
 pub fn bookings(owned: [(BookingId, Plan)]) -> Text {
   listing = owned.map(((id, plan)) => plan_lines("BOOKING {id}", plan)).join("")
   "{listing}OK bookings={owned.size}\n"

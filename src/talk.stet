@@ -1,4 +1,5 @@
 // Handles one connection: it signs the caller in, and then answers each line.
+import error
 import net
 import server/auth_throttle
 import server/config
@@ -10,6 +11,9 @@ import ./refusal { Refusal }
 import ./replies
 
 const max_line_size = 4_096
+
+// How long a silent caller stays connected after their offers have lapsed.
+const patience = 15m
 
 pub const options: listener.Options = listener.Options {
   request_read_timeout: 60s,
@@ -25,12 +29,23 @@ pub fn handle_connection(edit connection: listener.Connection, lab: Lab, tokens:
   }
 
   connection.send("OK hello {caller}\n")
+  connection.idle_timeout = lab.lapse + patience
   var negotiation = Negotiation()
   loop {
+    silent_since = Clock.monotonic()
     line = next_line(edit connection)
+    negotiation.note_silence(Clock.monotonic() - silent_since, lab.lapse)
     if protocol.is_quit(line) { return connection.send("OK bye\n") }
-    reply = commands.run(lab, caller, edit negotiation, protocol.parse(line)) catch refusal {
-      replies.refused(refusal)
+    reply = commands.run(lab, caller, edit negotiation, protocol.parse(line)) catch e {
+      match e {
+        Refusal(refusal) => replies.refused(refusal)
+        error.Error(failure) => {
+          // Closing withdraws the offers, so that a job which was saved after all isn't booked
+          // twice.
+          Log.line("can't save a change: {failure}")
+          return connection.send(replies.refused(:down))
+        }
+      }
     }
 
     connection.send(reply)
