@@ -6,6 +6,7 @@ pub const last_minute = 4_223_371_679
 
 pub type Minute = Int where 0 <= it <= last_minute       // A time, counted from the start of 1970.
 pub type RunningTime = Int where 1 <= it <= last_minute  // In minutes.
+pub type RestartTime = Int where 0 <= it <= last_minute  // In minutes.
 pub type Processors = Int where 1 <= it <= 1_000_000
 pub type Megabytes = Int where 1 <= it <= 1 << 30
 
