@@ -1,17 +1,29 @@
 // What a caller asks for.
-import ./plan { Demand, Plan }
+import ./plan { Demand, Plan, Slot }
 import ./refusal { Refusal }
-import ./units { Megabytes, Processors, RunningTime }
+import ./units { Megabytes, Processors, RestartTime, RunningTime }
 
 pub const max_sizes = 16
+const piece_limit = 16
+
+pub type PieceCount = Int where 1 <= it <= piece_limit
 
 // How long the whole job takes on this many processors.
 pub data JobSize { processors: Processors, running_time: RunningTime }
 
-pub data Job { memory: Megabytes, sizes: List<JobSize> }
+pub data Job {
+  memory: Megabytes,
+  sizes: List<JobSize>,
+  restart: RestartTime? = none,  // This is none if the job can't pause.
+  max_pieces: PieceCount = piece_limit,
+}
 
 // One thing that a caller says about a job.
-pub type Term = memory(Megabytes) | sizes(List<JobSize>)
+pub type Term =
+  | memory(Megabytes)
+  | sizes(List<JobSize>)
+  | restart(RestartTime?)
+  | pieces(PieceCount)
 
 pub fn Job.from_terms(terms: [Term]) -> Job {
   some(:memory(memory)) = terms.first_where(term => term is :memory(_)) else fail Refusal.incomplete
@@ -27,6 +39,8 @@ pub fn Job.refined(self, terms: [Term]) -> Job {
     match term {
       :memory(memory) => job.memory = memory
       :sizes(sizes) => job.sizes = sizes
+      :restart(restart) => job.restart = restart
+      :pieces(count) => job.max_pieces = count
     }
   }
 
@@ -40,7 +54,16 @@ pub fn Job.demand_at(self, size: JobSize) -> Demand {
 // Whether the plan does the whole job, at one of its sizes.
 pub spec fn Job.is_done_by(self, plan: Plan) -> Bool {
   plan.demand.memory == @memory and any size in @sizes {
-    plan.demand.processors == size.processors
-      and plan.pieces.sum(piece => piece.end - piece.start) == size.running_time
+    plan.demand.processors == size.processors and @has_time_in(plan.pieces, size.running_time)
   }
+}
+
+// A job is divided only if it can pause, and is then allowed its restart time for each piece.
+spec fn Job.has_time_in(self, pieces: [Slot], running_time: Int) -> Bool {
+  total = pieces.sum(piece => piece.end - piece.start)
+  if pieces.size == 1 { return total == running_time }
+  restart = @restart else return false
+  pieces.size <= @max_pieces
+    and total == running_time + pieces.size * restart
+    and every piece in pieces { piece.end - piece.start > restart }
 }

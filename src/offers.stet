@@ -52,8 +52,24 @@ fn plans_at(job: Job, size: JobSize, gaps: [Slot]) -> List<Plan> {
     every plan in result { job.is_done_by(plan) }
   }
 
-  piece = placement.whole(gaps, size.running_time) else return []
-  [Plan { demand: job.demand_at(size), pieces: [piece] }]
+  demand = job.demand_at(size)
+  var plans = List<Plan>()
+  if job.restart is some(restart) {
+    divisions = placement.divided(gaps, size.running_time, restart, job.max_pieces)
+    for pieces in divisions {
+      invariant if job.sizes.has(size) {
+        every plan in plans { job.is_done_by(plan) }
+      }
+
+      plans.push(Plan { demand, pieces })
+    }
+  }
+
+  if placement.whole(gaps, size.running_time) is some(piece) {
+    plans.push(Plan { demand, pieces: [piece] })
+  }
+
+  plans
 }
 
 fn unbeaten(plans: [Plan]) -> List<Plan> {

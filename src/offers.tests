@@ -1,4 +1,5 @@
-import ./samples { lab, plan_on }
+import sim
+import ./samples { any_plan, is_free, lab, plan_on }
 import ./units { Processors, RunningTime }
 
 fn job_of(sizes: [(Processors, RunningTime)]) -> Job {
@@ -35,4 +36,56 @@ test "memory decides the machine, and a size that fits none isn't offered" {
 test "nothing is offered past the end of the calendar" {
   expect quote(lab, [], job_of([(1, 10)]), last_minute - 10).offers.size == 1
   expect quote(lab, [], job_of([(1, 11)]), last_minute - 10).offers.is_empty()
+}
+
+test "a job that can pause is offered a sooner finish in pieces, beside the cheaper whole run" {
+  booked = [plan_on("oak", 8, 30, 100)]
+  job = Job { ..job_of([(8, 60)]), restart: 5 }
+  shown = quote(lab, booked, job, 0).offers
+  expect shown.map(offer => (offer.pieces.size, offer.finish(), offer.processor_minutes()))
+    == [(2, 140, 8 * 70), (1, 160, 8 * 60)]
+  expect quote(lab, booked, Job { ..job, max_pieces: 1 }, 0).offers == shown[1..]
+}
+
+fn any_job() -> Job {
+  Job {
+    memory: 1024 * (1 + Sim.below(4)),
+    sizes: [2, 4, 7].map(processors => JobSize {
+      processors,
+      running_time: 60 / processors + Sim.below(6),
+    }),
+    restart: if Sim.below(3) == 0 { none } else { Sim.below(3) },
+  }
+}
+
+fn is_free_throughout(booked: [Plan], plan: Plan) -> Bool {
+  plan.pieces.all(piece => {
+    machine = lab.find(piece.machine) else return false
+    every minute in piece.start..piece.end { is_free(machine, booked, plan.demand, minute) }
+  })
+}
+
+test "every offer fits, and no whole run that fits is better than them all" (count: u8) {
+  booked = List.filled_by(count % 24, _ => any_plan())
+  (job, from) = (any_job(), Sim.below(20))
+  shown = quote(lab, booked, job, from).offers
+  expect shown.map(offer => offer.finish()).is_sorted()
+  for offer in shown {
+    expect offer.start() >= from and is_free_throughout(booked, offer)
+  }
+
+  for size in job.sizes {
+    for machine in lab.machines {
+      for start in from..60 {
+        piece = Slot { machine: machine.name, start, end: start + size.running_time }
+        if not is_free_throughout(booked, Plan { demand: job.demand_at(size), pieces: [piece] }) {
+          continue
+        }
+
+        cost = size.processors * size.running_time
+        expect shown.any(offer => offer.finish() <= piece.end and offer.processor_minutes() <= cost)
+        break
+      }
+    }
+  }
 }

@@ -21,7 +21,7 @@ pub fn whole(gaps: [Slot], running_time: RunningTime) -> Slot? {
 // Whether each piece has time to restart and then do some work, and the work adds up to the run.
 pub spec fn is_division(pieces: [Slot], running_time: Int, restart: Int) -> Bool {
   (every piece in pieces { piece.end - piece.start > restart })
-    and pieces.sum(piece => piece.end - piece.start - restart) == running_time
+    and pieces.sum(piece => piece.end - piece.start) == running_time + pieces.size * restart
 }
 
 // The soonest way to finish in two pieces, in three, and so on up to `max_pieces`. A way is left

@@ -1,8 +1,8 @@
 // Turns a caller's line into a request.
-import ./job { Job, JobSize, max_sizes, Term }
+import ./job { Job, JobSize, max_sizes, PieceCount, Term }
 import ./notation { parse_duration, parse_memory, parse_number }
 import ./refusal { Refusal }
-import ./units { Processors, RunningTime }
+import ./units { Processors, RestartTime, RunningTime }
 
 pub type Request = job(Job) | accept(Int) | abandon | bookings
 
@@ -46,9 +46,16 @@ fn parse_term(name: Str, value: Str) -> Term {
   match name {
     "memory" => :memory(parse_memory(value) else fail Refusal.memory)
     "sizes" => :sizes(parse_sizes(value) else fail Refusal.sizes)
+    "restart" if value == "never" => :restart(none)
+    "restart" => :restart(parse_restart(value) else fail Refusal.restart)
+    "pieces" => :pieces(parse_piece_count(value) else fail Refusal.pieces)
     else => fail Refusal.terms
   }
 }
+
+fn parse_restart(text: Str) -> RestartTime? { RestartTime.of(try parse_duration(text)) }
+
+fn parse_piece_count(text: Str) -> PieceCount? { PieceCount.of(try parse_number(text)) }
 
 // Reads a list such as "16:20h,64:6h".
 fn parse_sizes(text: Str) -> List<JobSize>? {

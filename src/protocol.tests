@@ -20,3 +20,11 @@ test "a job may have sixteen sizes" {
   expect parse("JOB memory=1G sizes={sixteen}") is :job(_)
   expect parse("JOB memory=1G sizes={sixteen},17:1h") fails :sizes
 }
+
+test "a job pauses only if it gives a restart time" {
+  line = "JOB memory=1G sizes=1:1h"
+  expect parse("{line} {each("", "restart=never")}") is :job(Job { restart: none, .. })
+  expect parse("{line} restart=0m pieces=3") is :job(Job { restart: some(0), max_pieces: 3, .. })
+  expect parse("{line} restart=10") fails :restart
+  expect parse("{line} pieces={each(0, 17)}") fails :pieces
+}

@@ -7,6 +7,8 @@ pub table Refusal | advice: Str {
   terms           | "give each term once, as name=value"
   memory          | "write memory like 500M or 64G, up to 1024T"
   sizes           | "list up to 16 different processor counts with their running times, like 16:20h,64:5h30m"
+  restart         | "write the restart time like 10m or 0m, or never if the job can't pause"
+  pieces          | "allow from 1 to 16 pieces"
   number          | "give one number, as in ACCEPT 2"
   missing         | "you have nothing with that number"
   lapsed          | "that offer is no longer open"
