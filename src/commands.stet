@@ -20,7 +20,11 @@ fn Lab.earliest_start(self, now: Moment) -> Minute { clock_minute((now + @lapse)
 // Returns the reply.
 pub fn run(lab: Lab, caller: Str, edit negotiation: Negotiation, request: Request) -> Text {
   match request {
-    :job(job) => make_offers(lab, edit negotiation, job)
+    :job(job) => bargain(lab, edit negotiation, job)
+    :refine(terms) => {
+      job = negotiation.job else fail Refusal.job
+      bargain(lab, edit negotiation, job.refined(terms))
+    }
     :accept(number) => accept(lab, caller, edit negotiation, number)
     :abandon => {
       negotiation.end()
@@ -30,21 +34,31 @@ pub fn run(lab: Lab, caller: Str, edit negotiation: Negotiation, request: Reques
   }
 }
 
+fn bargain(lab: Lab, edit negotiation: Negotiation, job: Job) -> Text {
+  listing = make_offers(lab, edit negotiation, job)
+  "{listing}OK offers={negotiation.offers.size}\n"
+}
+
+// Starts a new round, and returns the lines that describe it.
 fn make_offers(lab: Lab, edit negotiation: Negotiation, job: Job) -> Text {
   from = lab.earliest_start(Clock.now())
   booked = database.state().plans()
   quote = cores.compute(() => offers.quote(lab.cluster, booked, job, from)) else fail Refusal.busy
-  negotiation.propose(quote)
-  replies.offers(negotiation)
-    + replies.oversized(lab.cluster, job)
-    + "OK offers={quote.offers.size}\n"
+  negotiation.propose(job, quote)
+  replies.offers(negotiation) + replies.oversized(lab.cluster, job)
 }
 
 fn accept(lab: Lab, caller: Str, edit negotiation: Negotiation, number: Int) -> Text {
   plan = negotiation.offer(number)
   id = database.change(rules.no_caller(), (state, tx) => {
     state.book(lab.cluster, caller, plan, clock_minute(tx.now))
-  })
+  }) catch Refusal(refusal) {
+    if refusal is not (:taken | :late) { fail refusal }
+
+    // The caller never gets different times without agreeing to them, so they choose again.
+    job = negotiation.job else panic("an open offer has a job")
+    return make_offers(lab, edit negotiation, job) + replies.refused(refusal)
+  }
 
   negotiation.end()
   replies.booked(id, plan)

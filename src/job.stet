@@ -1,7 +1,7 @@
 // What a caller asks for.
 import ./plan { Demand, Plan, Slot }
 import ./refusal { Refusal }
-import ./units { Megabytes, Processors, RestartTime, RunningTime }
+import ./units { last_minute, Megabytes, Minute, Processors, RestartTime, RunningTime }
 
 pub const max_sizes = 16
 const piece_limit = 16
@@ -16,6 +16,8 @@ pub data Job {
   sizes: List<JobSize>,
   restart: RestartTime? = none,  // This is none if the job can't pause.
   max_pieces: PieceCount = piece_limit,
+  after: Minute = 0,               // It mustn't start before this,
+  deadline: Minute = last_minute,  // or finish after this.
 }
 
 // One thing that a caller says about a job.
@@ -24,6 +26,8 @@ pub type Term =
   | sizes(List<JobSize>)
   | restart(RestartTime?)
   | pieces(PieceCount)
+  | after(Minute)
+  | deadline(Minute)
 
 pub fn Job.from_terms(terms: [Term]) -> Job {
   some(:memory(memory)) = terms.first_where(term => term is :memory(_)) else fail Refusal.incomplete
@@ -41,6 +45,8 @@ pub fn Job.refined(self, terms: [Term]) -> Job {
       :sizes(sizes) => job.sizes = sizes
       :restart(restart) => job.restart = restart
       :pieces(count) => job.max_pieces = count
+      :after(minute) => job.after = minute
+      :deadline(minute) => job.deadline = minute
     }
   }
 

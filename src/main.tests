@@ -130,7 +130,7 @@ test "an accepted offer is booked as shown, once, and survives a power failure" 
 test "an offer that was abandoned or replaced books nothing" {
   with_server(() => {
     ask_for_oak("ann")
-    expect last_line(send("ann", each("ABANDON", all_of_oak))).starts_with("OK ")
+    expect last_line(send("ann", each("ABANDON", "REFINE", all_of_oak))).starts_with("OK ")
     expect send("ann", "ACCEPT 1").starts_with("ERR lapsed ")
     expect send("ann", "BOOKINGS") == "OK bookings=0"
   })
@@ -209,5 +209,46 @@ test "whatever fails, a promise is kept and its room isn't offered again" {
     was_saved = saved == first_hour and offered == ["oak start=01T10:00Z end=01T11:00Z"]
     was_dropped = saved.is_empty() and offered == first_hour
     expect was_saved or (was_dropped and not reply.contains("BOOKING 1"))
+  })
+}
+
+test "refining changes just the terms that it names" {
+  with_server(() => {
+    ask_for_oak("bob")
+    expect pieces(send("bob", "REFINE after=2027-03-01T12:00Z"))
+      == ["oak start=01T12:00Z end=01T13:00Z"]
+    expect last_line(send("bob", "ACCEPT 2")) == "OK booking=1"
+
+    log_in("ann")
+    whole: Text = "oak start=01T13:00Z end=01T17:00Z"
+    divided: List<Text> = ["oak start=01T09:00Z end=01T12:00Z", "oak start=01T13:00Z end=01T14:20Z"]
+    expect pieces(send("ann", "JOB memory=1G sizes=64:4h")) == [whole]
+    expect send("ann", "REFINE by=2027-03-01T15:00Z") == "OK offers=0"
+    expect pieces(send("ann", "REFINE restart=10m")) == divided
+    expect pieces(send("ann", "REFINE by=any")) == divided + [whole]
+    expect pieces(send("ann", "ACCEPT 3")) == divided
+    expect pieces(send("bob", "BOOKINGS")) == ["oak start=01T12:00Z end=01T13:00Z"]
+  })
+}
+
+test "a job can be refined after its offers lapse, but not once it's accepted or abandoned" {
+  with_server(() => {
+    ask_for_oak("ann")
+    wait(5m)
+    expect pieces(send("ann", "REFINE")) == ["oak start=01T09:05Z end=01T10:05Z"]
+    expect last_line(send("ann", each("ACCEPT 2", "ABANDON"))).starts_with("OK ")
+    expect send("ann", "REFINE").starts_with("ERR job ")
+  })
+}
+
+test "a caller who is beaten to the room gets new offers, and no booking" {
+  with_server(() => {
+    ask_for_oak("ann")
+    ask_for_oak("bob")
+    expect last_line(send("bob", "ACCEPT 1")) == "OK booking=1"
+    reply = send("ann", "ACCEPT 1")
+    expect reply.starts_with("OFFER 2 ") and last_line(reply).starts_with("ERR taken ")
+    expect send("ann", "BOOKINGS") == "OK bookings=0"
+    expect pieces(send("ann", "ACCEPT 2")) == ["oak start=01T10:00Z end=01T11:00Z"]
   })
 }

@@ -1,11 +1,16 @@
-// The offers that are open to one caller.
+// The job that one caller is bargaining over, and the offers that are open to them.
+import ./job { Job }
 import ./offers { Quote }
 import ./plan { Plan }
 import ./refusal { Refusal }
 
 // Offers are numbered from `first_number`. A number is never used twice, so that a caller who
 // answers an earlier round can't get an offer that they didn't mean.
-pub type Negotiation { pub readonly offers: List<Plan> = [], pub readonly first_number: Size = 1 }
+pub type Negotiation {
+  pub readonly job: Job? = none,
+  pub readonly offers: List<Plan> = [],
+  pub readonly first_number: Size = 1,
+}
 
 pub fn Negotiation.new() -> Negotiation { Negotiation {} }
 
@@ -21,10 +26,11 @@ pub fn Negotiation.offer(self, number: Int) -> Plan {
 }
 
 // Starts a new round, whose offers replace any that were open.
-pub fn Negotiation.propose(edit self, quote: Quote) {
+pub fn Negotiation.propose(edit self, job: Job, quote: Quote) {
   claim @offers == quote.offers and @first_number == old @first_number + old @offers.size
 
   @withdraw_offers()
+  @job = job
   @offers = quote.offers
 }
 
@@ -43,6 +49,7 @@ pub fn Negotiation.end(edit self) {
   claim @offers.is_empty() and @first_number == old @first_number + old @offers.size
 
   @withdraw_offers()
+  @job = none
 }
 
 fn Negotiation.withdraw_offers(edit self) {

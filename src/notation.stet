@@ -30,6 +30,13 @@ fn parse_amount(text: Str, scales: [(Str, Int)]) -> Int? {
 
 pub fn parse_number(text: Str) -> Int? { Int.of(try text.parse_digits(10)) }
 
+// Reads an RFC 3339 time that has no seconds, such as 2027-03-01T09:00Z or 2027-03-01T10:00+01:00.
+pub fn parse_time(text: Str) -> Minute? {
+  date_and_time = text.first_bytes("yyyy-mm-ddThh:mm".size)
+  with_seconds = "{date_and_time}:00{text.trim_prefix(date_and_time)}"
+  units.minute_of(try time.parse(with_seconds))
+}
+
 pub fn time_text(minute: Minute) -> Text {
   "{time.format(Moment.from_seconds(minute * 60)).trim_suffix(":00.000Z")}Z"
 }

@@ -16,3 +16,22 @@ test "a duration needs a number for each unit, in order" {
 test "memory reads back as it's written" (memory: Megabytes) {
   expect parse_memory(memory_text(memory)) == memory
 }
+
+expect parse_time("1970-01-01t03:00+01:00") == 120 and parse_time("1970-01-01t00:05z") == 5
+
+test "a time reads back as it's written" (minute: Minute) {
+  expect parse_time(time_text(minute)) == minute
+}
+
+test "a time needs a zone, and has to be in the calendar" {
+  expect parse_time(
+    each(
+      "",
+      "noon",
+      "2027-03-01T09:00",
+      "2027-02-30T09:00Z",
+      "1969-12-31T23:59Z",
+      "9999-12-31T23:59-01:00",
+    )
+  ) is none
+}

@@ -4,7 +4,7 @@ import ./job { Job, JobSize }
 import ./placement
 import ./plan { Plan, Slot }
 import ./timeline { Timeline }
-import ./units { last_minute, Minute }
+import ./units { Minute }
 
 // The offers for one job, soonest finish first.
 pub type Quote { pub readonly offers: List<Plan> }
@@ -24,7 +24,8 @@ pub fn quote(cluster: Cluster, booked: [Plan], job: Job, from: Minute) -> Quote 
   for size in job.sizes {
     invariant every plan in candidates { job.is_done_by(plan) }
 
-    gaps = timelines.flat_map(each => each.gaps(job.demand_at(size), from, last_minute))
+    gaps =
+      timelines.flat_map(each => each.gaps(job.demand_at(size), max(from, job.after), job.deadline))
     candidates.append(plans_at(job, size, gaps))
   }
 

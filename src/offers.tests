@@ -1,6 +1,6 @@
 import sim
 import ./samples { any_plan, is_free, lab, plan_on }
-import ./units { Processors, RunningTime }
+import ./units { last_minute, Processors, RunningTime }
 
 fn job_of(sizes: [(Processors, RunningTime)]) -> Job {
   Job {
@@ -88,4 +88,11 @@ test "every offer fits, and no whole run that fits is better than them all" (cou
       }
     }
   }
+}
+
+test "offers keep within the times that the caller gives" {
+  job = Job { ..job_of([(8, 10), (2, 30)]), after: 50, deadline: 80 }
+  expect quote(lab, [], job, 0).offers == [plan_on("oak", 8, 50, 60), plan_on("ash", 2, 50, 80)]
+  expect quote(lab, [], job, 51).offers == [plan_on("oak", 8, 51, 61)]
+  expect quote(lab, [], Job { ..job, deadline: 40, restart: 0 }, 0).offers.is_empty()
 }

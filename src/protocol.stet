@@ -1,10 +1,10 @@
 // Turns a caller's line into a request.
 import ./job { Job, JobSize, max_sizes, PieceCount, Term }
-import ./notation { parse_duration, parse_memory, parse_number }
+import ./notation { parse_duration, parse_memory, parse_number, parse_time }
 import ./refusal { Refusal }
-import ./units { Processors, RestartTime, RunningTime }
+import ./units { last_minute, Processors, RestartTime, RunningTime }
 
-pub type Request = job(Job) | accept(Int) | abandon | bookings
+pub type Request = job(Job) | refine(List<Term>) | accept(Int) | abandon | bookings
 
 // Returns the token, if this line is a LOGIN.
 pub fn parse_login(line: Str) -> Text? {
@@ -19,6 +19,7 @@ pub fn parse(line: Str) -> Request {
   words = lowered.words().list()
   match words {
     ["job", ..] => :job(Job.from_terms(parse_terms(words[1..])))
+    ["refine", ..] => :refine(parse_terms(words[1..]))
     ["accept", ..] => :accept(parse_only_number(words[1..]))
     ["abandon"] => :abandon
     ["bookings"] => :bookings
@@ -49,6 +50,10 @@ fn parse_term(name: Str, value: Str) -> Term {
     "restart" if value == "never" => :restart(none)
     "restart" => :restart(parse_restart(value) else fail Refusal.restart)
     "pieces" => :pieces(parse_piece_count(value) else fail Refusal.pieces)
+    "after" if value == "any" => :after(0)
+    "after" => :after(parse_time(value) else fail Refusal.time)
+    "by" if value == "any" => :deadline(last_minute)
+    "by" => :deadline(parse_time(value) else fail Refusal.time)
     else => fail Refusal.terms
   }
 }

@@ -28,3 +28,6 @@ test "a job pauses only if it gives a restart time" {
   expect parse("{line} restart=10") fails :restart
   expect parse("{line} pieces={each(0, 17)}") fails :pieces
 }
+
+expect parse("REFINE after=any by=1970-01-01T01:00Z") == :refine([:after(0), :deadline(60)])
+expect parse("REFINE after=tomorrow") fails :time

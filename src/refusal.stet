@@ -9,6 +9,8 @@ pub table Refusal | advice: Str {
   sizes           | "list up to 16 different processor counts with their running times, like 16:20h,64:5h30m"
   restart         | "write the restart time like 10m or 0m, or never if the job can't pause"
   pieces          | "allow from 1 to 16 pieces"
+  time            | "write a time like 2027-03-01T09:00Z or 2027-03-01T10:00+01:00, or any"
+  job             | "describe a job first, with JOB"
   number          | "give one number, as in ACCEPT 2"
   missing         | "you have nothing with that number"
   lapsed          | "that offer is no longer open"
