@@ -42,10 +42,14 @@ fn bargain(lab: Lab, edit negotiation: Negotiation, job: Job) -> Text {
 // Starts a new round, and returns the lines that describe it.
 fn make_offers(lab: Lab, edit negotiation: Negotiation, job: Job) -> Text {
   from = lab.earliest_start(Clock.now())
+  thinking_minutes = lab.lapse.ms().ceil_div(60_000)
   booked = database.state().plans()
-  quote = cores.compute(() => offers.quote(lab.cluster, booked, job, from)) else fail Refusal.busy
+  quote = cores.compute(() => offers.quote(lab.cluster, booked, job, from, thinking_minutes))
+    else fail Refusal.busy
   negotiation.propose(job, quote)
-  replies.offers(negotiation) + replies.oversized(lab.cluster, job)
+  replies.offers(negotiation)
+    + replies.openings(quote.openings)
+    + replies.oversized(lab.cluster, job)
 }
 
 fn accept(lab: Lab, caller: Str, edit negotiation: Negotiation, number: Int) -> Text {

@@ -223,7 +223,10 @@ test "refining changes just the terms that it names" {
     whole: Text = "oak start=01T13:00Z end=01T17:00Z"
     divided: List<Text> = ["oak start=01T09:00Z end=01T12:00Z", "oak start=01T13:00Z end=01T14:20Z"]
     expect pieces(send("ann", "JOB memory=1G sizes=64:4h")) == [whole]
-    expect send("ann", "REFINE by=2027-03-01T15:00Z") == "OK offers=0"
+    expect send("ann", "REFINE by=2027-03-01T15:00Z").lines() == [
+      "GAP processors=64 length=2h58m machine=oak start=2027-03-01T09:02Z end=2027-03-01T12:00Z",
+      "OK offers=0",
+    ]
     expect pieces(send("ann", "REFINE restart=10m")) == divided
     expect pieces(send("ann", "REFINE by=any")) == divided + [whole]
     expect pieces(send("ann", "ACCEPT 3")) == divided
@@ -250,5 +253,22 @@ test "a caller who is beaten to the room gets new offers, and no booking" {
     expect reply.starts_with("OFFER 2 ") and last_line(reply).starts_with("ERR taken ")
     expect send("ann", "BOOKINGS") == "OK bookings=0"
     expect pieces(send("ann", "ACCEPT 2")) == ["oak start=01T10:00Z end=01T11:00Z"]
+  })
+}
+
+test "a run that's shortened to an earlier gap fits it, even after some thought" {
+  with_server(() => {
+    log_in("bob")
+    _ = send("bob", "JOB memory=1G sizes=64:3d after=2027-03-01T12:00Z")
+    expect last_line(send("bob", "ACCEPT 1")) == "OK booking=1"
+
+    log_in("ann")
+    reply = send("ann", "JOB memory=1G sizes=64:4h")
+    expect pieces(reply) == ["oak start=04T12:00Z end=04T16:00Z"]
+    expect reply.lines()[2]
+      == "GAP processors=64 length=2h58m machine=oak start=2027-03-01T09:02Z end=2027-03-01T12:00Z"
+
+    wait(119s)
+    expect pieces(send("ann", "REFINE sizes=64:2h58m")) == ["oak start=01T09:02Z end=01T12:00Z"]
   })
 }

@@ -41,6 +41,18 @@ pub fn time_text(minute: Minute) -> Text {
   "{time.format(Moment.from_seconds(minute * 60)).trim_suffix(":00.000Z")}Z"
 }
 
+pub fn duration_text(minutes: Int) -> Text {
+  require minutes > 0
+
+  var text = "", left = minutes
+  for (unit, scale) in minutes_per_unit {
+    if left >= scale { text += "{left / scale}{unit}" }
+    left %= scale
+  }
+
+  text
+}
+
 pub fn memory_text(memory: Megabytes) -> Text {
   if memory % 1024 == 0 { "{memory / 1024}G" } else { "{memory}M" }
 }

@@ -35,3 +35,9 @@ test "a time needs a zone, and has to be in the calendar" {
     )
   ) is none
 }
+
+expect [1, 60, 1_441].map(duration_text) == ["1m", "1h", "1d1m"]
+
+test "a duration reads back as it's written" (minutes: units.RunningTime) {
+  expect parse_duration(duration_text(minutes)) == minutes
+}

@@ -4,10 +4,13 @@ import ./job { Job, JobSize }
 import ./placement
 import ./plan { Plan, Slot }
 import ./timeline { Timeline }
-import ./units { Minute }
+import ./units { Minute, Processors }
+
+// An earlier gap that one size of the job would fit, if the caller shortened its run.
+pub data Opening { processors: Processors, gap: Slot }
 
 // The offers for one job, soonest finish first.
-pub type Quote { pub readonly offers: List<Plan> }
+pub type Quote { pub readonly offers: List<Plan>, pub readonly openings: List<Opening> }
   // No offer is shown if another finishes sooner while using fewer processor hours.
   claim every offer in @offers {
     every other in @offers {
@@ -15,22 +18,33 @@ pub type Quote { pub readonly offers: List<Plan> }
     }
   }
 
-// No offer starts before `from`.
-pub fn quote(cluster: Cluster, booked: [Plan], job: Job, from: Minute) -> Quote {
+// No offer starts before `from`. Openings start `thinking_minutes` later still, so that they
+// haven't shrunk by the time the caller asks for one.
+pub fn quote(
+  cluster: Cluster,
+  booked: [Plan],
+  job: Job,
+  from: Minute,
+  thinking_minutes: Size = 0,
+) -> Quote {
   claim every offer in result.offers { job.is_done_by(offer) }
 
   timelines = timelines_of(cluster, booked)
-  var candidates = List<Plan>()
+  var candidates = List<Plan>(), openings = List<Opening>()
   for size in job.sizes {
     invariant every plan in candidates { job.is_done_by(plan) }
 
     gaps =
       timelines.flat_map(each => each.gaps(job.demand_at(size), max(from, job.after), job.deadline))
     candidates.append(plans_at(job, size, gaps))
+    if placement.longest_earlier_gap(gaps, size.running_time, from + thinking_minutes)
+        is some(gap) {
+      openings.push(Opening { processors: size.processors, gap })
+    }
   }
 
   candidates.sort_by(plan => (plan.finish(), plan.processor_minutes()))
-  Quote { offers: unbeaten(candidates) }
+  Quote { offers: unbeaten(candidates), openings }
 }
 
 // The smallest machines come first, so that a tie leaves the larger ones free.

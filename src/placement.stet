@@ -18,6 +18,18 @@ pub fn whole(gaps: [Slot], running_time: RunningTime) -> Slot? {
   Slot { ..first, end: first.start + running_time }
 }
 
+// The longest gap that opens before the whole run could start, counting only the time from `from`.
+pub fn longest_earlier_gap(gaps: [Slot], running_time: RunningTime, from: Int) -> Slot? {
+  whole_start = whole(gaps, running_time)?.start
+  earlier = gaps.filter_map(gap => {
+    start = max(gap.start, from)
+    is_earlier = whole_start is not some(minute) or start < minute
+    if is_earlier and start < gap.end { Slot { ..gap, start } } else { none }
+  })
+
+  earlier.min_by(gap => (-gap.length(), gap.start))
+}
+
 // Whether each piece has time to restart and then do some work, and the work adds up to the run.
 pub spec fn is_division(pieces: [Slot], running_time: Int, restart: Int) -> Bool {
   (every piece in pieces { piece.end - piece.start > restart })

@@ -78,3 +78,11 @@ test "the divisions are in the gaps, and as soon as a search of every minute fin
     }
   }
 }
+
+test "a shorter run is pointed to the longest gap that's earlier" {
+  gaps = [slot("oak", 0, 30), slot("elm", 40, 65), slot("oak", 100, 200), slot("elm", 100, 150)]
+  expect longest_earlier_gap(gaps, 60, 5) == slot("oak", 5, 30)
+  expect longest_earlier_gap(gaps, 60, 6) == slot("elm", 40, 65)
+  expect longest_earlier_gap(gaps, 30, 5) is none
+  expect longest_earlier_gap(gaps, 101, 5) == slot("oak", 100, 200)
+}

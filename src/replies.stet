@@ -2,8 +2,9 @@
 import ./cluster { Cluster }
 import ./job { Job }
 import ./negotiation { Negotiation }
-import ./notation { hours_text, memory_text, time_text }
-import ./plan { Demand, Plan }
+import ./notation { duration_text, hours_text, memory_text, time_text }
+import ./offers { Opening }
+import ./plan { Demand, Plan, Slot }
 import ./refusal { Refusal }
 import ./state { BookingId }
 
@@ -13,6 +14,15 @@ pub fn offers(negotiation: Negotiation) -> Text {
   var lines = ""
   for i, plan in negotiation.offers {
     lines += plan_lines("OFFER {negotiation.first_number + i}", plan)
+  }
+
+  lines
+}
+
+pub fn openings(found: [Opening]) -> Text {
+  var lines = ""
+  for Opening { processors, gap } in found {
+    lines += "GAP processors={processors} length={duration_text(gap.length())} {slot_text(gap)}\n"
   }
 
   lines
@@ -37,14 +47,15 @@ pub fn bookings(owned: [(BookingId, Plan)]) -> Text {
 fn plan_lines(heading: Str, plan: Plan) -> Text {
   var lines = "{heading} finish={time_text(plan.finish())} {demand_text(plan.demand)}"
   lines += " processor-hours={hours_text(plan.processor_minutes())}\n"
-  for piece in plan.pieces {
-    lines += "  PIECE machine={piece.machine}"
-    lines += " start={time_text(piece.start)} end={time_text(piece.end)}\n"
-  }
+  for piece in plan.pieces { lines += "  PIECE {slot_text(piece)}\n" }
 
   lines
 }
 
 fn demand_text(demand: Demand) -> Text {
   "processors={demand.processors} memory={memory_text(demand.memory)}"
+}
+
+fn slot_text(slot: Slot) -> Text {
+  "machine={slot.machine} start={time_text(slot.start)} end={time_text(slot.end)}"
 }
