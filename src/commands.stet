@@ -8,7 +8,7 @@ import ./offers
 import ./protocol { Request }
 import ./refusal { Refusal }
 import ./replies
-import ./state { database }
+import ./state { BookingId, database }
 import ./units { clock_minute, Minute }
 
 // What the operator set when starting the server.
@@ -31,6 +31,10 @@ pub fn run(lab: Lab, caller: Str, edit negotiation: Negotiation, request: Reques
       "OK abandoned\n"
     }
     :bookings => replies.bookings(database.state().bookings_of(caller, clock_minute(Clock.now())))
+    :cancel(id) => {
+      database.change(rules.no_caller(), (state, _) => state.cancel(caller, BookingId(id)))
+      "OK canceled\n"
+    }
   }
 }
 
@@ -55,7 +59,9 @@ fn make_offers(lab: Lab, edit negotiation: Negotiation, job: Job) -> Text {
 fn accept(lab: Lab, caller: Str, edit negotiation: Negotiation, number: Int) -> Text {
   plan = negotiation.offer(number)
   id = database.change(rules.no_caller(), (state, tx) => {
-    state.book(lab.cluster, caller, plan, clock_minute(tx.now))
+    now = clock_minute(tx.now)
+    state.forget_ended(now)
+    state.book(lab.cluster, caller, plan, now)
   }) catch Refusal(refusal) {
     if refusal is not (:taken | :late) { fail refusal }
 

@@ -272,3 +272,35 @@ test "a run that's shortened to an earlier gap fits it, even after some thought"
     expect pieces(send("ann", "REFINE sizes=64:2h58m")) == ["oak start=01T09:02Z end=01T12:00Z"]
   })
 }
+
+test "only its owner can cancel a booking, which frees its room and moves nobody" {
+  with_server(() => {
+    for name in ["ann", "bob"] {
+      ask_for_oak(name)
+      expect last_line(send(name, "ACCEPT 1")).starts_with("OK booking=")
+    }
+
+    expect send("bob", "CANCEL 1").starts_with("ERR missing ")
+    expect send("ann", "CANCEL 1") == "OK canceled"
+    expect send("ann", "CANCEL 1").starts_with("ERR missing ")
+    expect pieces(send("bob", "BOOKINGS")) == ["oak start=01T10:00Z end=01T11:00Z"]
+    expect pieces(send("ann", all_of_oak)) == ["oak start=01T09:00Z end=01T10:00Z"]
+    expect last_line(send("ann", "ACCEPT 2")) == "OK booking=3"
+  })
+}
+
+test "a running job keeps its room, and is forgotten once it has ended" {
+  with_server(() => {
+    ask_for_oak("ann")
+    expect last_line(send("ann", "ACCEPT 1")) == "OK booking=1"
+    set_clock("2027-03-01T09:30:00Z")
+    ask_for_oak("bob")
+    expect pieces(send("bob", "ACCEPT 1")) == ["oak start=01T10:00Z end=01T11:00Z"]
+    expect last_line(send("ann", "BOOKINGS")) == "OK bookings=1"
+
+    set_clock("2027-03-01T10:00:00Z")
+    ask_for_oak("cy")
+    expect last_line(send("cy", "ACCEPT 1")) == "OK booking=3"
+    expect send("ann", "CANCEL 1").starts_with("ERR missing ")
+  })
+}

@@ -29,9 +29,19 @@ pub spec fn Demand.amount(self, resource: Resource) -> Int {
 pub data Plan { demand: Demand, pieces: List<Slot> }
   where pieces.size > 0 and every i in 1..pieces.size { pieces[i - 1].end <= pieces[i].start }
 
-pub fn Plan.start(self) -> Minute { @pieces[0].start }
+pub fn Plan.start(self) -> Minute {
+  claim every piece in @pieces { result <= piece.start }
+  claim any piece in @pieces { result == piece.start }
 
-pub fn Plan.finish(self) -> Minute { @pieces[@pieces.size - 1].end }
+  @pieces[0].start
+}
+
+pub fn Plan.finish(self) -> Minute {
+  claim every piece in @pieces { piece.end <= result }
+  claim any piece in @pieces { piece.end == result }
+
+  @pieces[@pieces.size - 1].end
+}
 
 pub fn Plan.has_ended(self, now: Minute) -> Bool { @finish() <= now }
 

@@ -4,7 +4,7 @@ import ./notation { parse_duration, parse_memory, parse_number, parse_time }
 import ./refusal { Refusal }
 import ./units { last_minute, Processors, RestartTime, RunningTime }
 
-pub type Request = job(Job) | refine(List<Term>) | accept(Int) | abandon | bookings
+pub type Request = job(Job) | refine(List<Term>) | accept(Int) | abandon | bookings | cancel(Int)
 
 // Returns the token, if this line is a LOGIN.
 pub fn parse_login(line: Str) -> Text? {
@@ -23,6 +23,7 @@ pub fn parse(line: Str) -> Request {
     ["accept", ..] => :accept(parse_only_number(words[1..]))
     ["abandon"] => :abandon
     ["bookings"] => :bookings
+    ["cancel", ..] => :cancel(parse_only_number(words[1..]))
     else => fail Refusal.unknown
   }
 }

@@ -104,3 +104,25 @@ pub fn State.book(edit self, cluster: Cluster, owner: Str, plan: Plan, now: Minu
   @bookings.insert((owner, id), plan)
   id
 }
+
+// The other bookings keep their times, even if they could now start sooner.
+pub fn State.cancel(edit self, owner: Str, id: BookingId) {
+  claim succeeds == ((old @bookings).row((owner, id)) is not none)
+  claim @bookings.row((owner, id)) is none and @bookings.differs_only_at(old @bookings, (owner, id))
+
+  if not @bookings.has((owner, id)) { fail Refusal.missing }
+  @bookings.remove((owner, id))
+}
+
+pub fn State.forget_ended(edit self, now: Minute) {
+  claim every key: Key {
+    @bookings.row(key) == (old @bookings).row(key)
+      or (@bookings.row(key) is none
+        and (old @bookings).row(key) is some(plan)
+        and every piece in plan.pieces { piece.end <= now })
+  }
+
+  for key in @bookings.all().keys() {
+    if @bookings.get(key) is some(plan) and plan.has_ended(now) { @bookings.remove(key) }
+  }
+}

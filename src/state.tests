@@ -68,3 +68,11 @@ test "one researcher's quota doesn't stop another, until the server is full" {
   state = with_full_quotas(10)
   expect state.book(lab, "ann", plan_on("oak", 1, 10, 20), 0) fails :full
 }
+
+test "bookings that have ended stop counting toward a quota" {
+  var state = with_full_quotas(1)
+  state.forget_ended(1)
+  expect state.book(lab, "user0", plan_on("oak", 1, 10, 20), 1) fails :quota
+  state.forget_ended(2)
+  expect state.book(lab, "user0", plan_on("oak", 1, 10, 20), 2) == BookingId(1_001)
+}
