@@ -13,6 +13,8 @@ import ./cluster { Cluster }
 import ./commands { Lab }
 import ./state { database }
 import ./talk
+import ./timeline
+import ./units { clock_minute }
 
 type Lapse = Duration where 1s <= it <= 24h, "must be from 1s to 24h"
 
@@ -22,6 +24,14 @@ data Options is cli.Cli {
   cluster: cli.File,    // the JSON file that lists the machines
   data: cli.File?,      // the folder that holds the bookings (data by default)
   lapse: Lapse = 2m,    // how long a caller may be silent before their offers lapse
+}
+
+// Starting on a cluster that has shrunk would break a promise without telling anyone.
+fn check_promises(cluster: Cluster) {
+  now = clock_minute(Clock.now())
+  if timeline.overbooked_machine(cluster, database.state().plans(), now) is some(name) {
+    fail config.exit_error(2, "machine {name} is missing, or too small for its bookings")
+  }
 }
 
 fn serve(address: net.Address, lab: Lab, tokens: config.Tokens) {
@@ -43,6 +53,7 @@ fn main() {
   lab = Lab { cluster: settings.json_file<Cluster>(options.cluster.path()), lapse: options.lapse }
   data: Path = options.data?.path() else "data"
   with saved_state.Store = database.open_in(data) {
+    check_promises(lab.cluster)
     database.upkeep().run(() => serve(options.listen, lab, tokens))
   }
 }

@@ -3,6 +3,7 @@ import tasks
 import time
 import server/scenarios {
   checkpoint, close, move_clock, power_loss, set_disk_fault, start, wait, send_sigterm, write_bytes,
+  write_file, run_command,
 }
 
 with scenarios
@@ -302,5 +303,24 @@ test "a running job keeps its room, and is forgotten once it has ended" {
     ask_for_oak("cy")
     expect last_line(send("cy", "ACCEPT 1")) == "OK booking=3"
     expect send("ann", "CANCEL 1").starts_with("ERR missing ")
+  })
+}
+
+test "the server won't start on a cluster that can't keep its promises" {
+  with_server(() => {
+    ask_for_oak("ann")
+    expect last_line(send("ann", "ACCEPT 1")) == "OK booking=1"
+    send_sigterm()
+
+    write_file("cluster.json", cluster_file([
+      each(oak.replace("64", "63"), oak.replace("oak", "yew")),
+    ]))
+    refused = run_command("--listen 127.0.0.1:8090 --cluster cluster.json")
+    expect refused.exit_code == 2 and refused.stderr.contains("too small for its bookings")
+
+    write_file("cluster.json", cluster_file([oak]))
+    start([])
+    log_in("ann-later")
+    expect last_line(send("ann-later", "BOOKINGS")) == "OK bookings=1"
   })
 }

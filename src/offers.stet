@@ -3,7 +3,7 @@ import ./cluster { Cluster }
 import ./job { Job, JobSize }
 import ./placement
 import ./plan { Plan, Slot }
-import ./timeline { Timeline }
+import ./timeline
 import ./units { Minute, Processors }
 
 // An earlier gap that one size of the job would fit, if the caller shortened its run.
@@ -29,7 +29,7 @@ pub fn quote(
 ) -> Quote {
   claim every offer in result.offers { job.is_done_by(offer) }
 
-  timelines = timelines_of(cluster, booked)
+  timelines = timeline.of_each_machine(cluster, booked)
   var candidates = List<Plan>(), openings = List<Opening>()
   for size in job.sizes {
     invariant every plan in candidates { job.is_done_by(plan) }
@@ -45,21 +45,6 @@ pub fn quote(
 
   candidates.sort_by(plan => (plan.finish(), plan.processor_minutes()))
   Quote { offers: unbeaten(candidates), openings }
-}
-
-// The smallest machines come first, so that a tie leaves the larger ones free.
-fn timelines_of(cluster: Cluster, booked: [Plan]) -> List<Timeline> {
-  // Each timeline is given just its own pieces, so that it doesn't search all the others.
-  var by_machine = Map<Text, List<Plan>>()
-  for plan in booked {
-    for piece in plan.pieces {
-      by_machine.get_or_insert(piece.machine, [])
-        .push(Plan { demand: plan.demand, pieces: [piece] })
-    }
-  }
-
-  smallest_first = cluster.machines.sorted_by(machine => (machine.processors, machine.memory_gb))
-  smallest_first.map(machine => Timeline(machine, by_machine.get(machine.name) else []))
 }
 
 fn plans_at(job: Job, size: JobSize, gaps: [Slot]) -> List<Plan> {

@@ -55,6 +55,21 @@ pub fn Timeline.new(machine: Machine, plans: [Plan]) -> Timeline {
   Timeline { machine, changes }
 }
 
+// The smallest machines come first, so that a tie leaves the larger ones free.
+pub fn of_each_machine(cluster: Cluster, booked: [Plan]) -> List<Timeline> {
+  // Each timeline is given just its own pieces, so that it doesn't search all the others.
+  var by_machine = Map<Text, List<Plan>>()
+  for plan in booked {
+    for piece in plan.pieces {
+      by_machine.get_or_insert(piece.machine, [])
+        .push(Plan { demand: plan.demand, pieces: [piece] })
+    }
+  }
+
+  smallest_first = cluster.machines.sorted_by(machine => (machine.processors, machine.memory_gb))
+  smallest_first.map(machine => Timeline(machine, by_machine.get(machine.name) else []))
+}
+
 fn add_changes(edit changes: List<Change>, machine: Str, plan: Plan) {
   claim every resource: Resource {
     every minute: Minute {
@@ -169,6 +184,33 @@ pub fn has_room_for(cluster: Cluster, booked: [Plan], plan: Plan) -> Bool {
   }
 
   true
+}
+
+// The name of a machine that's missing, or too small for what's booked on it from `now` on. That
+// happens only if the operator has changed the cluster.
+pub fn overbooked_machine(cluster: Cluster, booked: [Plan], now: Minute) -> Text? {
+  for plan in booked {
+    for piece in plan.pieces {
+      if piece.end > now and cluster.find(piece.machine) is none { return piece.machine }
+    }
+  }
+
+  timelines = of_each_machine(cluster, booked)
+  overfilled = try timelines.first_where(timeline => timeline.is_overfilled(now))
+  overfilled.machine.name
+}
+
+fn Timeline.is_overfilled(self, from: Minute) -> Bool {
+  var processors = 0, memory = 0, reached = from
+  for change in @changes {
+    is_over = processors > @machine.capacity(:processors) or memory > @machine.capacity(:memory)
+    if is_over and reached < change.at { return true }
+    reached = max(reached, change.at)
+    processors += change.processors
+    memory += change.memory
+  }
+
+  false
 }
 
 pub spec fn fits_beside(booked: [Plan], machine: Machine, piece: Slot, demand: Demand) -> Bool {

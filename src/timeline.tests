@@ -1,5 +1,5 @@
 import sim
-import ./samples { any_demand, any_plan, is_free, oak, plan_on }
+import ./samples { any_demand, any_plan, is_free, lab, oak, plan_on, spare }
 
 fn gaps_on_oak(plans: [Plan], demand: Demand) -> List<(Int, Int)> {
   Timeline(oak, plans).gaps(demand, 0, 100).map(gap => (gap.start, gap.end))
@@ -29,4 +29,18 @@ test "the gaps are all the free minutes, and no two of them touch" (count: u8) {
   }
 
   for i in 1..gaps.size { expect gaps[i - 1].end < gaps[i].start }
+}
+
+test "a missing machine matters until its last piece ends" {
+  expect overbooked_machine(lab, [plan_on("yew", 1, 0, 10)], 9) == "yew"
+  expect overbooked_machine(lab, [plan_on("yew", 1, 0, 10)], 10) is none
+}
+
+test "a machine is overfilled exactly when some minute to come is" (count: u8) {
+  (plans, now) = (List.filled_by(count % 16, _ => any_plan()), Sim.below(40))
+  is_over = any minute in now..80 {
+    spare(oak, plans, minute).0 < 0 or spare(oak, plans, minute).1 < 0
+  }
+
+  expect Timeline(oak, plans).is_overfilled(now) == is_over
 }
