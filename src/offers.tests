@@ -96,3 +96,22 @@ test "offers keep within the times that the caller gives" {
   expect quote(lab, [], job, 51).offers == [plan_on("oak", 8, 51, 61)]
   expect quote(lab, [], Job { ..job, deadline: 40, restart: 0 }, 0).offers.is_empty()
 }
+
+test "the largest job is placed among as many pieces as the server can hold" {
+  set_time_limit(120s)
+
+  // These leave oak free for ten minutes in every twenty.
+  booked = List.filled_by(10_000, i => Plan {
+    demand: plan.Demand { processors: 16, memory: 1 },
+    pieces: List.filled_by(16, j => {
+      start = (i * 16 + j) * 20
+      Slot { machine: "oak", start, end: start + 10 }
+    }),
+  })
+
+  one_machine = Cluster { machines: [cluster.Machine { ..samples.oak, processors: 16 }] }
+  sizes = List.filled_by(16, i => JobSize { processors: i + 1, running_time: 160 + i })
+  shown = quote(one_machine, booked, Job { memory: 1, sizes, restart: 0 }, 0).offers
+  expect shown.map(offer => (offer.pieces.size, offer.finish())).first() == (16, 320)
+  expect timeline.has_room_for(one_machine, booked, shown[0])
+}

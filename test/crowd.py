@@ -1,0 +1,143 @@
+#!/usr/bin/env python3
+"""Runs the built server: many callers compete for room, it's killed, and it gets the largest job.
+
+PROGRAM and PORT say what to run and where. The argument is how many bookings each caller makes, and
+1000 fills the server.
+"""
+import json
+import os
+import random
+import socket
+import subprocess
+import sys
+import time
+from concurrent.futures import ThreadPoolExecutor
+from datetime import datetime
+
+BOOKINGS_EACH = int(sys.argv[1]) if len(sys.argv) > 1 else 60
+PORT = int(os.environ["PORT"])
+TOKENS = {f"user{i}": os.urandom(16).hex() for i in range(10)}
+MACHINES = [{"name": f"node{i}", "processors": 16 << i % 3, "memory_gb": 128} for i in range(12)]
+
+
+def start_server():
+    server = subprocess.Popen(
+        [os.environ["PROGRAM"], "--listen", f"127.0.0.1:{PORT}", "--cluster", "cluster.json"],
+        env={**os.environ, "TOKENS": ",".join(f"{name}:{token}" for name, token in TOKENS.items())},
+        stdout=subprocess.PIPE,
+    )
+    assert server.stdout.readline().startswith(b"listening on "), "the server didn't start"
+    return server
+
+
+class Caller:
+    def __init__(self, name):
+        self.name = name
+        self.stream = socket.create_connection(("127.0.0.1", PORT), timeout=60).makefile("rw")
+        assert self.ask(f"LOGIN {TOKENS[name]}")[0] == f"OK hello {name}"
+
+    def ask(self, request):
+        """Returns the reply's last line, and its offers or bookings by number."""
+        print(request, file=self.stream, flush=True)
+        plans = {}
+        for line in self.stream:
+            kind, *words = line.split()
+            if kind in ("OK", "ERR"):
+                return line.strip(), plans
+            fields = dict(word.split("=") for word in words if "=" in word)
+            if kind in ("OFFER", "BOOKING"):
+                plan = plans[int(words[0])] = {**fields, "pieces": []}
+            elif kind == "PIECE":
+                plan["pieces"].append(fields)
+        raise AssertionError(f"no reply to {request}")
+
+
+def minute(text):
+    return int(datetime.strptime(text, "%Y-%m-%dT%H:%M%z").timestamp()) // 60
+
+
+def describe(memory_gb, sizes, restart):
+    listed = ",".join(f"{processors}:{minutes}m" for processors, minutes in sizes.items())
+    return f"JOB memory={memory_gb}G sizes={listed} restart={f'{restart}m' if restart else 'never'}"
+
+
+def check_offers(offers, sizes, restart):
+    assert offers
+    for offer in offers.values():
+        lengths = [minute(piece["end"]) - minute(piece["start"]) for piece in offer["pieces"]]
+        restarts = restart * len(lengths) if len(lengths) > 1 else 0
+        assert sum(lengths) == sizes[int(offer["processors"])] + restarts, offer
+        for other in offers.values():
+            is_cheaper = float(other["processor-hours"]) < float(offer["processor-hours"])
+            assert not (is_cheaper and other["finish"] < offer["finish"]), (offer, other)
+
+
+def book_jobs(caller):
+    """Books random jobs, and returns what the server promised."""
+    rng = random.Random(caller.name)
+    promised = {}
+    for _ in range(BOOKINGS_EACH):
+        work = rng.randint(100, 20_000)
+        sizes = {count: work // count + 20 for count in rng.sample(range(1, 65), 3)}
+        restart = rng.choice([None, 5])
+        _, offers = caller.ask(describe(rng.randint(1, 128), sizes, restart))
+        while True:
+            check_offers(offers, sizes, restart)
+            number = rng.choice(list(offers))
+            status, plans = caller.ask(f"ACCEPT {number}")
+            if status.startswith("OK "):
+                break
+            assert status.startswith("ERR taken "), status
+            offers = plans
+        assert list(plans.values()) == [offers[number]]
+        promised.update(plans)
+    return promised
+
+
+def check_not_overfilled(machine, plans):
+    changes = [
+        (piece[edge], sign, int(plan["processors"]), int(plan["memory"].removesuffix("G")))
+        for plan in plans
+        for piece in plan["pieces"]
+        if piece["machine"] == machine["name"]
+        for edge, sign in (("start", 1), ("end", -1))
+    ]
+    processors = memory_gb = 0
+    for at, sign, count, gigabytes in sorted(changes):
+        processors += sign * count
+        memory_gb += sign * gigabytes
+        assert processors <= machine["processors"] and memory_gb <= machine["memory_gb"], at
+
+
+def ask_for_largest_job(caller):
+    sizes = {count: 1_000_000 // count for count in range(4, 65, 4)}
+    started = time.monotonic()
+    _, offers = caller.ask(describe(16, sizes, 1))
+    print(f"the largest job got {len(offers)} offers in {time.monotonic() - started:.3f} s")
+    check_offers(offers, sizes, 1)
+
+
+def main():
+    with open("cluster.json", "w") as file:
+        json.dump({"machines": MACHINES}, file)
+
+    server = start_server()
+    try:
+        with ThreadPoolExecutor(len(TOKENS)) as pool:
+            promises = list(pool.map(book_jobs, [Caller(name) for name in TOKENS]))
+        for machine in MACHINES:
+            check_not_overfilled(machine, [plan for each in promises for plan in each.values()])
+
+        server.kill()
+        server.wait()
+        server = start_server()
+        assert [Caller(name).ask("BOOKINGS")[1] for name in TOKENS] == promises
+        ask_for_largest_job(Caller("user0"))
+
+        server.terminate()
+        assert server.wait(10) == 0, "the server didn't stop cleanly"
+    finally:
+        server.kill()
+
+
+main()
