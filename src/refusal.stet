@@ -1,10 +1,10 @@
 // Why a request was refused. The caller gets "ERR", the case's name and its advice.
 pub table Refusal | advice: Str {
-  unknown         | "that isn't a command"
+  unknown         | "the commands are JOB, REFINE, ACCEPT, ABANDON, BOOKINGS, CANCEL and QUIT"
   long            | "that line is too long"
   login           | "begin with LOGIN and your token"
   incomplete      | "a job needs memory= and sizes="
-  terms           | "give each term once, as name=value"
+  terms           | "the terms are memory=, sizes=, restart=, pieces=, after= and by=, each given once"
   memory          | "write memory like 500M or 64G, up to 1024T"
   sizes           | "list up to 16 different processor counts with their running times, like 16:20h,64:5h30m"
   restart         | "write the restart time like 10m or 0m, or never if the job can't pause"
