@@ -14,3 +14,16 @@
 4. Every offer gives my job its whole running time. It's divided only if it can pause, and then each piece has my restart time too.
 5. When I accept, I get exactly the offer that I was shown, or nothing. An offer that has lapsed, or that I've abandoned, refined or already accepted, books nothing.
 6. Nobody else can cancel my booking.
+
+## Other rules
+- Time goes in whole minutes, and replies give it in UTC. A booking may start in the minute that another ends.
+- The earliest start offered is one lapse period away, rounded up to a minute, so that it's still ahead when the caller answers.
+- Any line ends a silence, but doesn't move an offer's start. After a lapse the job is remembered, and REFINE gets new offers. After 15 more minutes of silence the connection is closed.
+- Offers belong to their connection, and end with it. Their numbers are never reused there. A mistyped request leaves them open.
+- Each size is offered whole at its earliest start, and in each number of pieces that finishes sooner than fewer would. Offers that tie on finish or on processor hours are all shown. Restart time counts toward processor hours.
+- If several machines could start a whole run at the same time, it gets the one with the fewest processors, and then the least memory.
+- A GAP starts at least two lapse periods away, so that it hasn't shrunk by the time the caller asks for it.
+- Canceling a booking moves no other. A booking that's running can be canceled too.
+- A researcher may have 1,000 bookings that haven't ended, and the server 10,000. Those that have ended, by the server's clock, aren't listed, and are removed when the next is made.
+- The cluster file is read at startup. If it lacks room for a piece that hasn't ended, the server exits with code 2.
+- A first line that isn't a good LOGIN closes the connection, as does a line of over 4,096 bytes.

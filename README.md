@@ -1,2 +1,83 @@
 # Bargaining for Cluster Time
-A TCP server that answers a request for cluster time with counteroffers.
+A TCP server that answers a request for cluster time with counteroffers. You say how much memory a job needs, how long it takes at several sizes and whether it can pause. It shows what would finish when, and saves the offer that you accept as a promise. It keeps the calendar, and doesn't launch jobs.
+
+## Running it
+List the machines in cluster.json, and give each researcher a token, as `name:token,name:token`.
+
+    stet build
+    export TOKENS="ann:$(openssl rand -hex 16)"; echo "$TOKENS"
+    tmp/main --listen 127.0.0.1:7000 --cluster cluster.json
+
+`--data DIR` is where bookings are saved (data by default), and `--lapse TIME` is how long a silence ends a caller's offers (2m). Tokens travel unencrypted, so use a trusted network or an SSH tunnel.
+
+## A dialogue
+Connect with any line-based client, such as `nc 127.0.0.1 7000`. The lines marked `>` are yours. Here it's just before 09:00. All of oak is booked for three days from noon, and all of elm from 18:00 to 20:00. This job would wait days for 64 processors, but if it takes 16 and can pause, it starts now.
+
+    > LOGIN your-token
+    OK hello ann
+    > JOB memory=100G sizes=64:4h,16:17h
+    OFFER 3 finish=2027-03-02T13:00Z processors=16 memory=100G processor-hours=272.00
+      PIECE machine=elm start=2027-03-01T20:00Z end=2027-03-02T13:00Z
+    OFFER 4 finish=2027-03-04T16:00Z processors=64 memory=100G processor-hours=256.00
+      PIECE machine=oak start=2027-03-04T12:00Z end=2027-03-04T16:00Z
+    GAP processors=64 length=2h58m machine=oak start=2027-03-01T09:02Z end=2027-03-01T12:00Z
+    GAP processors=16 length=8h58m machine=elm start=2027-03-01T09:02Z end=2027-03-01T18:00Z
+    OK offers=2
+    > REFINE restart=10m
+    OFFER 5 finish=2027-03-02T04:20Z processors=16 memory=100G processor-hours=277.33
+      PIECE machine=elm start=2027-03-01T09:00Z end=2027-03-01T18:00Z
+      PIECE machine=elm start=2027-03-01T20:00Z end=2027-03-02T04:20Z
+    OFFER 6 finish=2027-03-02T13:00Z processors=16 memory=100G processor-hours=272.00
+      PIECE machine=elm start=2027-03-01T20:00Z end=2027-03-02T13:00Z
+    OFFER 7 finish=2027-03-04T16:00Z processors=64 memory=100G processor-hours=256.00
+      PIECE machine=oak start=2027-03-04T12:00Z end=2027-03-04T16:00Z
+    GAP processors=64 length=2h58m machine=oak start=2027-03-01T09:02Z end=2027-03-01T12:00Z
+    GAP processors=16 length=8h58m machine=elm start=2027-03-01T09:02Z end=2027-03-01T18:00Z
+    OK offers=3
+    > ACCEPT 5
+    BOOKING 3 finish=2027-03-02T04:20Z processors=16 memory=100G processor-hours=277.33
+      PIECE machine=elm start=2027-03-01T09:00Z end=2027-03-01T18:00Z
+      PIECE machine=elm start=2027-03-01T20:00Z end=2027-03-02T04:20Z
+    OK booking=3
+
+## The protocol
+A request is one line, in either case. A reply ends with a line that begins `OK`, or `ERR` and a word for the reason (src/refusal.stet lists them).
+
+| Request | What it does |
+|-|-|
+| `LOGIN token` | Has to come first. |
+| `JOB terms` | Describes a job, and gets offers, soonest finish first. |
+| `REFINE terms` | Changes just those terms, if any, and gets new offers in place of the old. |
+| `ACCEPT n` | Books offer n. If its room has gone (`ERR taken`) or its start has passed (`ERR late`), the reply has new offers instead. |
+| `ABANDON` | Drops the job and its offers. |
+| `BOOKINGS`, `CANCEL n` | Lists your bookings, or gives one up. |
+| `QUIT` | Closes the connection. |
+
+| Term | Meaning |
+|-|-|
+| `memory=64G` | The whole job's memory, in M, G or T. Required. |
+| `sizes=16:1d4h,64:7h30m` | Up to 16 processor counts, each with its running time. Required. |
+| `restart=10m` | The job can pause, and each piece takes this long to get going. The default is `never`. |
+| `pieces=3` | The most pieces to divide it into, up to the default of 16. |
+| `after=2027-03-01T12:00Z`, `by=2027-03-02T09:00+01:00` | The earliest start and the latest finish. The default is `any`. |
+
+A `GAP` line isn't an offer. It's the longest earlier gap for that size, which you can ask for by refining the running time to its length. A `TOO-BIG` line names a size that no machine could ever hold.
+
+After `ERR down`, or no reply, an ACCEPT or a CANCEL may or may not have been saved. Connect again and check BOOKINGS.
+
+## What's proved
+These are about the functions that make offers and change bookings, and assume that the store's tables work as documented.
+- Booking a job changes no other booking, and takes no machine over its processors or memory in any minute. It books only the future, and only listed machines.
+- Canceling removes only the named owner's one booking, and tidying up removes only bookings that have ended.
+- Among a job's offers, none finishes sooner than another while using fewer processor hours.
+- Every offer has the job's memory, and the processors and whole running time of one of its sizes. It's divided only if the job can pause, into no more pieces than allowed, with the restart time added for each.
+- An offer's number gives that offer. Once its round is replaced, ended or found to have lapsed, the number gives nothing.
+
+Checked at run time: no saved change alters an existing booking, a job's pieces never overlap, and at startup the bookings still fit the cluster.
+
+The rest is only tested. That includes that offers fit the free room, keep to `after` and `by`, and finish as soon as they could, and that an offer which fits is accepted. It also includes GAP lines, quotas, sign-in, timing a silence, the text of requests and replies, that each command calls the right function, callers who race, and that promises survive crashes and disk faults.
+
+## The code
+- **talk**, **protocol**, **replies** and **notation** handle a connection's text. **commands** carries out each request, and **negotiation** keeps a caller's open offers.
+- **timeline** finds each machine's gaps, **placement** and **routes** fit a run into them, and **offers** chooses what to show.
+- **state** holds the saved bookings, and checks each new one for itself.
