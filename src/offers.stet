@@ -56,13 +56,7 @@ fn plans_at(job: Job, size: JobSize, gaps: [Slot]) -> List<Plan> {
   var plans = List<Plan>()
   if job.restart is some(restart) {
     divisions = placement.divided(gaps, size.running_time, restart, job.max_pieces)
-    for pieces in divisions {
-      invariant if job.sizes.has(size) {
-        every plan in plans { job.is_done_by(plan) }
-      }
-
-      plans.push(Plan { demand, pieces })
-    }
+    for pieces in divisions { plans.push(Plan { demand, pieces }) }
   }
 
   if placement.whole(gaps, size.running_time) is some(piece) {

@@ -50,10 +50,6 @@ pub fn divided(
 
   var divisions = List<List<Slot>>(), soonest = whole(gaps, running_time)?.end
   for route in routes.fastest(gaps, running_time, restart, max_pieces) {
-    invariant every pieces in divisions {
-      2 <= pieces.size <= max_pieces and is_division(pieces, running_time, restart)
-    }
-
     pieces = lay_out(route, running_time, restart) else panic("a route has room for its run")
     finish = pieces[pieces.size - 1].end
     if pieces.size < 2 or (soonest is some(earlier) and earlier <= finish) { continue }

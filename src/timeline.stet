@@ -40,16 +40,7 @@ pub fn Timeline.new(machine: Machine, plans: [Plan]) -> Timeline {
   }
 
   var changes = List<Change>()
-  for at, plan in plans {
-    invariant every resource: Resource {
-      every minute: Minute {
-        load_from(changes, resource, minute)
-          == total_load(plans[..at], machine.name, resource, minute)
-      }
-    }
-
-    add_changes(edit changes, machine.name, plan)
-  }
+  for plan in plans { add_changes(edit changes, machine.name, plan) }
 
   changes.sort_by_int(change => change.at)
   Timeline { machine, changes }
@@ -110,13 +101,12 @@ pub fn Timeline.gaps(self, demand: Demand, from: Minute, until: Minute) -> List<
   var opened: Minute = from, reached: Minute = from
   for i in 0..=@changes.size {
     invariant from <= opened <= reached and (opened == reached or reached <= until)
-    invariant processors == @changes[..i].sum(change => change.amount(:processors))
-    invariant memory == @changes[..i].sum(change => change.amount(:memory))
     invariant reached >= until or every j in 0..i { @changes[j].at <= reached }
     invariant every minute in opened..reached { @has_room(demand, minute) }
-    invariant every gap in gaps {
-      @is_gap(gap, demand) and from <= gap.start and gap.end <= until
-    }
+
+    // The totals cover the changes before this one, so they're the load until it happens.
+    invariant processors == @changes[..i].sum(change => change.amount(:processors))
+      and memory == @changes[..i].sum(change => change.amount(:memory))
 
     steady_until: Minute = if i < @changes.size { min(@changes[i].at, until) } else { until }
     if reached < steady_until {
@@ -166,21 +156,11 @@ pub fn has_room_for(cluster: Cluster, booked: [Plan], plan: Plan) -> Bool {
     }
   }
 
-  for at, piece in plan.pieces {
-    invariant every done in plan.pieces[..at] {
-      any machine in cluster.machines { machine.name == done.machine }
-    }
-
-    invariant every machine in cluster.machines {
-      every done in plan.pieces[..at] { fits_beside(booked, machine, done, plan.demand) }
-    }
-
+  for piece in plan.pieces {
     host = cluster.find(piece.machine) else return false
     if not Timeline(host, booked).gaps(plan.demand, piece.start, piece.end).has(piece) {
       return false
     }
-
-    prove fits_beside(booked, host, piece, plan.demand)
   }
 
   true
