@@ -31,13 +31,17 @@ pub spec fn Timeline.has_room(self, demand: Demand, minute: Int) -> Bool {
     and @load(:memory, minute) + demand.memory <= @machine.capacity(:memory)
 }
 
-pub fn Timeline.new(machine: Machine, plans: [Plan]) -> Timeline {
-  claim result.machine == machine
-  claim every resource: Resource {
+// Whether its load is always what these plans put on its machine.
+pub spec fn Timeline.follows(self, plans: [Plan]) -> Bool {
+  every resource: Resource {
     every minute: Minute {
-      result.load(resource, minute) == total_load(plans, machine.name, resource, minute)
+      @load(resource, minute) == total_load(plans, @machine.name, resource, minute)
     }
   }
+}
+
+pub fn Timeline.new(machine: Machine, plans: [Plan]) -> Timeline {
+  claim result.machine == machine and result.follows(plans)
 
   var changes = List<Change>()
   for plan in plans { add_changes(edit changes, machine.name, plan) }
@@ -48,17 +52,73 @@ pub fn Timeline.new(machine: Machine, plans: [Plan]) -> Timeline {
 
 // The smallest machines come first, so that a tie leaves the larger ones free.
 pub fn of_each_machine(cluster: Cluster, booked: [Plan]) -> List<Timeline> {
+  // Each machine has a timeline, whose load is all that's booked on it.
+  claim every machine in cluster.machines {
+    any timeline in result { timeline.machine == machine }
+  }
+
+  claim every timeline in result {
+    cluster.machines.has(timeline.machine) and timeline.follows(booked)
+  }
+
   // Each timeline is given just its own pieces, so that it doesn't search all the others.
   var by_machine = Map<Text, List<Plan>>()
-  for plan in booked {
-    for piece in plan.pieces {
-      by_machine.get_or_insert(piece.machine, [])
-        .push(Plan { demand: plan.demand, pieces: [piece] })
+  for at, plan in booked {
+    invariant every machine: Text {
+      every resource: Resource {
+        every minute: Minute {
+          filed_load(by_machine, machine, resource, minute)
+            == total_load(booked[..at], machine, resource, minute)
+        }
+      }
     }
+
+    file_pieces(edit by_machine, plan)
   }
 
   smallest_first = cluster.machines.sorted_by(machine => (machine.processors, machine.memory_gb))
   smallest_first.map(machine => Timeline(machine, by_machine.get(machine.name) else []))
+}
+
+// Files each piece under its machine, as a plan of its own.
+fn file_pieces(edit by_machine: Map<Text, List<Plan>>, plan: Plan) {
+  claim every machine: Text {
+    every resource: Resource {
+      every minute: Minute {
+        filed_load(by_machine, machine, resource, minute)
+          == filed_load(old by_machine, machine, resource, minute)
+            + plan.load(machine, resource, minute)
+      }
+    }
+  }
+
+  for at, piece in plan.pieces {
+    invariant every machine: Text {
+      every resource: Resource {
+        every minute: Minute {
+          filed_load(by_machine, machine, resource, minute)
+            == filed_load(old by_machine, machine, resource, minute)
+              + plan.pieces[..at].sum(done => if done.covers(machine, minute) {
+                plan.demand.amount(resource)
+              } else {
+                0
+              })
+        }
+      }
+    }
+
+    by_machine.get_or_insert(piece.machine, []).push(Plan { demand: plan.demand, pieces: [piece] })
+  }
+}
+
+spec fn filed_load(
+  by_machine: Map<Text, List<Plan>>,
+  machine: Str,
+  resource: Resource,
+  minute: Int,
+) -> Int {
+  plans = by_machine.get(machine) else return 0
+  total_load(plans, machine, resource, minute)
 }
 
 fn add_changes(edit changes: List<Change>, machine: Str, plan: Plan) {

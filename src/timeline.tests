@@ -44,3 +44,7 @@ test "a machine is overfilled exactly when some minute to come is" (count: u8) {
 
   expect Timeline(oak, plans).is_overfilled(now) == is_over
 }
+
+test "machines come in order of their processors, and then of their memory" {
+  expect of_each_machine(lab, []).map(timeline => timeline.machine.name) == ["ash", "elm", "oak"]
+}
