@@ -14,6 +14,10 @@ pub spec fn Slot.contains(self, other: Slot) -> Bool {
   @machine == other.machine and @start <= other.start and other.end <= @end
 }
 
+pub spec fn Slot.is_within(self, gaps: [Slot]) -> Bool {
+  any gap in gaps { gap.contains(self) }
+}
+
 pub type Resource = processors | memory
 
 // What a job occupies while it runs.

@@ -55,6 +55,20 @@ pub spec fn State.load(self, machine: Str, resource: Resource, minute: Int) -> I
   @bookings.entries().sum(((_, plan)) => plan.load(machine, resource, minute))
 }
 
+// Whether each piece is on one of the cluster's machines, and wouldn't overfill it.
+pub spec fn State.has_room_for(self, cluster: Cluster, plan: Plan) -> Bool {
+  every piece in plan.pieces {
+    any machine in cluster.machines {
+      machine.name == piece.machine and every resource: Resource {
+        every minute in piece.start..piece.end {
+          @load(machine.name, resource, minute) + plan.demand.amount(resource)
+            <= machine.capacity(resource)
+        }
+      }
+    }
+  }
+}
+
 pub fn State.book(edit self, cluster: Cluster, owner: Str, plan: Plan, now: Minute) -> BookingId {
   // Nothing that was promised is moved or removed.
   claim every key: Key {
@@ -82,6 +96,19 @@ pub fn State.book(edit self, cluster: Cluster, owner: Str, plan: Plan, now: Minu
   }
 
   claim if fails { identical(self, old self) }
+
+  // It's refused only for a reason that's true, so a plan that fits is booked.
+  claim if plan.start() <= now {
+    fails :late
+  } else if (old @bookings).count_in(:under(owner)) >= 1_000 {
+    fails :quota
+  } else if (old @bookings).count_in(:all) >= 10_000 {
+    fails :full
+  } else if (old self).has_room_for(cluster, plan) {
+    succeeds
+  } else {
+    fails :taken
+  }
 
   if plan.start() <= now { fail Refusal.late }
   if @bookings.count_under(owner) >= max_bookings_each { fail Refusal.quota }

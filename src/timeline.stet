@@ -155,6 +155,11 @@ pub fn Timeline.gaps(self, demand: Demand, from: Minute, until: Minute) -> List<
     @is_gap(gap, demand) and from <= gap.start and gap.end <= until
   }
 
+  // No room is missed, or split between two gaps.
+  claim every slot: Slot {
+    if @is_gap(slot, demand) and from <= slot.start and slot.end <= until { slot.is_within(result) }
+  }
+
   var gaps = List<Slot>(), processors = 0, memory = 0
 
   // The sweep has reached `reached`, and there has been room since `opened`.
@@ -163,6 +168,9 @@ pub fn Timeline.gaps(self, demand: Demand, from: Minute, until: Minute) -> List<
     invariant from <= opened <= reached and (opened == reached or reached <= until)
     invariant reached >= until or every j in 0..i { @changes[j].at <= reached }
     invariant every minute in opened..reached { @has_room(demand, minute) }
+    invariant every slot: Slot {
+      if @is_gap(slot, demand) and from <= slot.start < opened { slot.is_within(gaps) }
+    }
 
     // The totals cover the changes before this one, so they're the load until it happens.
     invariant processors == @changes[..i].sum(change => change.amount(:processors))
@@ -179,6 +187,12 @@ pub fn Timeline.gaps(self, demand: Demand, from: Minute, until: Minute) -> List<
 
       if processors + demand.processors > @machine.capacity(:processors)
           or memory + demand.memory > @machine.capacity(:memory) {
+        prove every slot: Slot {
+          if @is_gap(slot, demand) { slot.end <= reached or steady_until <= slot.start }
+        } by {
+          prove if slot.start < steady_until { not @has_room(demand, max(slot.start, reached)) }
+        }
+
         if opened < reached {
           gaps.push(Slot { machine: @machine.name, start: opened, end: reached })
         }
@@ -204,17 +218,7 @@ pub fn Timeline.gaps(self, demand: Demand, from: Minute, until: Minute) -> List<
 
 // Whether the cluster has room for this plan beside those that are booked.
 pub fn has_room_for(cluster: Cluster, booked: [Plan], plan: Plan) -> Bool {
-  claim if result {
-    every piece in plan.pieces {
-      any machine in cluster.machines { machine.name == piece.machine }
-    }
-  }
-
-  claim if result {
-    every machine in cluster.machines {
-      every piece in plan.pieces { fits_beside(booked, machine, piece, plan.demand) }
-    }
-  }
+  claim result == fits(cluster, booked, plan)
 
   for piece in plan.pieces {
     host = cluster.find(piece.machine) else return false
@@ -251,6 +255,17 @@ fn Timeline.is_overfilled(self, from: Minute) -> Bool {
   }
 
   false
+}
+
+// Whether each piece is on one of the cluster's machines, which has room for it throughout.
+pub spec fn fits(cluster: Cluster, booked: [Plan], plan: Plan) -> Bool {
+  every piece in plan.pieces { is_free_slot(cluster, booked, piece, plan.demand) }
+}
+
+pub spec fn is_free_slot(cluster: Cluster, booked: [Plan], slot: Slot, demand: Demand) -> Bool {
+  any machine in cluster.machines {
+    machine.name == slot.machine and fits_beside(booked, machine, slot, demand)
+  }
 }
 
 pub spec fn fits_beside(booked: [Plan], machine: Machine, piece: Slot, demand: Demand) -> Bool {
