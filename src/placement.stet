@@ -6,7 +6,7 @@ import ./units { Minute, RestartTime, RunningTime }
 // The earliest place for a run in one piece. In a tie, the gap that's listed first wins.
 pub fn whole(gaps: [Slot], running_time: RunningTime) -> Slot? {
   claim if result is some(piece) {
-    piece.end - piece.start == running_time and any gap in gaps { gap.contains(piece) }
+    piece.end - piece.start == running_time and piece.is_within(gaps)
   }
 
   claim every gap in gaps {
@@ -20,6 +20,8 @@ pub fn whole(gaps: [Slot], running_time: RunningTime) -> Slot? {
 
 // The longest gap that opens before the whole run could start, counting only the time from `from`.
 pub fn longest_earlier_gap(gaps: [Slot], running_time: RunningTime, from: Int) -> Slot? {
+  claim if result is some(found) { found.is_within(gaps) and found.start >= from }
+
   whole_start = whole(gaps, running_time)?.start
   earlier = gaps.filter_map(gap => {
     start = max(gap.start, from)
@@ -36,6 +38,12 @@ pub spec fn is_division(pieces: [Slot], running_time: Int, restart: Int) -> Bool
     and pieces.sum(piece => piece.end - piece.start) == running_time + pieces.size * restart
 }
 
+// Whether each piece lies within a gap, and ends by the time that the next starts.
+pub spec fn are_placed_in(pieces: [Slot], gaps: [Slot]) -> Bool {
+  (every piece in pieces { piece.is_within(gaps) })
+    and every i in 1..pieces.size { pieces[i - 1].end <= pieces[i].start }
+}
+
 // The soonest way to finish in two pieces, in three, and so on up to `max_pieces`. A way is left
 // out unless it finishes sooner than those with fewer pieces, including the whole run.
 pub fn divided(
@@ -47,6 +55,8 @@ pub fn divided(
   claim every pieces in result {
     2 <= pieces.size <= max_pieces and is_division(pieces, running_time, restart)
   }
+
+  claim every pieces in result { are_placed_in(pieces, gaps) }
 
   var divisions = List<List<Slot>>(), soonest = whole(gaps, running_time)?.end
   for route in routes.fastest(gaps, running_time, restart, max_pieces) {
@@ -66,9 +76,12 @@ fn lay_out(route: [Slot], running_time: RunningTime, restart: RestartTime) -> Li
     1 <= pieces.size <= route.size and is_division(pieces, running_time, restart)
   }
 
+  claim if result is some(pieces) { are_placed_in(pieces, route) }
+
   var pieces = List<Slot>(), left: Int = running_time, paused_at: Minute = 0
   for at, gap in route {
     invariant left > 0 and pieces.size <= at and is_division(pieces, running_time - left, restart)
+    invariant are_placed_in(pieces, route) and every piece in pieces { piece.end <= paused_at }
 
     start = max(gap.start, paused_at)
     work = min(left, gap.end - start - restart)

@@ -17,12 +17,13 @@ pub fn fastest(
   restart: RestartTime,
   max_pieces: Size,
 ) -> List<List<Slot>> {
-  claim every route in result { route.size <= max_pieces }
+  claim every route in result { route.size <= max_pieces and are_among(route, gaps) }
 
   usable = outermost(gaps.filter(gap => gap.length() > restart))
   var found = List<List<Slot>>(), rounds = List<List<Progress>>()
   for done in 0..max_pieces {
-    invariant rounds.size == done and every route in found { route.size <= done }
+    invariant rounds.size == done
+      and every route in found { route.size <= done and are_among(route, usable) }
 
     var round = List.filled(usable.size, Progress {})
     if rounds.last() is some(previous) {
@@ -41,8 +42,14 @@ pub fn fastest(
   found
 }
 
+spec fn are_among(chosen: [Slot], gaps: [Slot]) -> Bool {
+  every gap in chosen { gaps.has(gap) }
+}
+
 // Drops each gap whose time lies within another's. The rest are in order of both start and end.
 fn outermost(take gaps: List<Slot>) -> List<Slot> {
+  claim are_among(result, old gaps)
+
   gaps.sort_by(gap => (gap.start, -gap.end))
   var kept = List<Slot>()
   for gap in take gaps {
@@ -82,7 +89,7 @@ fn first_to_finish(gaps: [Slot], round: [Progress], needed: Int) -> Size? {
 }
 
 fn route_to(final_gap: Size, gaps: [Slot], rounds: [List<Progress>]) -> List<Slot> {
-  claim result.size <= rounds.size
+  claim result.size <= rounds.size and are_among(result, gaps)
 
   var route = List<Slot>(), at = final_gap
   for round in reverse rounds {
