@@ -57,6 +57,11 @@ pub fn Job.demand_at(self, size: JobSize) -> Demand {
   Demand { processors: size.processors, memory: @memory }
 }
 
+// Whether the slot keeps to the caller's times, and doesn't start before `from`.
+pub spec fn Job.allows(self, slot: Slot, from: Int) -> Bool {
+  from <= slot.start and @after <= slot.start and slot.end <= @deadline
+}
+
 // Whether the plan does the whole job, at one of its sizes.
 pub spec fn Job.is_done_by(self, plan: Plan) -> Bool {
   plan.demand.memory == @memory and any size in @sizes {

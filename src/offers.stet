@@ -2,8 +2,8 @@
 import ./cluster { Cluster }
 import ./job { Job, JobSize }
 import ./placement
-import ./plan { Plan, Slot }
-import ./timeline
+import ./plan { Demand, Plan, Slot }
+import ./timeline { Timeline }
 import ./units { Minute, Processors }
 
 // An earlier gap that one size of the job would fit, if the caller shortened its run.
@@ -29,13 +29,36 @@ pub fn quote(
 ) -> Quote {
   claim every offer in result.offers { job.is_done_by(offer) }
 
+  // Every offer and every opening is in room that's free, at times that the caller can use.
+  claim every offer in result.offers {
+    every piece in offer.pieces {
+      is_usable(cluster, booked, job, from, offer.demand.processors, piece)
+    }
+  }
+
+  claim every opening in result.openings {
+    is_usable(cluster, booked, job, from + thinking_minutes, opening.processors, opening.gap)
+  }
+
   timelines = timeline.of_each_machine(cluster, booked)
   var candidates = List<Plan>(), openings = List<Opening>()
   for size in job.sizes {
     invariant every plan in candidates { job.is_done_by(plan) }
+    invariant every plan in candidates {
+      every piece in plan.pieces {
+        is_usable(cluster, booked, job, from, plan.demand.processors, piece)
+      }
+    }
 
-    gaps =
-      timelines.flat_map(each => each.gaps(job.demand_at(size), max(from, job.after), job.deadline))
+    invariant every opening in openings {
+      is_usable(cluster, booked, job, from + thinking_minutes, opening.processors, opening.gap)
+    }
+
+    gaps = gaps_at(job, size, timelines, from)
+    prove every slot: Slot {
+      slot.is_within(gaps) == is_usable(cluster, booked, job, from, size.processors, slot)
+    }
+
     candidates.append(plans_at(job, size, gaps))
     if placement.longest_earlier_gap(gaps, size.running_time, from + thinking_minutes)
         is some(gap) {
@@ -47,9 +70,36 @@ pub fn quote(
   Quote { offers: unbeaten(candidates), openings }
 }
 
+// Whether the job could run in this slot, on this many processors.
+spec fn is_usable(
+  cluster: Cluster,
+  booked: [Plan],
+  job: Job,
+  from: Int,
+  processors: Processors,
+  slot: Slot,
+) -> Bool {
+  job.allows(slot, from)
+    and timeline.is_free_slot(cluster, booked, slot, Demand { processors, memory: job.memory })
+}
+
+fn gaps_at(job: Job, size: JobSize, timelines: [Timeline], from: Minute) -> List<Slot> {
+  claim every slot: Slot {
+    slot.is_within(result)
+      == (job.allows(slot, from)
+        and any each in timelines { each.is_gap(slot, job.demand_at(size)) })
+  }
+
+  timelines.flat_map(each => each.gaps(job.demand_at(size), max(from, job.after), job.deadline))
+}
+
 fn plans_at(job: Job, size: JobSize, gaps: [Slot]) -> List<Plan> {
   claim if job.sizes.has(size) {
     every plan in result { job.is_done_by(plan) }
+  }
+
+  claim every plan in result {
+    plan.demand == job.demand_at(size) and placement.are_placed_in(plan.pieces, gaps)
   }
 
   demand = job.demand_at(size)
