@@ -40,9 +40,18 @@ pub fn quote(
     is_usable(cluster, booked, job, from + thinking_minutes, opening.processors, opening.gap)
   }
 
+  // Wherever a size could run whole, there's an offer that's no later and no dearer.
+  claim every size in job.sizes {
+    matches_whole_runs(size, cluster, booked, job, from, result.offers)
+  }
+
   timelines = timeline.of_each_machine(cluster, booked)
   var candidates = List<Plan>(), openings = List<Opening>()
-  for size in job.sizes {
+  for at, size in job.sizes {
+    invariant every done in job.sizes[..at] {
+      matches_whole_runs(done, cluster, booked, job, from, candidates)
+    }
+
     invariant every plan in candidates { job.is_done_by(plan) }
     invariant every plan in candidates {
       every piece in plan.pieces {
@@ -83,6 +92,29 @@ spec fn is_usable(
     and timeline.is_free_slot(cluster, booked, slot, Demand { processors, memory: job.memory })
 }
 
+// Whether each way to run this size in one piece is matched or bettered by one of the plans.
+spec fn matches_whole_runs(
+  size: JobSize,
+  cluster: Cluster,
+  booked: [Plan],
+  job: Job,
+  from: Int,
+  plans: [Plan],
+) -> Bool {
+  every slot: Slot {
+    if slot.end - slot.start == size.running_time
+        and is_usable(cluster, booked, job, from, size.processors, slot) {
+      has_as_good(plans, slot.end, size.processors * size.running_time)
+    }
+  }
+}
+
+spec fn has_as_good(plans: [Plan], finish: Int, processor_minutes: Int) -> Bool {
+  any plan in plans {
+    plan.finish() <= finish and plan.processor_minutes() <= processor_minutes
+  }
+}
+
 fn gaps_at(job: Job, size: JobSize, timelines: [Timeline], from: Minute) -> List<Slot> {
   claim every slot: Slot {
     slot.is_within(result)
@@ -102,6 +134,12 @@ fn plans_at(job: Job, size: JobSize, gaps: [Slot]) -> List<Plan> {
     plan.demand == job.demand_at(size) and placement.are_placed_in(plan.pieces, gaps)
   }
 
+  claim every gap in gaps {
+    if gap.end - gap.start >= size.running_time {
+      has_as_good(result, gap.start + size.running_time, size.processors * size.running_time)
+    }
+  }
+
   demand = job.demand_at(size)
   var plans = List<Plan>()
   if job.restart is some(restart) {
@@ -117,7 +155,33 @@ fn plans_at(job: Job, size: JobSize, gaps: [Slot]) -> List<Plan> {
 }
 
 fn unbeaten(plans: [Plan]) -> List<Plan> {
-  plans.filter(plan => not plans.any(other => beats(other, plan)))
+  claim every plan in result {
+    plans.has(plan) and every other in plans { not beats(other, plan) }
+  }
+
+  claim every plan in plans { has_as_good(result, plan.finish(), plan.processor_minutes()) }
+
+  kept = plans.filter(plan => not plans.any(other => beats(other, plan)))
+  prove every plan in plans { has_as_good(kept, plan.finish(), plan.processor_minutes()) } by {
+    winner_is_kept(plans, kept, plan)
+  }
+
+  kept
+}
+
+// Each plan in a chain of those that beat one another finishes sooner, so the chain has an end.
+proof fn winner_is_kept(plans: [Plan], kept: [Plan], plan: Plan) {
+  require plans.has(plan)
+  require every each in plans {
+    kept.has(each) or any other in plans { beats(other, each) }
+  }
+
+  claim has_as_good(kept, plan.finish(), plan.processor_minutes())
+  decreases plan.finish()
+
+  if plans.first_where(other => beats(other, plan)) is some(better) {
+    winner_is_kept(plans, kept, better)
+  }
 }
 
 fn beats(plan: Plan, other: Plan) -> Bool {

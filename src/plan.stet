@@ -51,8 +51,16 @@ pub fn Plan.has_ended(self, now: Minute) -> Bool { @finish() <= now }
 
 pub fn Plan.processor_minutes(self) -> Int {
   claim result == @demand.processors * @pieces.sum(piece => piece.end - piece.start)
+  claim never panics
 
+  proof lengths_fit_before_end(@pieces, @pieces.size)
   @demand.processors * @pieces.sum(piece => piece.length())
+}
+
+proof fn lengths_fit_before_end(pieces: [Slot], count: Int) {
+  require 0 < count <= pieces.size
+  require every i in 1..pieces.size { pieces[i - 1].end <= pieces[i].start }
+  claim pieces[..count].sum(piece => piece.end - piece.start) <= pieces[count - 1].end
 }
 
 // How much of a machine's resource this plan occupies in one minute.
