@@ -5,3 +5,7 @@ limits src/main.stet
   may listen on $--listen
   may read $BACKUP_SENT, $--cluster
   may edit $--data, data
+  // Sign-in limits guesses at a token itself.
+  only src/talk may use auth.verify_token_text
+  // The store's rules are proved for every change, and know who really made it.
+  nobody may use saved_state.Tx.skip_proof, saved_state.Tx.act_for, auth.any_sign_in_as

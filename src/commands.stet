@@ -1,5 +1,6 @@
 // Carries out a caller's requests, against the clock and the saved bookings.
 import cores
+import server/auth { VerifiedUser }
 import server/rules
 import ./cluster { Cluster }
 import ./job { Job }
@@ -18,7 +19,12 @@ pub data Lab { cluster: Cluster, lapse: Duration }
 fn Lab.earliest_start(self, now: Moment) -> Minute { clock_minute((now + @lapse).round_up(1m)) }
 
 // Returns the reply.
-pub fn run(lab: Lab, caller: Str, edit negotiation: Negotiation, request: Request) -> Text {
+pub fn run(
+  lab: Lab,
+  caller: VerifiedUser,
+  edit negotiation: Negotiation,
+  request: Request,
+) -> Text {
   match request {
     :job(job) => bargain(lab, edit negotiation, job)
     :refine(terms) => {
@@ -30,9 +36,13 @@ pub fn run(lab: Lab, caller: Str, edit negotiation: Negotiation, request: Reques
       negotiation.end()
       "OK abandoned\n"
     }
-    :bookings => replies.bookings(database.state().bookings_of(caller, clock_minute(Clock.now())))
+    :bookings =>
+      replies.bookings(database.state().bookings_of(caller.user, clock_minute(Clock.now())))
     :cancel(id) => {
-      database.change(rules.no_caller(), (state, _) => state.cancel(caller, BookingId(id)))
+      database.change(
+        rules.verified_user(caller),
+        (state, tx) => state.cancel(tx.user_id, BookingId(id)),
+      )
       "OK canceled\n"
     }
   }
@@ -56,12 +66,12 @@ fn make_offers(lab: Lab, edit negotiation: Negotiation, job: Job) -> Text {
     + replies.oversized(lab.cluster, job)
 }
 
-fn accept(lab: Lab, caller: Str, edit negotiation: Negotiation, number: Int) -> Text {
+fn accept(lab: Lab, caller: VerifiedUser, edit negotiation: Negotiation, number: Int) -> Text {
   plan = negotiation.offer(number)
-  id = database.change(rules.no_caller(), (state, tx) => {
+  id = database.change(rules.verified_user(caller), (state, tx) => {
     now = clock_minute(tx.now)
     state.forget_ended(now)
-    state.book(lab.cluster, caller, plan, now)
+    state.book(lab.cluster, tx.user_id, plan, now)
   }) catch Refusal(refusal) {
     if refusal is not (:taken | :late) { fail refusal }
 

@@ -290,6 +290,21 @@ test "only its owner can cancel a booking, which frees its room and moves nobody
   })
 }
 
+test "a sign-in lasts as long as its connection" {
+  with_server(() => {
+    log_in("ann")
+    for _ in 0..8 {
+      wait(15m, jumps: 2)
+      expect send("ann", "BOOKINGS") == "OK bookings=0"
+    }
+
+    set_clock("2028-03-01T09:00:00Z")
+    expect last_line(send("ann", all_of_oak)) == "OK offers=1"
+    expect last_line(send("ann", "ACCEPT 1")) == "OK booking=1"
+    expect send("ann", "CANCEL 1") == "OK canceled"
+  })
+}
+
 test "a running job keeps its room, and is forgotten once it has ended" {
   with_server(() => {
     ask_for_oak("ann")

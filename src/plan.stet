@@ -47,7 +47,11 @@ pub fn Plan.finish(self) -> Minute {
   @pieces[@pieces.size - 1].end
 }
 
-pub fn Plan.has_ended(self, now: Minute) -> Bool { @finish() <= now }
+pub fn Plan.has_ended(self, now: Minute) -> Bool {
+  claim result == every piece in @pieces { piece.end <= now }
+
+  @finish() <= now
+}
 
 pub fn Plan.processor_minutes(self) -> Int {
   claim result == @demand.processors * @pieces.sum(piece => piece.end - piece.start)

@@ -5,7 +5,7 @@ import ./cluster { Cluster }
 import ./plan { occupies_once, Plan, Resource, total_load }
 import ./refusal { Refusal }
 import ./timeline
-import ./units { Minute }
+import ./units { clock_minute, Minute }
 
 // Quotas on the bookings that haven't ended.
 const max_bookings = 10_000
@@ -24,13 +24,43 @@ pub const database = saved_state.Database<State>.new()
 
 pub State is saved_state.Stored {
   fn rules(before: State, after: State, edit tx: saved_state.Tx) {
-    none_moved = after.bookings.all_changes(
+    now = clock_minute(tx.now)
+    bookings = after.bookings
+
+    none_moved = bookings.all_changes(
       before.bookings,
-      (_, was, now) => was is none or now is none or was == now,
+      (_, was, plan) => was is none or plan is none or was == plan,
     )
     tx.guard_rule("a booking is never moved", none_moved)
+    if not tx.skips_proof {
+      proved require if before.has_counted_ids() { none_moved and after.has_counted_ids() }
+    }
+
+    fairly_removed = bookings.all_changes(
+      before.bookings,
+      ((owner, _), was, _) => was is not some(plan) or owner == tx.user_id or plan.has_ended(now),
+    )
+    kept_fairly_removed =
+      tx.keeps_rule("only its owner removes a booking that hasn't ended", fairly_removed)
+    proved require kept_fairly_removed
+
+    // The user is "" in a change that's made for nobody.
+    fairly_added = bookings.all_changes(before.bookings, ((owner, _), _, added) => {
+      added is not some(plan) or (owner == tx.user_id and owner != "" and plan.start() > now)
+    })
+
+    kept_fairly_added =
+      tx.keeps_rule("a new booking is the caller's own, and hasn't begun", fairly_added)
+    proved require kept_fairly_added
   }
 }
+
+// No booking has an id that's still to be given out.
+spec fn State.has_counted_ids(self) -> Bool {
+  every key: Key { @bookings.row(key) is none or Int(key.1) <= @last_id }
+}
+
+pub proof fn new_state_has_counted_ids() { claim State {}.has_counted_ids() }
 
 // The owner's bookings that haven't ended, oldest first.
 pub fn State.bookings_of(self, owner: Str, now: Minute) -> List<(BookingId, Plan)> {
@@ -70,6 +100,8 @@ pub spec fn State.has_room_for(self, cluster: Cluster, plan: Plan) -> Bool {
 }
 
 pub fn State.book(edit self, cluster: Cluster, owner: Str, plan: Plan, now: Minute) -> BookingId {
+  require owner != ""
+
   // Nothing that was promised is moved or removed.
   claim every key: Key {
     if (old @bookings).row(key) is some(promised) { @bookings.row(key) == promised }
@@ -89,6 +121,7 @@ pub fn State.book(edit self, cluster: Cluster, owner: Str, plan: Plan, now: Minu
   claim if succeeds {
     @bookings.row((owner, result)) == plan
       and @bookings.differs_only_at(old @bookings, (owner, result))
+      and old @last_id < Int(result) <= @last_id
       and plan.start() > now
       and every piece in plan.pieces {
         any machine in cluster.machines { machine.name == piece.machine }

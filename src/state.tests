@@ -8,13 +8,50 @@ test "a researcher sees their own bookings, until they end" {
   expect state.bookings_of("ann", 60).is_empty()
 }
 
-test "the store refuses a change that moves a booking" {
-  var before = State {}
-  before.bookings.insert(("ann", BookingId(1)), plan_on("oak", 4, 0, 60))
-  var after = copy before, tx = saved_state.fake_tx("", Moment.epoch())
-  after.bookings.put(("ann", BookingId(1)), plan_on("oak", 4, 1, 61))
+const anns: Key = ("ann", BookingId(1))
+
+// The rule that a user's change breaks, if it's made at `now` while Ann has oak from 10 to 60.
+fn broken_rule(user: Str, now: Minute, change: fn(edit State)) -> Text? {
+  var before = State { last_id: 1 }
+  before.bookings.insert(anns, plan_on("oak", 4, 10, 60))
+  var after = copy before, tx = saved_state.fake_tx(user, Moment.from_seconds(now * 60))
+  change(edit after)
   saved_state.run_rules(before, after, edit tx)
-  expect tx.broken_rule is not none
+  tx.broken_rule.map(rule => "{rule}")
+}
+
+test "the store refuses a change that moves a booking" {
+  expect broken_rule(
+    each("ann", "bob", ""),
+    0,
+    (edit state) => state.bookings.put(anns, plan_on("oak", 4, 11, 61)),
+  ) == "a booking is never moved"
+}
+
+fn rule_against_removing(user: Str, now: Minute) -> Text? {
+  broken_rule(user, now, (edit state) => state.bookings.remove(anns))
+}
+
+test rule_against_removing {
+  "ann", 59 => none
+  "bob", 59 => "only its owner removes a booking that hasn't ended"
+  "", 59    => "only its owner removes a booking that hasn't ended"
+  "bob", 60 => none
+}
+
+fn rule_against_adding(user: Str, owner: Str, now: Minute) -> Text? {
+  broken_rule(
+    user,
+    now,
+    (edit state) => state.bookings.insert((owner, BookingId(2)), plan_on("elm", 4, 10, 60)),
+  )
+}
+
+test rule_against_adding {
+  "bob", "bob", 9  => none
+  "bob", "bob", 10 => "a new booking is the caller's own, and hasn't begun"
+  "bob", "ann", 9  => "a new booking is the caller's own, and hasn't begun"
+  "", "", 9        => "a new booking is the caller's own, and hasn't begun"
 }
 
 test "a machine can be filled exactly, and no further" {

@@ -1,6 +1,7 @@
 // Handles one connection: it signs the caller in, and then answers each line.
 import error
 import net
+import server/auth
 import server/auth_throttle
 import server/config
 import server/listener
@@ -28,7 +29,7 @@ pub fn handle_connection(edit connection: listener.Connection, lab: Lab, tokens:
     return connection.send(replies.refused(refusal))
   }
 
-  connection.send("OK hello {caller}\n")
+  connection.send("OK hello {caller.user}\n")
   connection.idle_timeout = lab.lapse + patience
   var negotiation = Negotiation()
   loop {
@@ -57,13 +58,18 @@ fn next_line(edit connection: listener.Connection) -> Text {
   connection.read_line(max_line_size).utf8_lossy()
 }
 
-fn identify(socket: net.Conn, line: Str, tokens: config.Tokens) -> Text {
+fn identify(socket: net.Conn, line: Str, tokens: config.Tokens) -> auth.VerifiedUser {
   token = protocol.parse_login(line) else fail Refusal.login
   match auth_throttle.verify_token_text(socket, token, tokens) {
-    :valid(name) => name
+    :valid(_) => {}
     :invalid => fail Refusal.login
     :try_later => fail Refusal.busy
   }
+
+  // That check limits guesses, but only gives a name, and the store wants evidence of who a change
+  // is for. There are no sessions, so the stamp isn't used.
+  evidence = auth.verify_token_text(token, tokens) else fail Refusal.login
+  evidence.with_stamp("")
 }
 
 pub fn send_goodbye(socket: net.Conn, reason: listener.EndReason) {
