@@ -22,6 +22,10 @@ fn has_distinct_names(machines: [Machine]) -> Bool {
   machines.all(machine => machines.count(other => other.name == machine.name) == 1)
 }
 
+pub spec fn Cluster.lists(self, name: Str) -> Bool {
+  any machine in @machines { machine.name == name }
+}
+
 pub fn Cluster.find(self, name: Str) -> read Machine? {
   claim if result is some(found) { found.name == name and @machines.has(found) }
   claim every machine in @machines {

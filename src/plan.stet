@@ -1,5 +1,5 @@
 // Where and when a job runs. An offer proposes a plan, and a booking promises one.
-import ./units { Megabytes, Minute, Processors }
+import ./units { last_minute, Megabytes, Minute, Processors }
 
 // The time on one machine from `start` up to, but not including, `end`.
 pub data Slot { machine: Text, start: Minute, end: Minute } where start < end
@@ -84,4 +84,12 @@ pub proof fn occupies_once(plan: Plan, machine: Str, resource: Resource, minute:
     } else {
       0
     }
+}
+
+pub proof fn all_end_in_time(plans: [Plan], machine: Str, resource: Resource) {
+  claim total_load(plans, machine, resource, last_minute) == 0
+
+  prove every plan in plans { plan.load(machine, resource, last_minute) == 0 } by {
+    occupies_once(plan, machine, resource, last_minute)
+  }
 }

@@ -1,7 +1,7 @@
 // How one machine's load rises and falls, and where that leaves gaps.
 import ./cluster { Cluster, Machine }
-import ./plan { Demand, Plan, Resource, Slot, total_load }
-import ./units { Minute }
+import ./plan { all_end_in_time, Demand, Plan, Resource, Slot, total_load }
+import ./units { last_minute, Minute }
 
 // From the minute `at` on, the load is greater by these amounts, which may be negative.
 data Change { at: Minute, processors: Int, memory: Int }
@@ -233,6 +233,23 @@ pub fn has_room_for(cluster: Cluster, booked: [Plan], plan: Plan) -> Bool {
 // The name of a machine that's missing, or too small for what's booked on it from `now` on. That
 // happens only if the operator has changed the cluster.
 pub fn overbooked_machine(cluster: Cluster, booked: [Plan], now: Minute) -> Text? {
+  claim if result is none {
+    every plan in booked {
+      every piece in plan.pieces { piece.end <= now or cluster.lists(piece.machine) }
+    }
+  }
+
+  claim if result is none {
+    every machine in cluster.machines {
+      every resource: Resource {
+        every minute: Minute {
+          minute < now
+            or total_load(booked, machine.name, resource, minute) <= machine.capacity(resource)
+        }
+      }
+    }
+  }
+
   for plan in booked {
     for piece in plan.pieces {
       if piece.end > now and cluster.find(piece.machine) is none { return piece.machine }
@@ -240,13 +257,36 @@ pub fn overbooked_machine(cluster: Cluster, booked: [Plan], now: Minute) -> Text
   }
 
   timelines = of_each_machine(cluster, booked)
+  prove every timeline in timelines {
+    every resource: Resource { timeline.load(resource, last_minute) == 0 }
+  } by {
+    all_end_in_time(booked, timeline.machine.name, resource)
+  }
+
   overfilled = try timelines.first_where(timeline => timeline.is_overfilled(now))
   overfilled.machine.name
 }
 
 fn Timeline.is_overfilled(self, from: Minute) -> Bool {
+  // The load after the last change isn't looked at, since every piece has ended by then.
+  claim if not result and @is_within_capacity(last_minute) {
+    every minute: Minute { minute < from or @is_within_capacity(minute) }
+  }
+
   var processors = 0, memory = 0, reached = from
-  for change in @changes {
+  for i, change in @changes {
+    invariant from <= reached and every j in 0..i { @changes[j].at <= reached }
+    invariant every minute in from..reached { @is_within_capacity(minute) }
+    invariant processors == @changes[..i].sum(done => done.amount(:processors))
+      and memory == @changes[..i].sum(done => done.amount(:memory))
+
+    prove every minute in reached..change.at {
+      @load(:processors, minute) == processors and @load(:memory, minute) == memory
+    } by {
+      load_between_changes(@changes, i, :processors, minute)
+      load_between_changes(@changes, i, :memory, minute)
+    }
+
     is_over = processors > @machine.capacity(:processors) or memory > @machine.capacity(:memory)
     if is_over and reached < change.at { return true }
     reached = max(reached, change.at)
@@ -254,7 +294,20 @@ fn Timeline.is_overfilled(self, from: Minute) -> Bool {
     memory += change.memory
   }
 
+  prove every minute: Minute {
+    if minute >= reached {
+      @load(:processors, minute) == processors and @load(:memory, minute) == memory
+    }
+  } by {
+    load_between_changes(@changes, @changes.size, :processors, minute)
+    load_between_changes(@changes, @changes.size, :memory, minute)
+  }
+
   false
+}
+
+spec fn Timeline.is_within_capacity(self, minute: Int) -> Bool {
+  every resource: Resource { @load(resource, minute) <= @machine.capacity(resource) }
 }
 
 // Whether each piece is on one of the cluster's machines, which has room for it throughout.
