@@ -7,5 +7,7 @@ limits src/main.stet
   may edit $--data, data
   // Sign-in limits guesses at a token itself.
   only src/talk may use auth.verify_token_text
+  // The operator's file is the only source of machines.
+  only src/main may use src/state.State.set_cluster
   // The store's rules are proved for every change, and know who really made it.
   nobody may use saved_state.Tx.skip_proof, saved_state.Tx.act_for, auth.any_sign_in_as

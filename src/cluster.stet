@@ -22,8 +22,8 @@ fn has_distinct_names(machines: [Machine]) -> Bool {
   machines.all(machine => machines.count(other => other.name == machine.name) == 1)
 }
 
-pub spec fn Cluster.lists(self, name: Str) -> Bool {
-  any machine in @machines { machine.name == name }
+pub spec fn is_listed(name: Str, machines: [Machine]) -> Bool {
+  any machine in machines { machine.name == name }
 }
 
 pub fn Cluster.find(self, name: Str) -> read Machine? {

@@ -71,7 +71,7 @@ fn accept(lab: Lab, caller: VerifiedUser, edit negotiation: Negotiation, number:
   id = database.change(rules.verified_user(caller), (state, tx) => {
     now = clock_minute(tx.now)
     state.forget_ended(now)
-    state.book(lab.cluster, tx.user_id, plan, now)
+    state.book(tx.user_id, plan, now)
   }) catch Refusal(refusal) {
     if refusal is not (:taken | :late) { fail refusal }
 

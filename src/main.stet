@@ -8,12 +8,12 @@ import system
 import tasks
 import server/config
 import server/listener
+import server/rules
 import server/saved_state
 import ./cluster { Cluster }
 import ./commands { Lab }
-import ./state { database }
+import ./state { database, Overbooked }
 import ./talk
-import ./timeline
 import ./units { clock_minute }
 
 type Lapse = Duration where 1s <= it <= 24h, "must be from 1s to 24h"
@@ -27,10 +27,12 @@ data Options is cli.Cli {
 }
 
 // Starting on a cluster that has shrunk would break a promise without telling anyone.
-fn check_promises(cluster: Cluster) {
-  now = clock_minute(Clock.now())
-  if timeline.overbooked_machine(cluster, database.state().plans(), now) is some(name) {
-    fail config.exit_error(2, "machine {name} is missing, or too small for its bookings")
+fn set_cluster(cluster: Cluster) {
+  database.change(
+    rules.no_caller(),
+    (state, tx) => state.set_cluster(cluster, clock_minute(tx.now)),
+  ) catch Overbooked { machine } {
+    fail config.exit_error(2, "machine {machine} is missing, or too small for its bookings")
   }
 }
 
@@ -53,7 +55,7 @@ fn main() {
   lab = Lab { cluster: settings.json_file<Cluster>(options.cluster.path()), lapse: options.lapse }
   data: Path = options.data?.path() else "data"
   with saved_state.Store = database.open_in(data) {
-    check_promises(lab.cluster)
+    set_cluster(lab.cluster)
     database.upkeep().run(() => serve(options.listen, lab, tokens))
   }
 }

@@ -339,3 +339,15 @@ test "the server won't start on a cluster that can't keep its promises" {
     expect last_line(send("ann-later", "BOOKINGS")) == "OK bookings=1"
   })
 }
+
+test "the server starts on a full disk, and still lists bookings" {
+  with_server(() => {
+    ask_for_oak("ann")
+    expect last_line(send("ann", "ACCEPT 1")) == "OK booking=1"
+    send_sigterm()
+    set_disk_fault(:full)
+    start([])
+    log_in("ann-later")
+    expect last_line(send("ann-later", "BOOKINGS")) == "OK bookings=1"
+  })
+}

@@ -69,6 +69,8 @@ proof fn lengths_fit_before_end(pieces: [Slot], count: Int) {
 
 // How much of a machine's resource this plan occupies in one minute.
 pub spec fn Plan.load(self, machine: Str, resource: Resource, minute: Int) -> Int {
+  claim result >= 0
+
   @pieces.sum(piece => if piece.covers(machine, minute) { @demand.amount(resource) } else { 0 })
 }
 

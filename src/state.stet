@@ -1,7 +1,7 @@
 // The saved bookings. Only this module can change them.
 import server/saved_state
 import server/store
-import ./cluster { Cluster }
+import ./cluster { Cluster, is_listed, Machine }
 import ./plan { occupies_once, Plan, Resource, total_load }
 import ./refusal { Refusal }
 import ./timeline
@@ -16,7 +16,18 @@ pub type BookingId = distinct Int
 // A booking's owner, and its id.
 type Key = (Text, BookingId)
 
-pub type State { bookings: store.Table<Key, Plan> = store.Table(), last_id: Int = 0 }
+// The cluster is here so that the store's rules can see it. It's read from its file at each start,
+// so it's the only row of a table that isn't saved.
+pub type State {
+  bookings: store.Table<Key, Plan> = store.Table(),
+  last_id: Int = 0,
+  setup: store.Table<Int, Cluster, store.Unsaved> = store.Table(),
+}
+
+const only_row = 0
+
+// A machine that's missing, or too small for its bookings.
+pub data Overbooked { machine: Text }
 
 pub State is store.Tables
 
@@ -52,7 +63,50 @@ pub State is saved_state.Stored {
     kept_fairly_added =
       tx.keeps_rule("a new booking is the caller's own, and hasn't begun", fairly_added)
     proved require kept_fairly_added
+
+    is_set_once =
+      before.setup.get(only_row) is not some(cluster) or after.setup.get(only_row) == cluster
+    kept_is_set_once = tx.keeps_rule("the cluster never changes once it's set", is_set_once)
+    proved require kept_is_set_once
+
+    // Guarding these would mean reading every booking again, so they're only proved.
+    if not tx.skips_proof {
+      proved require after.overfills_nothing_since(before)
+      proved require after.machines() == before.machines() or after.fits_cluster_from(now)
+      proved require every key: Key {
+        if before.bookings.row(key) is none and after.bookings.row(key) is some(added) {
+          every piece in added.pieces { is_listed(piece.machine, after.machines()) }
+        }
+      }
+    }
   }
+}
+
+// No machine's load has risen past its capacity. It may have been past it already, in a minute
+// before the operator shrank the machine.
+spec fn State.overfills_nothing_since(self, before: State) -> Bool {
+  every machine in @machines() {
+    every resource: Resource {
+      every minute: Minute {
+        @load(machine.name, resource, minute)
+          <= max(machine.capacity(resource), before.load(machine.name, resource, minute))
+      }
+    }
+  }
+}
+
+// From `now` on, every piece is on one of the cluster's machines, and none of those is overfilled.
+spec fn State.fits_cluster_from(self, now: Int) -> Bool {
+  (every (_, plan) in @bookings.entries() {
+    every piece in plan.pieces { piece.end <= now or is_listed(piece.machine, @machines()) }
+  })
+    and every machine in @machines() {
+      every resource: Resource {
+        every minute: Minute {
+          minute < now or @load(machine.name, resource, minute) <= machine.capacity(resource)
+        }
+      }
+    }
 }
 
 // No booking has an id that's still to be given out.
@@ -61,6 +115,23 @@ spec fn State.has_counted_ids(self) -> Bool {
 }
 
 pub proof fn new_state_has_counted_ids() { claim State {}.has_counted_ids() }
+
+// There are none until the cluster is set, so nothing can be booked before then.
+pub spec fn State.machines(self) -> [Machine] {
+  cluster = @setup.row(only_row) else return []
+  cluster.machines
+}
+
+// Call this once, at startup.
+pub fn State.set_cluster(edit self, cluster: Cluster, now: Minute) {
+  claim if succeeds { @machines() == cluster.machines and @fits_cluster_from(now) }
+
+  if timeline.overbooked_machine(cluster, @plans(), now) is some(machine) {
+    fail Overbooked { machine }
+  }
+
+  @setup.insert(only_row, cluster)
+}
 
 // The owner's bookings that haven't ended, oldest first.
 pub fn State.bookings_of(self, owner: Str, now: Minute) -> List<(BookingId, Plan)> {
@@ -86,9 +157,9 @@ pub spec fn State.load(self, machine: Str, resource: Resource, minute: Int) -> I
 }
 
 // Whether each piece is on one of the cluster's machines, and wouldn't overfill it.
-pub spec fn State.has_room_for(self, cluster: Cluster, plan: Plan) -> Bool {
+pub spec fn State.has_room_for(self, plan: Plan) -> Bool {
   every piece in plan.pieces {
-    any machine in cluster.machines {
+    any machine in @machines() {
       machine.name == piece.machine and every resource: Resource {
         every minute in piece.start..piece.end {
           @load(machine.name, resource, minute) + plan.demand.amount(resource)
@@ -99,7 +170,7 @@ pub spec fn State.has_room_for(self, cluster: Cluster, plan: Plan) -> Bool {
   }
 }
 
-pub fn State.book(edit self, cluster: Cluster, owner: Str, plan: Plan, now: Minute) -> BookingId {
+pub fn State.book(edit self, owner: Str, plan: Plan, now: Minute) -> BookingId {
   require owner != ""
 
   // Nothing that was promised is moved or removed.
@@ -108,14 +179,7 @@ pub fn State.book(edit self, cluster: Cluster, owner: Str, plan: Plan, now: Minu
   }
 
   // No machine is overfilled, in any minute.
-  claim every machine in cluster.machines {
-    every resource: Resource {
-      every minute: Minute {
-        @load(machine.name, resource, minute)
-          <= max(machine.capacity(resource), (old self).load(machine.name, resource, minute))
-      }
-    }
-  }
+  claim @overfills_nothing_since(old self)
 
   // The one new booking is this plan, which is in the future and on the cluster's machines.
   claim if succeeds {
@@ -123,9 +187,7 @@ pub fn State.book(edit self, cluster: Cluster, owner: Str, plan: Plan, now: Minu
       and @bookings.differs_only_at(old @bookings, (owner, result))
       and old @last_id < Int(result) <= @last_id
       and plan.start() > now
-      and every piece in plan.pieces {
-        any machine in cluster.machines { machine.name == piece.machine }
-      }
+      and every piece in plan.pieces { is_listed(piece.machine, @machines()) }
   }
 
   claim if fails { identical(self, old self) }
@@ -137,7 +199,7 @@ pub fn State.book(edit self, cluster: Cluster, owner: Str, plan: Plan, now: Minu
     fails :quota
   } else if (old @bookings).count_in(:all) >= 10_000 {
     fails :full
-  } else if (old self).has_room_for(cluster, plan) {
+  } else if (old self).has_room_for(plan) {
     succeeds
   } else {
     fails :taken
@@ -146,8 +208,18 @@ pub fn State.book(edit self, cluster: Cluster, owner: Str, plan: Plan, now: Minu
   if plan.start() <= now { fail Refusal.late }
   if @bookings.count_under(owner) >= max_bookings_each { fail Refusal.quota }
   if @bookings.size() >= max_bookings { fail Refusal.full }
-  if not timeline.has_room_for(cluster, @plans(), plan) { fail Refusal.taken }
+  cluster = @setup.get(only_row) else panic("the cluster is set at startup")
+  booked = @plans()
+  if not timeline.has_room_for(cluster, booked, plan) { fail Refusal.taken }
+
+  // A name belongs to just one machine.
   prove every machine in cluster.machines {
+    every piece in plan.pieces { timeline.fits_beside(booked, machine, piece, plan.demand) }
+  } by {
+    prove cluster.find(machine.name) == machine
+  }
+
+  prove every machine in @machines() {
     every resource: Resource {
       every minute: Minute {
         plan.load(machine.name, resource, minute) == 0
@@ -169,6 +241,7 @@ pub fn State.book(edit self, cluster: Cluster, owner: Str, plan: Plan, now: Minu
 pub fn State.cancel(edit self, owner: Str, id: BookingId) {
   claim succeeds == ((old @bookings).row((owner, id)) is not none)
   claim @bookings.row((owner, id)) is none and @bookings.differs_only_at(old @bookings, (owner, id))
+  claim @adds_no_load_to(old self)
 
   if not @bookings.has((owner, id)) { fail Refusal.missing }
   @bookings.remove((owner, id))
@@ -182,7 +255,21 @@ pub fn State.forget_ended(edit self, now: Minute) {
         and every piece in plan.pieces { piece.end <= now })
   }
 
+  claim @adds_no_load_to(old self)
+
   for key in @bookings.all().keys() {
+    invariant @adds_no_load_to(old self)
+
     if @bookings.get(key) is some(plan) and plan.has_ended(now) { @bookings.remove(key) }
+  }
+}
+
+spec fn State.adds_no_load_to(self, before: State) -> Bool {
+  every machine: Text {
+    every resource: Resource {
+      every minute: Minute {
+        @load(machine, resource, minute) <= before.load(machine, resource, minute)
+      }
+    }
   }
 }

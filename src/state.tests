@@ -1,7 +1,13 @@
 import ./samples { any_plan, lab, plan_on, spare }
 
-test "a researcher sees their own bookings, until they end" {
+fn empty_lab() -> State {
   var state = State {}
+  state.set_cluster(lab, 0)
+  state
+}
+
+test "a researcher sees their own bookings, until they end" {
+  var state = empty_lab()
   state.bookings.insert(("ann", BookingId(1)), plan_on("oak", 4, 0, 60))
   state.bookings.insert(("anna", BookingId(2)), plan_on("oak", 2, 0, 60))
   expect state.bookings_of("ann", 59) == [(BookingId(1), plan_on("oak", 4, 0, 60))]
@@ -12,7 +18,7 @@ const anns: Key = ("ann", BookingId(1))
 
 // The rule that a user's change breaks, if it's made at `now` while Ann has oak from 10 to 60.
 fn broken_rule(user: Str, now: Minute, change: fn(edit State)) -> Text? {
-  var before = State { last_id: 1 }
+  var before = State { ..empty_lab(), last_id: 1 }
   before.bookings.insert(anns, plan_on("oak", 4, 10, 60))
   var after = copy before, tx = saved_state.fake_tx(user, Moment.from_seconds(now * 60))
   change(edit after)
@@ -54,23 +60,30 @@ test rule_against_adding {
   "", "", 9        => "a new booking is the caller's own, and hasn't begun"
 }
 
+test "the store refuses a change to the cluster" {
+  rule = "the cluster never changes once it's set"
+  expect broken_rule("", 0, (edit state) => state.setup.remove(only_row)) == rule
+  expect broken_rule("", 0, (edit state) => state.setup.put(only_row, Cluster { machines: [] }))
+    == rule
+}
+
 test "a machine can be filled exactly, and no further" {
-  var state = State {}
-  expect state.book(lab, "ann", plan_on("oak", 5, 10, 20), 0) == BookingId(1)
-  expect state.book(lab, "bob", plan_on("oak", 4, 19, 30), 0) fails :taken
-  expect state.book(lab, "bob", plan_on("oak", 4, 1, 30), 0) fails :taken
-  expect state.book(lab, "bob", plan_on("oak", 3, 1, 30), 0) == BookingId(2)
-  expect state.book(lab, "bob", plan_on("oak", 5, 20, 30), 0) == BookingId(3)
+  var state = empty_lab()
+  expect state.book("ann", plan_on("oak", 5, 10, 20), 0) == BookingId(1)
+  expect state.book("bob", plan_on("oak", 4, 19, 30), 0) fails :taken
+  expect state.book("bob", plan_on("oak", 4, 1, 30), 0) fails :taken
+  expect state.book("bob", plan_on("oak", 3, 1, 30), 0) == BookingId(2)
+  expect state.book("bob", plan_on("oak", 5, 20, 30), 0) == BookingId(3)
 }
 
 test "a plan is refused if it has begun, or if its machine doesn't exist" {
-  var state = State {}
-  expect state.book(lab, "ann", plan_on("oak", 1, 10, 20), 10) fails :late
-  expect state.book(lab, "ann", plan_on("yew", 1, 10, 20), 9) fails :taken
+  var state = empty_lab()
+  expect state.book("ann", plan_on("oak", 1, 10, 20), 10) fails :late
+  expect state.book("ann", plan_on("yew", 1, 10, 20), 9) fails :taken
 }
 
 test "a plan is booked exactly when it overfills no machine" (count: u8) {
-  var state = State {}
+  var state = empty_lab()
   for _ in 0..count % 24 {
     plan = any_plan()
     with_plan = state.plans() + [plan]
@@ -82,14 +95,14 @@ test "a plan is booked exactly when it overfills no machine" (count: u8) {
       }
     }
 
-    _ = state.book(lab, "ann", plan, 0) catch _ {}
+    _ = state.book("ann", plan, 0) catch _ {}
     expect (state.plans() == with_plan) == fits
   }
 }
 
 // A state in which each of these researchers has used their quota, with bookings that end at 2.
 fn with_full_quotas(researchers: Int) -> State {
-  var state = State { last_id: researchers * 1_000 }
+  var state = State { ..empty_lab(), last_id: researchers * 1_000 }
   for id in 0..researchers * 1_000 {
     state.bookings.insert(("user{id / 1_000}", BookingId(id)), plan_on("elm", 1, 1, 2))
   }
@@ -99,17 +112,17 @@ fn with_full_quotas(researchers: Int) -> State {
 
 test "one researcher's quota doesn't stop another, until the server is full" {
   var state = with_full_quotas(1)
-  expect state.book(lab, "user0", plan_on("oak", 1, 10, 20), 0) fails :quota
-  expect state.book(lab, "ann", plan_on("oak", 1, 10, 20), 0) == BookingId(1_001)
+  expect state.book("user0", plan_on("oak", 1, 10, 20), 0) fails :quota
+  expect state.book("ann", plan_on("oak", 1, 10, 20), 0) == BookingId(1_001)
 
   state = with_full_quotas(10)
-  expect state.book(lab, "ann", plan_on("oak", 1, 10, 20), 0) fails :full
+  expect state.book("ann", plan_on("oak", 1, 10, 20), 0) fails :full
 }
 
 test "bookings that have ended stop counting toward a quota" {
   var state = with_full_quotas(1)
   state.forget_ended(1)
-  expect state.book(lab, "user0", plan_on("oak", 1, 10, 20), 1) fails :quota
+  expect state.book("user0", plan_on("oak", 1, 10, 20), 1) fails :quota
   state.forget_ended(2)
-  expect state.book(lab, "user0", plan_on("oak", 1, 10, 20), 2) == BookingId(1_001)
+  expect state.book("user0", plan_on("oak", 1, 10, 20), 2) == BookingId(1_001)
 }

@@ -1,5 +1,5 @@
 // How one machine's load rises and falls, and where that leaves gaps.
-import ./cluster { Cluster, Machine }
+import ./cluster { Cluster, is_listed, Machine }
 import ./plan { all_end_in_time, Demand, Plan, Resource, Slot, total_load }
 import ./units { last_minute, Minute }
 
@@ -235,7 +235,9 @@ pub fn has_room_for(cluster: Cluster, booked: [Plan], plan: Plan) -> Bool {
 pub fn overbooked_machine(cluster: Cluster, booked: [Plan], now: Minute) -> Text? {
   claim if result is none {
     every plan in booked {
-      every piece in plan.pieces { piece.end <= now or cluster.lists(piece.machine) }
+      every piece in plan.pieces {
+        piece.end <= now or is_listed(piece.machine, cluster.machines)
+      }
     }
   }
 
