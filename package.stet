@@ -11,3 +11,5 @@ limits src/main.stet
   only src/main may use src/state.State.set_cluster
   // The store's rules are proved for every change, and know who really made it.
   nobody may use saved_state.Tx.skip_proof, saved_state.Tx.act_for, auth.any_sign_in_as
+  // A change that returns has been saved.
+  nobody may use saved_state.Tx.rollback, saved_state.Tx.dry_run

@@ -2,6 +2,7 @@
 import cores
 import server/auth { VerifiedUser }
 import server/rules
+import server/saved_state
 import ./cluster { Cluster }
 import ./job { Job }
 import ./negotiation { Negotiation }
@@ -9,7 +10,7 @@ import ./offers
 import ./protocol { Request }
 import ./refusal { Refusal }
 import ./replies
-import ./state { BookingId, database }
+import ./state { BookingId, database, State }
 import ./units { clock_minute, Minute }
 
 // What the operator set when starting the server.
@@ -25,6 +26,52 @@ pub fn run(
   edit negotiation: Negotiation,
   request: Request,
 ) -> Text {
+  // Only ACCEPT books, and it books the offer that's open under its number.
+  claim before State.book(_, _, plan, _) {
+    request is :accept(number) and (old negotiation).open_offer(number) == plan
+  }
+
+  // Only CANCEL cancels, and it cancels the booking that it names.
+  claim before State.cancel(_, _, id) { request is :cancel(named) and Int(id) == named }
+
+  // A request makes at most one change, which is made for the caller.
+  claim saved_state.Database.change.calls.size <= 1
+  claim before rules.verified_user(who) { who.user == caller.user }
+  claim never uses rules.no_caller
+
+  // An open offer always gets as far as the store.
+  claim if request is :accept(number) and (old negotiation).open_offer(number) is not none {
+    saved_state.Database.change called
+  }
+
+  // A booking is confirmed only once it's saved, and as it was offered.
+  claim if succeeds and request is :accept(number) {
+    not saved_state.Database.change returned _ or any replies.booked(_, plan) returned reply {
+      result == reply and (old negotiation).open_offer(number) == plan
+    }
+  }
+
+  claim before replies.booked(id, plan) {
+    saved_state.Database<State>.change<BookingId> returned id and State.book(plan: plan) returned _
+  }
+
+  // A number never comes to mean another offer.
+  claim identical(negotiation, old negotiation) or negotiation.has_withdrawn(old negotiation)
+
+  // Offers end when they're replaced or abandoned, or when one of them is booked.
+  claim if succeeds and request is :job(_) | :refine(_) | :abandon | :accept(_) {
+    negotiation.has_withdrawn(old negotiation)
+  }
+
+  claim if request is :accept(_) and saved_state.Database.change returned _ {
+    negotiation.has_withdrawn(old negotiation) and negotiation.offers.is_empty()
+  }
+
+  // No offer is opened without being shown.
+  claim identical(negotiation, old negotiation)
+    or negotiation.offers.is_empty()
+    or (succeeds and result.starts_with(replies.offers(negotiation)))
+
   match request {
     :job(job) => bargain(lab, edit negotiation, job)
     :refine(terms) => {
@@ -55,6 +102,15 @@ fn bargain(lab: Lab, edit negotiation: Negotiation, job: Job) -> Text {
 
 // Starts a new round, and returns the lines that describe it.
 fn make_offers(lab: Lab, edit negotiation: Negotiation, job: Job) -> Text {
+  // The offers are this job's quote, among the saved bookings.
+  claim before offers.quote(cluster, booked, quoted, _, _) {
+    cluster == lab.cluster and quoted == job and State.plans returned booked
+  }
+
+  claim if succeeds {
+    any offers.quote returned made { negotiation.offers == made.offers }
+  }
+
   from = lab.earliest_start(Clock.now())
   thinking_minutes = lab.lapse.ms().ceil_div(60_000)
   booked = database.state().plans()

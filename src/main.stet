@@ -16,6 +16,13 @@ import ./state { database, Overbooked }
 import ./talk
 import ./units { clock_minute }
 
+// Bookings are only made or canceled by a request on a connection, so the claims of these two
+// functions cover them all.
+claim never uses state.State.book except [commands.run]
+claim never uses state.State.cancel except [commands.run]
+claim never uses commands.run except [talk.handle_connection]
+claim never uses saved_state.Database.change except [commands.run, set_cluster]
+
 type Lapse = Duration where 1s <= it <= 24h, "must be from 1s to 24h"
 
 // Bargains over cluster time. TOKENS lists the researchers, as name:token,name:token.

@@ -11,8 +11,22 @@ pub type Negotiation {
   pub readonly offers: List<Plan> = [],
   pub readonly first_number: Size = 1,
 }
+  claim @offers.is_empty() or @job is not none
 
 pub fn Negotiation.new() -> Negotiation { Negotiation {} }
+
+pub spec fn Negotiation.open_offer(self, number: Int) -> Plan? {
+  if @first_number <= number < @first_number + @offers.size {
+    @offers[number - @first_number]
+  } else {
+    none
+  }
+}
+
+// Whether all the numbers that `earlier` had given out are now spent.
+pub spec fn Negotiation.has_withdrawn(self, earlier: Negotiation) -> Bool {
+  @first_number >= earlier.first_number + earlier.offers.size
+}
 
 pub fn Negotiation.offer(self, number: Int) -> Plan {
   claim succeeds == (@first_number <= number < @first_number + @offers.size)
@@ -27,6 +41,7 @@ pub fn Negotiation.offer(self, number: Int) -> Plan {
 
 // Starts a new round, whose offers replace any that were open.
 pub fn Negotiation.propose(edit self, job: Job, quote: Quote) {
+  claim @job == job
   claim @offers == quote.offers and @first_number == old @first_number + old @offers.size
 
   @withdraw_offers()

@@ -135,6 +135,16 @@ pub fn State.set_cluster(edit self, cluster: Cluster, now: Minute) {
 
 // The owner's bookings that haven't ended, oldest first.
 pub fn State.bookings_of(self, owner: Str, now: Minute) -> List<(BookingId, Plan)> {
+  claim every (id, plan) in result {
+    @bookings.row((owner, id)) == plan and not plan.has_ended(now)
+  }
+
+  claim every id: BookingId {
+    if @bookings.row((owner, id)) is some(plan) and not plan.has_ended(now) {
+      result.has((id, plan))
+    }
+  }
+
   owned = @bookings.all().under(owner).to_list()
   owned.filter_map(((key, plan)) => if plan.has_ended(now) { none } else { (key.1, plan) })
 }

@@ -23,6 +23,30 @@ pub const options: listener.Options = listener.Options {
 }
 
 pub fn handle_connection(edit connection: listener.Connection, lab: Lab, tokens: config.Tokens) {
+  // Every request is run for whoever signed in, and is the one on the line that was just read.
+  claim before commands.run(_, caller, _, _) {
+    last identify returned known and known.user == caller.user
+  }
+
+  claim before commands.run(_, _, _, request) {
+    last protocol.parse(text) returned parsed
+      and parsed == request
+      and last next_line returned sent
+      and sent == text
+  }
+
+  // The offers have had their chance to lapse since that line arrived.
+  claim before commands.run(_, _, _, _) {
+    after next_line returned _ { Negotiation.note_silence(lapse: lab.lapse) called }
+  }
+
+  claim before commands.run(_, _, given, _) {
+    last Negotiation.note_silence(noted, _, _) returned _ and identical(given, noted)
+  }
+
+  // After a change that may or may not have been saved, nothing more is run.
+  claim before commands.run(_, _, _, _) { not commands.run failed error.Error }
+
   first_line = next_line(edit connection)
   caller = identify(connection.socket, first_line, tokens) catch refusal {
     // The caller may be speaking another protocol, so its later lines mustn't be read.
