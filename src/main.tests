@@ -1,4 +1,5 @@
 // These tests run the real main on a simulated network, disk and clock.
+import sim
 import tasks
 import time
 import server/scenarios {
@@ -350,4 +351,103 @@ test "the server starts on a full disk, and still lists bookings" {
     log_in("ann-later")
     expect last_line(send("ann-later", "BOOKINGS")) == "OK bookings=1"
   })
+}
+
+// What a researcher has been told. Each offer and booking is its text, without its heading.
+data Researcher {
+  name: Text,
+  open: Map<Int, Text> = Map(),
+  last_number: Int = 0,
+  promised: Map<Int, Text> = Map(),
+}
+
+// The plans that a reply lists under this heading, by their numbers.
+fn plans_in(reply: Str, heading: Str) -> Map<Int, Text> {
+  var plans = Map<Int, Text>()
+  one_to_a_line = reply.replace("\n  PIECE", " PIECE")
+  for line in one_to_a_line.lines() {
+    numbered = line.strip_prefix("{heading} ") else continue
+    (number, some(plan)) = numbered.cut(' ') else panic("a plan follows its number")
+    plans[number.to_int() else panic("a number follows the heading")] = plan
+  }
+
+  plans
+}
+
+// The reply's offers, if any, replace those that were open, and have new numbers.
+fn Researcher.note_round(edit self, reply: Str) {
+  @open = plans_in(reply, "OFFER")
+  for number, _ in @open {
+    expect number > @last_number
+    @last_number = number
+  }
+}
+
+fn Researcher.accept(edit self, number: Int) {
+  reply = send(@name, "ACCEPT {number}")
+  shown = @open.get(number) else {
+    expect reply.starts_with(if number <= @last_number { "ERR lapsed " } else { "ERR missing " })
+    return
+  }
+
+  if not last_line(reply).starts_with("ERR taken ") {
+    booked = plans_in(reply, "BOOKING")
+    expect booked.values() == [shown]
+    for id, plan in booked { expect @promised.put(id, plan) is none }
+  }
+
+  @note_round(reply)
+}
+
+fn Researcher.cancel(edit self, id: Int) {
+  is_own = @promised.swap_remove(id) is not none
+  expect send(@name, "CANCEL {id}").starts_with(if is_own { "OK canceled" } else { "ERR missing " })
+}
+
+type Move = ask | accept | accept_any_number | abandon | cancel | fall_silent | lose_power
+type Moves = List<Move> where it.size <= 24
+
+test "whatever two researchers do, each has just what they were shown and promised" (moves: Moves) {
+  with_server(() => {
+    var both = [Researcher { name: "ann" }, Researcher { name: "bob" }]
+    for one in both { log_in(one.name) }
+
+    for move in moves {
+      // They both have offers to begin with, so that they compete for the same room.
+      for edit one in both {
+        if one.open.is_empty() and move is :accept { one.note_round(send(one.name, any_job())) }
+      }
+
+      edit one = both[Sim.below(2)]
+      match move {
+        :ask => one.note_round(send(one.name, any_job()))
+        :accept => one.accept(sim.one_of(one.open.keys()))
+        :accept_any_number => one.accept(1 + Sim.below(one.last_number + 1))
+        :abandon => one.note_round(send(one.name, "ABANDON"))
+        :cancel => one.cancel(1 + Sim.below(3))
+        :fall_silent => {
+          wait(2m, jumps: 2)
+          for edit silent in both { silent.open.clear() }
+        }
+        :lose_power => {
+          power_loss()
+          start([])
+          for edit cut_off in both {
+            close(cut_off.name)
+            log_in(cut_off.name)
+            cut_off = Researcher { name: cut_off.name, promised: cut_off.promised }
+          }
+        }
+      }
+
+      for owner in both {
+        expect plans_in(send(owner.name, "BOOKINGS"), "BOOKING") == owner.promised
+      }
+    }
+  })
+}
+
+fn any_job() -> Text {
+  hours = 1 + Sim.below(3)
+  "JOB memory=1G sizes=64:{hours}h,16:{3 * hours}h restart=5m after=2027-03-01T{10 + Sim.below(3)}:00Z"
 }
