@@ -39,6 +39,18 @@ pub fn run(
   claim before rules.verified_user(who) { who.user == caller.user }
   claim never uses rules.no_caller
 
+  // Only the caller's bookings are listed.
+  claim before State.bookings_of(_, owner, _) { owner == caller.user }
+
+  // Offers are for the job that the caller described, with any refinements.
+  claim before make_offers(_, _, job) {
+    match request {
+      :job(described) => job == described
+      :refine(terms) => (old negotiation).job is some(earlier) and earlier.refined(terms) == job
+      else => (old negotiation).job == job
+    }
+  }
+
   // An open offer always gets as far as the store.
   claim if request is :accept(number) and (old negotiation).open_offer(number) is not none {
     saved_state.Database.change called

@@ -6,7 +6,8 @@ import ./refusal { Refusal }
 
 // Offers are numbered from `first_number`. A number is never used twice, so that a caller who
 // answers an earlier round can't get an offer that they didn't mean.
-pub type Negotiation {
+// It can't be copied, so spent offers can't be brought back from a copy.
+pub unique type Negotiation {
   pub readonly job: Job? = none,
   pub readonly offers: List<Plan> = [],
   pub readonly first_number: Size = 1,

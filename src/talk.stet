@@ -35,6 +35,9 @@ pub fn handle_connection(edit connection: listener.Connection, lab: Lab, tokens:
       and sent == text
   }
 
+  // The offers' numbers never start again.
+  claim Negotiation.new.calls.size <= 1
+
   // The offers have had their chance to lapse since that line arrived.
   claim before commands.run(_, _, _, _) {
     after next_line returned _ { Negotiation.note_silence(lapse: lab.lapse) called }
