@@ -291,6 +291,23 @@ test "only its owner can cancel a booking, which frees its room and moves nobody
   })
 }
 
+test "a researcher whose name is nearly another's has bookings of their own" {
+  with_server(() => {
+    name = each("Ann", "anna", "ann.lee")
+    send_sigterm()
+    start(["{tokens},{name}:other-0123456789abcdef"])
+    ask_for_oak("ann")
+    expect last_line(send("ann", "ACCEPT 1")) == "OK booking=1"
+
+    expect send("other", "LOGIN other-0123456789abcdef") == "OK hello {name}"
+    expect last_line(send("other", all_of_oak)) == "OK offers=1"
+    expect last_line(send("other", "ACCEPT 1")) == "OK booking=2"
+    expect plans_in(send("other", "BOOKINGS"), "BOOKING").keys() == [2]
+    expect send("other", "CANCEL 1").starts_with("ERR missing ")
+    expect send("other", "CANCEL 2") == "OK canceled"
+  })
+}
+
 test "a sign-in lasts as long as its connection" {
   with_server(() => {
     log_in("ann")
@@ -348,8 +365,9 @@ test "the server starts on a full disk, and still lists bookings" {
     send_sigterm()
     set_disk_fault(:full)
     start([])
-    log_in("ann-later")
+    ask_for_oak("ann-later")
     expect last_line(send("ann-later", "BOOKINGS")) == "OK bookings=1"
+    expect send("ann-later", "ACCEPT 1").starts_with("ERR down ")
   })
 }
 
