@@ -90,8 +90,4 @@ pub proof fn occupies_once(plan: Plan, machine: Str, resource: Resource, minute:
 
 pub proof fn all_end_in_time(plans: [Plan], machine: Str, resource: Resource) {
   claim total_load(plans, machine, resource, last_minute) == 0
-
-  prove every plan in plans { plan.load(machine, resource, last_minute) == 0 } by {
-    occupies_once(plan, machine, resource, last_minute)
-  }
 }

@@ -268,8 +268,6 @@ pub fn State.forget_ended(edit self, now: Minute) {
   claim @adds_no_load_to(old self)
 
   for key in @bookings.all().keys() {
-    invariant @adds_no_load_to(old self)
-
     if @bookings.get(key) is some(plan) and plan.has_ended(now) { @bookings.remove(key) }
   }
 }

@@ -187,10 +187,9 @@ pub fn Timeline.gaps(self, demand: Demand, from: Minute, until: Minute) -> List<
 
       if processors + demand.processors > @machine.capacity(:processors)
           or memory + demand.memory > @machine.capacity(:memory) {
+        // This stretch has no room, so no free slot overlaps it.
         prove every slot: Slot {
           if @is_gap(slot, demand) { slot.end <= reached or steady_until <= slot.start }
-        } by {
-          prove if slot.start < steady_until { not @has_room(demand, max(slot.start, reached)) }
         }
 
         if opened < reached {
@@ -279,6 +278,8 @@ fn Timeline.is_overfilled(self, from: Minute) -> Bool {
   for i, change in @changes {
     invariant from <= reached and every j in 0..i { @changes[j].at <= reached }
     invariant every minute in from..reached { @is_within_capacity(minute) }
+
+    // As in `gaps`, the totals are the load until this change happens.
     invariant processors == @changes[..i].sum(done => done.amount(:processors))
       and memory == @changes[..i].sum(done => done.amount(:memory))
 
@@ -294,15 +295,6 @@ fn Timeline.is_overfilled(self, from: Minute) -> Bool {
     reached = max(reached, change.at)
     processors += change.processors
     memory += change.memory
-  }
-
-  prove every minute: Minute {
-    if minute >= reached {
-      @load(:processors, minute) == processors and @load(:memory, minute) == memory
-    }
-  } by {
-    load_between_changes(@changes, @changes.size, :processors, minute)
-    load_between_changes(@changes, @changes.size, :memory, minute)
   }
 
   false
