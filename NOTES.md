@@ -6,6 +6,7 @@
 - **Does the first piece get restart time?** The spec says "each one", so it does. A job in one piece gets none.
 - **Do offers hold their room?** They don't, or one caller's alternatives would push back everyone else's. Whoever accepts first gets the room, and the other gets new offers.
 - **Who may call, and can a booking be undone?** The spec doesn't say. Each researcher has a token, and can list and cancel their own bookings, since otherwise a mistake would block a machine until it ended.
+- **Can the server's clock be trusted?** It's believed. If it's set far ahead while someone accepts an offer, the bookings that then seem to have ended are removed, and putting the clock right doesn't bring them back. Rules 1 and 6 depend on that not happening.
 
 ## Rules that must always hold
 1. The start that I was promised never moves, whoever books after me, and even if the server restarts.

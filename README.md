@@ -66,18 +66,34 @@ A `GAP` line isn't an offer. It's the longest earlier gap for that size, which y
 After `ERR down`, or no reply, an ACCEPT or a CANCEL may or may not have been saved. Connect again and check BOOKINGS.
 
 ## What's proved
-These are about the functions that make offers and change bookings, and assume that the store's tables work as documented.
-- Booking a job changes no other booking, and takes no machine over its processors or memory in any minute. It books only the future, and only listed machines.
-- Canceling removes only the named owner's one booking, and tidying up removes only bookings that have ended.
+The proofs assume that the store and the server's other libraries work as documented. They're about calls that return, and don't rule out a panic, which closes that caller's connection.
+
+**Every saved change,** whichever code makes it (`State.rules`):
+- It takes no machine over its processors or memory in any minute.
+- It alters no booking. That proof needs no booking's number to be ahead of the counter, which is proved of a new store and kept by every change, but isn't checked of data that's loaded.
+- It removes a booking only if the change is made for its owner, or the booking has ended. "Ended" is by the server's clock, which is believed.
+- It adds a booking only for the user that it's made for, in the future, and on listed machines.
+- The cluster is set once in each run, and only if it has room for all that's booked from then on.
+
+**Offers,** among the bookings that were read when they were made (`offers.quote`):
+- Every offer and every GAP is in free room on a listed machine, keeps to `after` and `by`, and starts no sooner than the earliest start. Working that start out from the clock is only tested.
+- Wherever one of the job's sizes could run in one piece, there's an offer that finishes no later and uses no more processor hours. That divided offers are found, and finish as soon as they could, is only tested, against a search of every minute.
 - Among a job's offers, none finishes sooner than another while using fewer processor hours.
-- Every offer has the job's memory, and the processors and whole running time of one of its sizes. It's divided only if the job can pause, into no more pieces than allowed, with the restart time added for each.
-- An offer's number gives that offer. Once its round is replaced, ended or found to have lapsed, the number gives nothing.
+- Every offer has the job's memory, and the processors and whole running time of one of its sizes. It's divided only if the job can pause, into no more pieces than allowed, which don't overlap, with the restart time added for each.
 
-Checked at run time: no saved change alters an existing booking, a job's pieces never overlap, and at startup the bookings still fit the cluster.
+**Requests,** once they're parsed (`talk.handle_connection`, `commands.run` and `State`'s methods):
+- Only ACCEPT books, and it books the offer that's open under that number on that connection. It's confirmed only once the store has said that it's saved.
+- An open offer always reaches the store. Booking it there changes no other booking, and is refused only if it has begun, a quota is reached or it doesn't fit.
+- An offer's number never comes to mean another offer. It books nothing once its round has been replaced, abandoned, accepted from or found to have lapsed. A lapse is looked for before each request, but timing the silence is only tested.
+- After a change that may or may not have been saved, that connection runs no more requests.
+- Only CANCEL cancels, and it removes just the booking that it names.
+- Each request's change is made for whoever signed in, and BOOKINGS looks up just that caller's bookings that haven't ended. That a token signs in the right person, and that the store then knows them by the same name, is only tested.
 
-The rest is only tested. That includes that offers fit the free room, keep to `after` and `by`, and finish as soon as they could, and that an offer which fits is accepted. It also includes GAP lines, quotas, sign-in, timing a silence, the text of requests and replies, that each command calls the right function, callers who race, and that promises survive crashes and disk faults.
+The store also checks at run time that no booking is altered, who may add or remove one and when, and that the cluster stays as it was set. Room is checked as each booking is made, and at startup.
+
+The rest is only tested. That includes the order of offers, which GAP is shown, the text of requests and replies, that an owner's CANCEL goes through, that a cluster with enough room is accepted at startup, callers who race, and that promises survive crashes and disk faults.
 
 ## The code
 - **talk**, **protocol**, **replies** and **notation** handle a connection's text. **commands** carries out each request, and **negotiation** keeps a caller's open offers.
 - **timeline** finds each machine's gaps, **placement** and **routes** fit a run into them, and **offers** chooses what to show.
-- **state** holds the saved bookings, and checks each new one for itself.
+- **state** holds the saved bookings, checks each new one for itself, and has the rules that every saved change keeps.
