@@ -91,7 +91,7 @@ The proofs assume that the store and the server's other libraries work as docume
 
 The store also checks at run time that no booking is altered, who may add or remove one and when, and that the cluster stays as it was set. Room is checked as each booking is made, and at startup.
 
-The rest is only tested. That includes the order of offers, which GAP is shown, the text of requests and replies, that an owner's CANCEL goes through, that a cluster with enough room is accepted at startup, callers who race, and that promises survive crashes and disk faults.
+The rest is only tested. That includes the order of offers, which GAP is shown, the text of requests and replies, how REFINE merges terms, reading a machine's capacity from its file, that an owner's CANCEL goes through, that ended bookings do get removed, that a cluster with enough room is accepted at startup, callers who race, and that promises survive crashes and disk faults.
 
 ## The code
 - **talk**, **protocol**, **replies** and **notation** handle a connection's text. **commands** carries out each request, and **negotiation** keeps a caller's open offers.
