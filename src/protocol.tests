@@ -31,3 +31,4 @@ test "a job pauses only if it gives a restart time" {
 
 expect parse("REFINE after=any by=1970-01-01T01:00Z") == :refine([:after(0), :deadline(60)])
 expect parse("REFINE after=tomorrow") fails :time
+expect parse("REFINE after=2027-03-01T09:00.9Z") fails :time
