@@ -36,6 +36,22 @@ test "a time needs a zone, and has to be in the calendar" {
   ) is none
 }
 
+test "only a zone may follow the minutes, and it moves the time by its offset" {
+  offsets = Map.of_pairs([
+    ("Z", 0),
+    ("+01", 60),
+    ("+0130", 90),
+    ("+01:30", 90),
+    ("-01", -60),
+    ("-0130", -90),
+    ("-01:30", -90),
+  ])
+
+  parts = ["", "Z", "+01", "-01", "30", ":30", ".5", ",5"]
+  ending = List.filled_by(3, _ => parts[each(0..parts.size)]).join("")
+  expect parse_time("1970-01-01T10:00{ending}") == offsets.get(ending).map(offset => 600 - offset)
+}
+
 expect [1, 60, 1_441].map(duration_text) == ["1m", "1h", "1d1m"]
 
 test "a duration reads back as it's written" (minutes: units.RunningTime) {
