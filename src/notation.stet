@@ -33,8 +33,9 @@ pub fn parse_number(text: Str) -> Int? { Int.of(try text.parse_digits(10)) }
 // Reads an RFC 3339 time that has no seconds, such as 2027-03-01T09:00Z or 2027-03-01T10:00+01:00.
 pub fn parse_time(text: Str) -> Minute? {
   date_and_time = text.first_bytes("yyyy-mm-ddThh:mm".size)
-  with_seconds = "{date_and_time}:00{text.trim_prefix(date_and_time)}"
-  units.minute_of(try time.parse(with_seconds))
+  zone = text.trim_prefix(date_and_time)
+  if zone.starts_with(".") { return none }  // This would pass for a fraction of the seconds below.
+  units.minute_of(try time.parse("{date_and_time}:00{zone}"))
 }
 
 pub fn time_text(minute: Minute) -> Text {
