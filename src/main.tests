@@ -187,6 +187,15 @@ test "when three callers accept the same room at once, one gets it" {
   })
 }
 
+test "a saved booking is confirmed without waiting for the requests behind it" {
+  with_server(() => {
+    ask_for_oak("ann")
+    set_disk_fault(:slow(2s))
+    reply = write_bytes("ann", "ACCEPT 1\n{all_of_oak}\nACCEPT 2\n", 3s)
+    expect reply.bytes().contains("OK booking=1\n")
+  })
+}
+
 test "a booking that can't be saved isn't promised" {
   with_server(() => {
     ask_for_oak("ann")
