@@ -77,6 +77,7 @@ pub fn handle_connection(edit connection: listener.Connection, lab: Lab, tokens:
     }
 
     connection.send(reply)
+    connection.flush()  // A confirmation mustn't wait for the requests that are behind it.
   }
 }
 
