@@ -1,55 +1,18 @@
 #!/usr/bin/env python3
 """Runs the built server: many callers compete for room, it's killed, and it gets the largest job.
 
-PROGRAM and PORT say what to run and where. The argument is how many bookings each caller makes, and
-1000 fills the server.
+The argument is how many bookings each caller makes, and 1000 fills the server.
 """
-import json
-import os
 import random
-import socket
-import subprocess
 import sys
 import time
 from concurrent.futures import ThreadPoolExecutor
 from datetime import datetime
 
+from lab import TOKENS, Caller, start_server
+
 BOOKINGS_EACH = int(sys.argv[1]) if len(sys.argv) > 1 else 60
-PORT = int(os.environ["PORT"])
-TOKENS = {f"user{i}": os.urandom(16).hex() for i in range(10)}
 MACHINES = [{"name": f"node{i}", "processors": 16 << i % 3, "memory_gb": 128} for i in range(12)]
-
-
-def start_server():
-    server = subprocess.Popen(
-        [os.environ["PROGRAM"], "--listen", f"127.0.0.1:{PORT}", "--cluster", "cluster.json"],
-        env={**os.environ, "TOKENS": ",".join(f"{name}:{token}" for name, token in TOKENS.items())},
-        stdout=subprocess.PIPE,
-    )
-    assert server.stdout.readline().startswith(b"listening on "), "the server didn't start"
-    return server
-
-
-class Caller:
-    def __init__(self, name):
-        self.name = name
-        self.stream = socket.create_connection(("127.0.0.1", PORT), timeout=60).makefile("rw")
-        assert self.ask(f"LOGIN {TOKENS[name]}")[0] == f"OK hello {name}"
-
-    def ask(self, request):
-        """Returns the reply's last line, and its offers or bookings by number."""
-        print(request, file=self.stream, flush=True)
-        plans = {}
-        for line in self.stream:
-            kind, *words = line.split()
-            if kind in ("OK", "ERR"):
-                return line.strip(), plans
-            fields = dict(word.split("=") for word in words if "=" in word)
-            if kind in ("OFFER", "BOOKING"):
-                plan = plans[int(words[0])] = {**fields, "pieces": []}
-            elif kind == "PIECE":
-                plan["pieces"].append(fields)
-        raise AssertionError(f"no reply to {request}")
 
 
 def minute(text):
@@ -118,10 +81,7 @@ def ask_for_largest_job(caller):
 
 
 def main():
-    with open("cluster.json", "w") as file:
-        json.dump({"machines": MACHINES}, file)
-
-    server = start_server()
+    server = start_server(MACHINES)
     try:
         with ThreadPoolExecutor(len(TOKENS)) as pool:
             promises = list(pool.map(book_jobs, [Caller(name) for name in TOKENS]))
@@ -130,7 +90,7 @@ def main():
 
         server.kill()
         server.wait()
-        server = start_server()
+        server = start_server(MACHINES)
         assert [Caller(name).ask("BOOKINGS")[1] for name in TOKENS] == promises
         ask_for_largest_job(Caller("user0"))
 
