@@ -4,6 +4,7 @@ PROGRAM and PORT say what to run and where.
 """
 import json
 import os
+import resource
 import socket
 import subprocess
 
@@ -11,28 +12,49 @@ PORT = int(os.environ["PORT"])
 TOKENS = {f"user{i}": os.urandom(16).hex() for i in range(10)}
 
 
-def start_server(machines):
+def start_server(machines, memory=None, max_files=None):
     with open("cluster.json", "w") as file:
         json.dump({"machines": machines}, file)
 
+    env = {**os.environ, "TOKENS": ",".join(f"{name}:{token}" for name, token in TOKENS.items())}
+    if memory:
+        env["STET_MEMORY"] = memory
+
+    def limit_files():
+        resource.setrlimit(resource.RLIMIT_NOFILE, (max_files, max_files))
+
     server = subprocess.Popen(
         [os.environ["PROGRAM"], "--listen", f"127.0.0.1:{PORT}", "--cluster", "cluster.json"],
-        env={**os.environ, "TOKENS": ",".join(f"{name}:{token}" for name, token in TOKENS.items())},
+        env=env,
+        preexec_fn=limit_files if max_files else None,
         stdout=subprocess.PIPE,
     )
     assert server.stdout.readline().startswith(b"listening on "), "the server didn't start"
     return server
 
 
+class Busy(Exception):
+    """The server turned a connection away."""
+
+
 class Caller:
     def __init__(self, name):
         self.name = name
         self.stream = socket.create_connection(("127.0.0.1", PORT), timeout=60).makefile("rw")
-        assert self.ask(f"LOGIN {TOKENS[name]}")[0] == f"OK hello {name}"
+        greeting, _ = self.ask(f"LOGIN {TOKENS[name]}")
+        if greeting.startswith("ERR busy "):
+            raise Busy(f"{name} was turned away")
+        assert greeting == f"OK hello {name}"
 
     def ask(self, request):
-        """Returns the reply's last line, and its offers or bookings by number."""
+        self.send(request)
+        return self.read_reply()
+
+    def send(self, request):
         print(request, file=self.stream, flush=True)
+
+    def read_reply(self):
+        """Returns the reply's last line, and its offers or bookings by number."""
         plans = {}
         for line in self.stream:
             kind, *words = line.split()
@@ -43,4 +65,4 @@ class Caller:
                 plan = plans[int(words[0])] = {**fields, "pieces": []}
             elif kind == "PIECE":
                 plan["pieces"].append(fields)
-        raise AssertionError(f"no reply to {request}")
+        raise AssertionError(f"{self.name} got no reply")
