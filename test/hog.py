@@ -1,16 +1,39 @@
 #!/usr/bin/env python3
-"""Runs the built server on a small machine, where one researcher opens all the connections they can."""
+"""Runs the built server on a small machine, where one researcher opens all the connections they can.
+
+Whatever they ask for on those, another researcher is served, and no request runs out of memory.
+"""
 from contextlib import suppress
 
 from lab import Busy, Caller, start_server
 
 MAX_FILES = 512
+DIVISIBLE_JOB = "JOB memory=1M restart=0m after=9000-01-01T00:00Z"
+
+# These sizes all cost the same, so each is offered in every number of pieces.
+TIED_SIZES = ",".join(f"{count}:{720_720 // count}m" for count in range(1, 17))
+
+# The costliest requests of each kind, and the last lines of their replies.
+DIALOGUES = [
+    [("BOOKINGS", "OK bookings=1000")] * 4,
+    [(f"{DIVISIBLE_JOB} sizes={TIED_SIZES}", "OK offers=256"), ("REFINE", "OK offers=256")],
+    [("ACCEPT 257", "ERR quota"), ("CANCEL 0", "ERR missing")],
+    [],
+]
 
 
 def book(caller, job):
     _, offers = caller.ask(job)
     status, _ = caller.ask(f"ACCEPT {min(offers)}")
     assert status.startswith("OK booking="), status
+
+
+def fill_quota(caller):
+    """Books the whole machine for every other minute, and then runs of 16 pieces around those."""
+    for minute in range(1, 30, 2):
+        book(caller, f"JOB memory=512G sizes=1:1m after=9000-01-01T00:{minute:02}Z")
+    for _ in range(985):
+        book(caller, f"{DIVISIBLE_JOB} sizes=1:16m")
 
 
 def open_all(name):
@@ -26,8 +49,17 @@ def main():
     server = start_server([machine], memory="256M", max_files=MAX_FILES)
     try:
         hogs = open_all("user0")
-        assert hogs
-        book(Caller("user1"), "JOB memory=1M sizes=1:1m")
+        fill_quota(hogs[0])
+        for dialogue in DIALOGUES:
+            for hog in hogs:
+                for request, _ in dialogue:
+                    hog.send(request)
+
+            book(Caller("user1"), "JOB memory=1M sizes=1:1m")
+            for hog in hogs:
+                for _, expected in dialogue:
+                    status, _ = hog.read_reply()
+                    assert status.startswith(expected), status
     finally:
         server.kill()
 
