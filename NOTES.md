@@ -26,5 +26,6 @@
 - A GAP starts at least two lapse periods away, so that it hasn't shrunk by the time the caller asks for it.
 - Canceling a booking moves no other. A booking that's running can be canceled too.
 - A researcher may have 1,000 bookings that haven't ended, and the server 10,000. Those that have ended, by the server's clock, aren't listed, and are removed when the next is made.
+- A researcher may have 64 connections at once, and the next gets `ERR busy`. One whose network has gone counts until it's closed for silence.
 - The cluster file is read at startup. If it lacks room for a piece that hasn't ended, the server exits with code 2.
 - A first line that isn't a good LOGIN closes the connection, as does a line of over 4,096 bytes.

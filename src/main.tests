@@ -317,6 +317,25 @@ test "a researcher whose name is nearly another's has bookings of their own" {
   })
 }
 
+test "a researcher may have 64 connections, and gets one back however it ends" {
+  with_server(() => {
+    for i in 0..64 { log_in("ann-{i}") }
+
+    refused = write_bytes("ann-extra", "LOGIN ann-0123456789abcdef\n", 1s)
+    expect refused.bytes().starts_with("ERR busy ") and refused.is_closed()
+    log_in("bob")
+
+    match each(0..4) {
+      0 => _ = send("ann-0", "QUIT")
+      1 => _ = send("ann-0", "x".repeat(5_000))
+      2 => close("ann-0")
+      else => wait(17m, jumps: 2)
+    }
+
+    log_in("ann-later")
+  })
+}
+
 test "a sign-in lasts as long as its connection" {
   with_server(() => {
     log_in("ann")

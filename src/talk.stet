@@ -5,6 +5,7 @@ import server/auth
 import server/auth_throttle
 import server/config
 import server/listener
+import server/slots
 import ./commands { Lab }
 import ./negotiation { Negotiation }
 import ./protocol
@@ -16,10 +17,14 @@ const max_line_size = 4_096
 // How long a silent caller stays connected after their offers have lapsed.
 const patience = 15m
 
+// Everyone shares the server's connections and memory, so nobody may take them all.
+const connections_each = slots.Limit { name: "connections", max_per_key: 64 }
+
 pub const options: listener.Options = listener.Options {
   request_read_timeout: 60s,
   shutdown_timeout: 4s,
   files_per_connection: 0,
+  memory_per_connection: 200 << 10,  // This holds the largest round of offers.
 }
 
 pub fn handle_connection(edit connection: listener.Connection, lab: Lab, tokens: config.Tokens) {
@@ -56,6 +61,11 @@ pub fn handle_connection(edit connection: listener.Connection, lab: Lab, tokens:
     return connection.send(replies.refused(refusal))
   }
 
+  slots.try_run(connections_each, caller.user, () => converse(edit connection, lab, caller))
+    else connection.send(replies.refused(:busy))
+}
+
+fn converse(edit connection: listener.Connection, lab: Lab, caller: auth.VerifiedUser) {
   connection.send("OK hello {caller.user}\n")
   connection.idle_timeout = lab.lapse + patience
   var negotiation = Negotiation()

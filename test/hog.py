@@ -48,8 +48,9 @@ def main():
     machine = {"name": "oak", "processors": 2_000, "memory_gb": 512}
     server = start_server([machine], memory="256M", max_files=MAX_FILES)
     try:
+        fill_quota(Caller("user0"))
         hogs = open_all("user0")
-        fill_quota(hogs[0])
+        assert len(hogs) > 50
         for dialogue in DIALOGUES:
             for hog in hogs:
                 for request, _ in dialogue:
