@@ -196,6 +196,17 @@ test "a saved booking is confirmed without waiting for the requests behind it" {
   })
 }
 
+test "a caller who gives up on a slow ACCEPT finds the booking when they check" {
+  with_server(() => {
+    ask_for_oak("ann")
+    set_disk_fault(:slow(8s))
+    expect write_bytes("ann", "ACCEPT 1\n", 2s).bytes().is_empty()
+    close("ann")
+    log_in("ann-later")
+    expect last_line(send("ann-later", "BOOKINGS")) == "OK bookings=1"
+  })
+}
+
 test "a booking that can't be saved isn't promised" {
   with_server(() => {
     ask_for_oak("ann")
