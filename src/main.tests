@@ -207,6 +207,27 @@ test "a caller who gives up on a slow ACCEPT finds the booking when they check" 
   })
 }
 
+test "whatever became of an unanswered request, the next listing is the last word on it" {
+  with_server(() => {
+    ask_for_oak("ann")
+    expect last_line(send("ann", "ACCEPT 1")) == "OK booking=1"
+    expect last_line(send("ann", all_of_oak)) == "OK offers=1"
+    log_in("ann-later")
+    ask_for_oak("bob")
+
+    // Her change may have to wait behind Bob's, which takes the room that she was offered.
+    set_disk_fault(:slow(each(300ms, 4s)))
+    if each(false, true) { _ = write_bytes("bob", "ACCEPT 1\n", 10ms) }
+    _ = write_bytes("ann", "{each("ACCEPT 2", "CANCEL 1")}\n", 10ms)
+    if each(false, true) { close("ann") }
+
+    listed = send("ann-later", "BOOKINGS")
+    expect last_line(listed).starts_with("OK bookings=")
+    wait(20s)
+    expect send("ann-later", "BOOKINGS") == listed
+  })
+}
+
 test "a booking that can't be saved isn't promised" {
   with_server(() => {
     ask_for_oak("ann")
