@@ -27,5 +27,6 @@
 - Canceling a booking moves no other. A booking that's running can be canceled too.
 - A researcher may have 1,000 bookings that haven't ended, and the server 10,000. Those that have ended, by the server's clock, aren't listed, and are removed when the next is made.
 - A researcher may have 64 connections at once, and the next gets `ERR busy`. One whose network has gone counts until it's closed for silence.
+- A researcher's requests run one at a time, across all their connections. One that has waited 30 seconds for its turn gets `ERR busy`, and does nothing.
 - The cluster file is read at startup. If it lacks room for a piece that hasn't ended, the server exits with code 2.
 - A first line that isn't a good LOGIN closes the connection, as does a line of over 4,096 bytes.

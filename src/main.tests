@@ -228,6 +228,21 @@ test "whatever became of an unanswered request, the next listing is the last wor
   })
 }
 
+test "while a change is stuck, its owner isn't given a listing, but others are" {
+  with_server(() => {
+    ask_for_oak("ann")
+    log_in("ann-later")
+    log_in("bob")
+    set_disk_fault(:slow(40s))
+    _ = write_bytes("ann", "ACCEPT 1\n", 1s)
+    expect send("bob", "BOOKINGS") == "OK bookings=0"
+    expect write_bytes("ann-later", "BOOKINGS\n", 31s).bytes().starts_with("ERR busy ")
+    set_disk_fault(:ok)
+    expect write_bytes("ann", "", 60s).bytes().ends_with("OK booking=1\n")
+    expect last_line(send("ann-later", "BOOKINGS")) == "OK bookings=1"
+  })
+}
+
 test "a booking that can't be saved isn't promised" {
   with_server(() => {
     ask_for_oak("ann")

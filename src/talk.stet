@@ -20,6 +20,9 @@ const patience = 15m
 // Everyone shares the server's connections and memory, so nobody may take them all.
 const connections_each = slots.Limit { name: "connections", max_per_key: 64 }
 
+// How long a request may wait for the same researcher's earlier ones.
+const max_wait_for_turn = 30s
+
 pub const options: listener.Options = listener.Options {
   request_read_timeout: 60s,
   shutdown_timeout: 4s,
@@ -74,7 +77,7 @@ fn converse(edit connection: listener.Connection, lab: Lab, caller: auth.Verifie
     line = next_line(edit connection)
     negotiation.note_silence(Clock.monotonic() - silent_since, lab.lapse)
     if protocol.is_quit(line) { return connection.send("OK bye\n") }
-    reply = commands.run(lab, caller, edit negotiation, protocol.parse(line)) catch e {
+    reply = run_in_turn(lab, caller, edit negotiation, protocol.parse(line)) catch e {
       match e {
         Refusal(refusal) => replies.refused(refusal)
         error.Error(failure) => {
@@ -89,6 +92,22 @@ fn converse(edit connection: listener.Connection, lab: Lab, caller: auth.Verifie
     connection.send(reply)
     connection.flush()  // A confirmation mustn't wait for the requests that are behind it.
   }
+}
+
+// A researcher's requests run one at a time, whichever connections they came on. So a caller who
+// connects again after getting no reply sees what became of their request.
+fn run_in_turn(
+  lab: Lab,
+  caller: auth.VerifiedUser,
+  edit negotiation: Negotiation,
+  request: protocol.Request,
+) -> Text {
+  slots.run_when_free(
+    caller.user,
+    () => 1,
+    max_wait_for_turn,
+    () => commands.run(lab, caller, edit negotiation, request),
+  ) else fail Refusal.busy
 }
 
 fn next_line(edit connection: listener.Connection) -> Text {
