@@ -414,6 +414,22 @@ test "a running job keeps its room, and is forgotten once it has ended" {
   })
 }
 
+test "a promise outlasts a booking that's made while the clock is far ahead" {
+  with_server(() => {
+    ask_for_oak("ann")
+    promised = pieces(send("ann", "ACCEPT 1"))
+
+    set_clock("2028-03-01T09:00:00Z")
+    name = each("bob", "ann-later")
+    ask_for_oak(name)
+    expect last_line(send(name, "ACCEPT 1")) == "OK booking=2"
+
+    set_clock("2027-03-01T08:57:30Z")
+    expect pieces(send("ann", "BOOKINGS")).first() == promised[0]
+    expect pieces(send(name, all_of_oak)) == ["oak start=01T10:00Z end=01T11:00Z"]
+  })
+}
+
 test "the server won't start on a cluster that can't keep its promises" {
   with_server(() => {
     ask_for_oak("ann")
