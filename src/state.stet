@@ -47,12 +47,15 @@ pub State is saved_state.Stored {
       proved require if before.has_counted_ids() { none_moved and after.has_counted_ids() }
     }
 
-    fairly_removed = bookings.all_changes(
-      before.bookings,
-      ((owner, _), was, _) => was is not some(plan) or owner == tx.user_id or plan.has_ended(now),
-    )
+    adds_none = bookings.all_changes(before.bookings, (_, was, _) => was is not none)
+    fairly_removed = bookings.all_changes(before.bookings, ((owner, _), was, _) => {
+      plan = was else return true
+      is_canceled = owner == tx.user_id and adds_none
+      is_canceled or (plan.has_ended(now) and before.is_at_a_quota(owner))
+    })
+
     kept_fairly_removed =
-      tx.keeps_rule("only its owner removes a booking that hasn't ended", fairly_removed)
+      tx.keeps_rule("a booking stays until it's canceled, or ended and in the way", fairly_removed)
     proved require kept_fairly_removed
 
     // The user is "" in a change that's made for nobody.
@@ -72,6 +75,12 @@ pub State is saved_state.Stored {
     // Guarding these would mean reading every booking again, so they're only proved.
     if not tx.skips_proof {
       proved require after.overfills_nothing_since(before)
+      proved require every key: Key {
+        if before.bookings.row(key) is not none and after.bookings.row(key) is none {
+          (key.0 == tx.user_id and adds_none) or before.is_first_to_go(key)
+        }
+      }
+
       proved require after.machines() == before.machines() or after.fits_cluster_from(now)
       proved require every key: Key {
         if before.bookings.row(key) is none and after.bookings.row(key) is some(added) {
@@ -80,6 +89,24 @@ pub State is saved_state.Stored {
       }
     }
   }
+}
+
+fn State.is_at_a_quota(self, owner: Str) -> Bool {
+  @bookings.count_under(owner) >= max_bookings_each or @bookings.size() >= max_bookings
+}
+
+// Whether this booking finishes first among those that fill a quota. This doesn't depend on the
+// clock: if the booking hasn't really ended, then the quota is full of others that haven't.
+spec fn State.is_first_to_go(self, key: Key) -> Bool {
+  plan = @bookings.row(key) else return false
+  is_server_full = @bookings.count_in(:all) >= 10_000
+  is_owner_full = @bookings.count_in(:under(key.0)) >= 1_000
+  (is_server_full and every other: Key { @outlasts(other, plan) })
+    or (is_owner_full and every id: BookingId { @outlasts((key.0, id), plan) })
+}
+
+spec fn State.outlasts(self, key: Key, plan: Plan) -> Bool {
+  @bookings.row(key) is not some(other) or plan.finish() <= other.finish()
 }
 
 // No machine's load has risen past its capacity. It may have been past it already, in a minute

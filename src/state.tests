@@ -34,15 +34,24 @@ test "the store refuses a change that moves a booking" {
   ) == "a booking is never moved"
 }
 
+const removal_rule = "a booking stays until it's canceled, or ended and in the way"
+
 fn rule_against_removing(user: Str, now: Minute) -> Text? {
   broken_rule(user, now, (edit state) => state.bookings.remove(anns))
 }
 
 test rule_against_removing {
   "ann", 59 => none
-  "bob", 59 => "only its owner removes a booking that hasn't ended"
-  "", 59    => "only its owner removes a booking that hasn't ended"
-  "bob", 60 => none
+  "bob", 59 => removal_rule
+  "", 59    => removal_rule
+  "bob", 60 => removal_rule
+}
+
+test "the store refuses to let an owner's new booking replace their old one" {
+  expect broken_rule("ann", 0, (edit state) => {
+    state.bookings.remove(anns)
+    state.bookings.insert(("ann", BookingId(2)), plan_on("oak", 4, 11, 61))
+  }) == removal_rule
 }
 
 fn rule_against_adding(user: Str, owner: Str, now: Minute) -> Text? {
