@@ -6,7 +6,7 @@
 - **Does the first piece get restart time?** The spec says "each one", so it does. A job in one piece gets none.
 - **Do offers hold their room?** They don't, or one caller's alternatives would push back everyone else's. Whoever accepts first gets the room, and the other gets new offers.
 - **Who may call, and can a booking be undone?** The spec doesn't say. Each researcher has a token, and can list and cancel their own bookings, since otherwise a mistake would block a machine until it ended.
-- **Can the server's clock be trusted?** It's believed. If it's set far ahead while someone accepts an offer, the bookings that then seem to have ended are removed, and putting the clock right doesn't bring them back. Rules 1 and 6 depend on that not happening.
+- **Can the server's clock be trusted?** It's believed, but bookings that only seem to have ended come back when it's put right. One case is left. If it's ahead while a quota is full of bookings that haven't really ended, an ACCEPT that should be refused removes the one that finishes first. Ruling that out would mean that only the operator ever removes ended bookings.
 
 ## Rules that must always hold
 1. The start that I was promised never moves, whoever books after me, and even if the server restarts.
@@ -25,7 +25,7 @@
 - If several machines could start a whole run at the same time, it gets the one with the fewest processors, and then the least memory.
 - A GAP starts at least two lapse periods away, so that it hasn't shrunk by the time the caller asks for it.
 - Canceling a booking moves no other. A booking that's running can be canceled too.
-- A researcher may have 1,000 bookings that haven't ended, and the server 10,000. Those that have ended, by the server's clock, aren't listed, and are removed when the next is made.
+- A researcher may have 1,000 bookings that haven't ended, and the server 10,000. Those that have ended, by the server's clock, aren't listed and can't be canceled. They stay saved until a quota needs their place, and then the earliest to finish goes first.
 - A researcher may have 64 connections at once, and the next gets `ERR busy`. One whose network has gone counts until it's closed for silence.
 - A researcher's requests run one at a time, across all their connections. One that has waited 30 seconds for its turn gets `ERR busy`, and does nothing.
 - The cluster file is read at startup. If it lacks room for a piece that hasn't ended, the server exits with code 2.

@@ -71,7 +71,7 @@ The proofs assume that the store and the server's other libraries work as docume
 **Every saved change,** whichever code makes it (`State.rules`):
 - It takes no machine over its processors or memory in any minute.
 - It alters no booking. That proof needs no booking's number to be ahead of the counter, which is proved of a new store and kept by every change, but isn't checked of data that's loaded.
-- It removes a booking only if the change is made for its owner, or the booking has ended. "Ended" is by the server's clock, which is believed.
+- It removes a booking only if the change is made for its owner and books nothing, or if the booking has ended and a quota is full. "Ended" is by the server's clock, but whatever that says, none of the bookings that fill the quota finishes sooner.
 - It adds a booking only for the user that it's made for, in the future, and on listed machines.
 - The cluster is set once in each run, and only if it has room for all that's booked from then on.
 
@@ -91,7 +91,7 @@ The proofs assume that the store and the server's other libraries work as docume
 
 The store also checks at run time that no booking is altered, who may add or remove one and when, and that the cluster stays as it was set. Room is checked as each booking is made, and at startup.
 
-The rest is only tested. That includes the order of offers, which GAP is shown, the text of requests and replies, how REFINE merges terms, reading a machine's capacity from its file, that an owner's CANCEL goes through, that ended bookings do get removed, that a cluster with enough room is accepted at startup, callers who race, and that promises survive crashes and disk faults.
+The rest is only tested. That includes the order of offers, which GAP is shown, the text of requests and replies, how REFINE merges terms, reading a machine's capacity from its file, that an owner's CANCEL goes through, that an ended booking does make way at a quota, that a cluster with enough room is accepted at startup, callers who race, and that promises survive crashes and disk faults.
 
 ## The code
 - **talk**, **protocol**, **replies** and **notation** handle a connection's text. **commands** carries out each request, and **negotiation** keeps a caller's open offers.

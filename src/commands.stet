@@ -31,8 +31,11 @@ pub fn run(
     request is :accept(number) and (old negotiation).open_offer(number) == plan
   }
 
+  // Bookings that have ended get their chance to make way for it.
+  claim before State.book(_, owner, _, now) { State.free_a_place(owner: owner, now: now) called }
+
   // Only CANCEL cancels, and it cancels the booking that it names.
-  claim before State.cancel(_, _, id) { request is :cancel(named) and Int(id) == named }
+  claim before State.cancel(_, _, id, _) { request is :cancel(named) and Int(id) == named }
 
   // A request makes at most one change, which is made for the caller.
   claim saved_state.Database.change.calls.size <= 1
@@ -100,7 +103,7 @@ pub fn run(
     :cancel(id) => {
       database.change(
         rules.verified_user(caller),
-        (state, tx) => state.cancel(tx.user_id, BookingId(id)),
+        (state, tx) => state.cancel(tx.user_id, BookingId(id), clock_minute(tx.now)),
       )
       "OK canceled\n"
     }
@@ -138,7 +141,7 @@ fn accept(lab: Lab, caller: VerifiedUser, edit negotiation: Negotiation, number:
   plan = negotiation.offer(number)
   id = database.change(rules.verified_user(caller), (state, tx) => {
     now = clock_minute(tx.now)
-    state.forget_ended(now)
+    state.free_a_place(tx.user_id, now)
     state.book(tx.user_id, plan, now)
   }) catch Refusal(refusal) {
     if refusal is not (:taken | :late) { fail refusal }

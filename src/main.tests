@@ -414,6 +414,24 @@ test "a running job keeps its room, and is forgotten once it has ended" {
   })
 }
 
+test "a researcher at their quota can book again as their bookings end" {
+  set_time_limit(120s)
+  with_server(() => {
+    log_in("ann")
+    for batch in 0..10 {
+      lines = List.filled_by(100, i => "{all_of_oak}\nACCEPT {batch * 100 + i + 1}")
+      expect last_line(send("ann", lines.join("\n"))) == "OK booking={batch * 100 + 100}"
+    }
+
+    _ = send("ann", all_of_oak)
+    expect send("ann", "ACCEPT 1001").starts_with("ERR quota ")
+    set_clock("2027-03-01T10:00:00Z")
+    expect last_line(send("ann", "ACCEPT 1001")) == "OK booking=1001"
+    _ = send("ann", all_of_oak)
+    expect send("ann", "ACCEPT 1002").starts_with("ERR quota ")
+  })
+}
+
 test "a promise outlasts a booking that's made while the clock is far ahead" {
   with_server(() => {
     ask_for_oak("ann")

@@ -275,28 +275,55 @@ pub fn State.book(edit self, owner: Str, plan: Plan, now: Minute) -> BookingId {
 }
 
 // The other bookings keep their times, even if they could now start sooner.
-pub fn State.cancel(edit self, owner: Str, id: BookingId) {
-  claim succeeds == ((old @bookings).row((owner, id)) is not none)
-  claim @bookings.row((owner, id)) is none and @bookings.differs_only_at(old @bookings, (owner, id))
+pub fn State.cancel(edit self, owner: Str, id: BookingId, now: Minute) {
+  claim succeeds == ((old @bookings).row((owner, id)) is some(plan) and not plan.has_ended(now))
+  claim if succeeds { @bookings.row((owner, id)) is none } else { identical(self, old self) }
+  claim @bookings.differs_only_at(old @bookings, (owner, id))
   claim @adds_no_load_to(old self)
 
-  if not @bookings.has((owner, id)) { fail Refusal.missing }
+  plan = @bookings.get((owner, id)) else fail Refusal.missing
+  if plan.has_ended(now) { fail Refusal.missing }
   @bookings.remove((owner, id))
 }
 
-pub fn State.forget_ended(edit self, now: Minute) {
+// Forgets one booking that has ended, if a quota leaves no place for the owner's next. They're kept
+// until then, since a clock that's ahead makes promises seem to have ended.
+pub fn State.free_a_place(edit self, owner: Str, now: Minute) {
   claim every key: Key {
     @bookings.row(key) == (old @bookings).row(key)
       or (@bookings.row(key) is none
+        and (old self).is_first_to_go(key)
         and (old @bookings).row(key) is some(plan)
         and every piece in plan.pieces { piece.end <= now })
   }
 
   claim @adds_no_load_to(old self)
 
-  for key in @bookings.all().keys() {
-    if @bookings.get(key) is some(plan) and plan.has_ended(now) { @bookings.remove(key) }
+  if @first_to_go(owner) is some((key, plan)) and plan.has_ended(now) { @bookings.remove(key) }
+}
+
+// The booking that finishes first, among those that count toward a quota which stops this owner.
+fn State.first_to_go(self, owner: Str) -> (Key, Plan)? {
+  claim if result is some((key, plan)) { @bookings.row(key) == plan and @is_first_to_go(key) }
+
+  if @bookings.count_under(owner) >= max_bookings_each {
+    owned = @bookings.all().under(owner).to_list()
+    prove every id: BookingId {
+      if @bookings.row((owner, id)) is some(plan) { owned.has(((owner, id), plan)) }
+    }
+
+    return first_to_finish(owned)
   }
+
+  if @bookings.size() >= max_bookings { first_to_finish(@bookings.all().to_list()) } else { none }
+}
+
+fn first_to_finish(bookings: [(Key, Plan)]) -> (Key, Plan)? {
+  claim if result is some(first) {
+    bookings.has(first) and every (_, plan) in bookings { first.1.finish() <= plan.finish() }
+  }
+
+  bookings.min_by(((_, plan)) => plan.finish())
 }
 
 spec fn State.adds_no_load_to(self, before: State) -> Bool {

@@ -129,9 +129,31 @@ test "one researcher's quota doesn't stop another, until the server is full" {
 }
 
 test "bookings that have ended stop counting toward a quota" {
-  var state = with_full_quotas(1)
-  state.forget_ended(1)
-  expect state.book("user0", plan_on("oak", 1, 10, 20), 1) fails :quota
-  state.forget_ended(2)
-  expect state.book("user0", plan_on("oak", 1, 10, 20), 2) == BookingId(1_001)
+  (owner, researchers) = each(("user0", 1), ("user0", 10), ("ann", 10))
+  var state = with_full_quotas(researchers)
+  state.free_a_place(owner, 1)
+  expect state.plans().size == researchers * 1_000
+  state.free_a_place(owner, 2)
+  expect state.book(owner, plan_on("oak", 1, 10, 20), 2) == BookingId(researchers * 1_000 + 1)
+}
+
+test "a clock that's ahead costs no promise while a booking that has really ended can go" {
+  (owner, researchers) = each(("user0", 1), ("ann", 10))
+  var state = with_full_quotas(researchers)
+  for id in [0, 999] {
+    state.bookings.put(("user0", BookingId(id)), plan_on("oak", 1, 10, 20))
+  }
+
+  state.free_a_place(owner, 1_000_000)
+  expect state.plans().size == researchers * 1_000 - 1
+  expect state.bookings_of("user0", 5).size == 2
+}
+
+test "the store lets an ended booking go once a quota is full" {
+  before = with_full_quotas(1)
+  now = each(1, 2)
+  var after = copy before, tx = saved_state.fake_tx("bob", Moment.from_seconds(now * 60))
+  after.bookings.remove(("user0", BookingId(0)))
+  saved_state.run_rules(before, after, edit tx)
+  expect (tx.broken_rule is none) == (now == 2)
 }
