@@ -76,14 +76,14 @@ The proofs assume that the store and the server's other libraries work as docume
 - The cluster is set once in each run, and only if it has room for all that's booked from then on.
 
 **Offers,** among the bookings that were read when they were made (`offers.quote`):
-- Every offer and every GAP is in free room on a listed machine, keeps to `after` and `by`, and starts no sooner than the earliest start. Working that start out from the clock is only tested.
+- Every offer and every GAP is in free room on a listed machine, keeps to `after` and `by`, and starts no sooner than the earliest start, which is the first whole minute that's a lapse period from the clock's reading.
 - Wherever one of the job's sizes could run in one piece, there's an offer that finishes no later and uses no more processor hours. That divided offers are found, and finish as soon as they could, is only tested, against a search of every minute.
 - Among a job's offers, none finishes sooner than another while using fewer processor hours.
 - Every offer has the job's memory, and the processors and whole running time of one of its sizes. It's divided only if the job can pause, into no more pieces than allowed, which don't overlap, with the restart time added for each.
 
 **Requests,** once they're parsed (`talk.handle_connection`, `commands.run` and `State`'s methods):
 - Only ACCEPT books, and it books the offer that's open under that number on that connection. It's confirmed only once the store has said that it's saved.
-- An open offer always reaches the store. Booking it there changes no other booking, and is refused only if it has begun, a quota is reached or it doesn't fit.
+- An open offer always reaches the store, once the request has its turn. Booking it there changes no other booking that hasn't ended. Unless it can't be saved, it's refused only if it has begun, a quota is reached or it doesn't fit.
 - An offer's number never comes to mean another offer. It books nothing once its round has been replaced, abandoned, accepted from or found to have lapsed. A lapse is looked for before each request, but timing the silence is only tested.
 - After a change that may or may not have been saved, that connection runs no more requests.
 - Only CANCEL cancels, and it removes just the booking that it names.

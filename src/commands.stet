@@ -17,7 +17,11 @@ import ./units { clock_minute, Minute }
 pub data Lab { cluster: Cluster, lapse: Duration }
 
 // An offer that's made at `now` may be accepted just before it lapses, so it can't start sooner.
-fn Lab.earliest_start(self, now: Moment) -> Minute { clock_minute((now + @lapse).round_up(1m)) }
+fn Lab.earliest_start(self, now: Moment) -> Minute {
+  claim now + @lapse <= Moment.from_seconds(result * 60) < now + @lapse + 1m
+
+  clock_minute((now + @lapse).round_up(1m))
+}
 
 // Returns the reply.
 pub fn run(
@@ -42,8 +46,10 @@ pub fn run(
   claim before rules.verified_user(who) { who.user == caller.user }
   claim never uses rules.no_caller
 
-  // Only the caller's bookings are listed.
-  claim before State.bookings_of(_, owner, _) { owner == caller.user }
+  // Only the caller's bookings are listed, as they stand now.
+  claim before State.bookings_of(_, owner, minute) {
+    owner == caller.user and any Clock.now returned now { minute == clock_minute(now) }
+  }
 
   // Offers are for the job that the caller described, with any refinements.
   claim before make_offers(_, _, job) {
@@ -122,6 +128,10 @@ fn make_offers(lab: Lab, edit negotiation: Negotiation, job: Job) -> Text {
     cluster == lab.cluster and quoted == job and State.plans returned booked
   }
 
+  claim before offers.quote(_, _, _, start, _) {
+    any Clock.now returned now { start == lab.earliest_start(now) }
+  }
+
   claim if succeeds {
     any offers.quote returned made { negotiation.offers == made.offers }
   }
@@ -140,6 +150,10 @@ fn make_offers(lab: Lab, edit negotiation: Negotiation, job: Job) -> Text {
 fn accept(lab: Lab, caller: VerifiedUser, edit negotiation: Negotiation, number: Int) -> Text {
   plan = negotiation.offer(number)
   id = database.change(rules.verified_user(caller), (state, tx) => {
+    // Only State.book refuses an offer, and it's told the time of this change.
+    claim succeeds or State.book failed _
+    claim before State.book(_, _, _, minute) { minute == clock_minute((old tx).now) }
+
     now = clock_minute(tx.now)
     state.free_a_place(tx.user_id, now)
     state.book(tx.user_id, plan, now)

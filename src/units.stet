@@ -15,5 +15,7 @@ pub fn minute_of(moment: Moment) -> Minute? { Minute.of(moment.seconds().floor_d
 
 // The same for a reading of the server's own clock.
 pub fn clock_minute(now: Moment) -> Minute {
+  claim result * 60 <= now.seconds() < result * 60 + 60
+
   minute_of(now) else panic("the clock is outside the years 1970 to 9999")
 }
