@@ -86,7 +86,7 @@ The proofs assume that the store and the server's other libraries work as docume
 - An open offer always reaches the store, once the request has its turn. Booking it there changes no other booking that hasn't ended. Unless it can't be saved, it's refused only if it has begun, a quota is reached or it doesn't fit.
 - An offer's number never comes to mean another offer. It books nothing once its round has been replaced, abandoned, accepted from or found to have lapsed. A lapse is looked for before each request, but timing the silence is only tested.
 - After a change that may or may not have been saved, that connection runs no more requests.
-- Only CANCEL cancels, and it removes just the booking that it names.
+- Only CANCEL cancels, and it removes just the booking that it names. No request but that and ACCEPT changes what's saved.
 - Each request's change is made for whoever signed in, and BOOKINGS looks up just that caller's bookings that haven't ended. That a token signs in the right person, and that the store then knows them by the same name, is only tested.
 
 The store also checks at run time that no booking is altered, who may add or remove one and when, and that the cluster stays as it was set. Room is checked as each booking is made, and at startup.

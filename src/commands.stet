@@ -41,7 +41,8 @@ pub fn run(
   // Only CANCEL cancels, and it cancels the booking that it names.
   claim before State.cancel(_, _, id, _) { request is :cancel(named) and Int(id) == named }
 
-  // A request makes at most one change, which is made for the caller.
+  // Only ACCEPT and CANCEL make a change. They make just one, which is made for the caller.
+  claim before saved_state.Database.change { request is :accept(_) | :cancel(_) }
   claim saved_state.Database.change.calls.size <= 1
   claim before rules.verified_user(who) { who.user == caller.user }
   claim never uses rules.no_caller
