@@ -8,7 +8,7 @@ List the machines in cluster.json, and give each researcher a token, as `name:to
     export TOKENS="ann:$(openssl rand -hex 16)"; echo "$TOKENS"
     tmp/main --listen 127.0.0.1:7000 --cluster cluster.json
 
-`--data DIR` is where bookings are saved (data by default), and `--lapse TIME` is how long a silence ends a caller's offers (2m). Tokens travel unencrypted, so use a trusted network or an SSH tunnel.
+`--data DIR` is where bookings are saved (data by default), and `--lapse TIME` is how long a silence ends a caller's offers (2m). Once there are bookings, set `DATA_THERE=1`, or a wrong folder starts an empty calendar and their room is promised again. Tokens travel unencrypted, so use a trusted network or an SSH tunnel.
 
 ## A dialogue
 Connect with any line-based client, such as `nc 127.0.0.1 7000`. The lines marked `>` are yours. Here it's just before 09:00. All of oak is booked for three days from noon, and all of elm from 18:00 to 20:00. This job would wait days for 64 processors, but if it takes 16 and can pause, it starts now.
@@ -63,7 +63,7 @@ A request is one line, in either case. A reply ends with a line that begins `OK`
 
 A `GAP` line isn't an offer. It's the longest earlier gap for that size, which you can ask for by refining the running time to its length. A `TOO-BIG` line names a size that no machine could ever hold.
 
-After `ERR down`, or no reply, an ACCEPT or a CANCEL may or may not have been saved. Connect again and check BOOKINGS.
+After `ERR down`, or no reply, an ACCEPT or a CANCEL may or may not have been saved. Connect again and check BOOKINGS, which waits for any change of yours that's still being saved.
 
 ## What's proved
 The proofs assume that the store and the server's other libraries work as documented. They're about calls that return, and don't rule out a panic, which closes that caller's connection.
@@ -91,7 +91,7 @@ The proofs assume that the store and the server's other libraries work as docume
 
 The store also checks at run time that no booking is altered, who may add or remove one and when, and that the cluster stays as it was set. Room is checked as each booking is made, and at startup.
 
-The rest is only tested. That includes the order of offers, which GAP is shown, the text of requests and replies, how REFINE merges terms, reading a machine's capacity from its file, that an owner's CANCEL goes through, that an ended booking does make way at a quota, that a cluster with enough room is accepted at startup, callers who race, and that promises survive crashes and disk faults.
+The rest is only tested. That includes the order of offers, which GAP is shown, the text of requests and replies, how REFINE merges terms, reading a machine's capacity from its file, that an owner's CANCEL goes through, that an ended booking does make way at a quota, that a cluster with enough room is accepted at startup, callers who race, the limit on each researcher's connections, that their requests take turns, and that promises survive crashes and disk faults.
 
 ## The code
 - **talk**, **protocol**, **replies** and **notation** handle a connection's text. **commands** carries out each request, and **negotiation** keeps a caller's open offers.
