@@ -1,25 +1,23 @@
 # Notes
 
 ## Open questions
-- **May a job use several machines at once?** The spec gives a job one figure for its memory, and no cost for crossing machines. So each piece runs on one machine, though the next piece may be on another.
-- **Is "a shorter run" one that does less work?** As an offer, that would finish sooner and cost less than the whole job, and so would hide it. So every offer does the whole job, and an earlier gap that a trimmed run would fit is shown beside the offers, for the caller to refine toward.
-- **Does the first piece get restart time?** The spec says "each one", so it does. A job in one piece gets none.
-- **Do offers hold their room?** They don't, or one caller's alternatives would push back everyone else's. Whoever accepts first gets the room, and the other gets new offers.
-- **Who may call, and can a booking be undone?** The spec doesn't say. Each researcher has a token, and can list and cancel their own bookings, since otherwise a mistake would block a machine until it ended.
-- **How much may one researcher book, and who can undo it?** Only the number of bookings is limited. One ACCEPT can take a whole machine until the year 9999, and it stays after its owner's token is withdrawn. The operator can cancel it only by signing in with a token under that name. The alternatives are a limit on length or on processor hours, and an operator who can cancel anything, which would change rule 6.
-- **Is the network trusted?** Tokens travel unencrypted, so whoever can read the traffic can cancel another's bookings. The alternative is TLS, which plain `nc` can't speak.
-- **Can the server's clock be trusted?** It's believed, but bookings that only seem to have ended come back when it's put right. One case is left. If it's ahead while a quota is full of bookings that haven't really ended, an ACCEPT that should be refused removes the one that finishes first. Ruling that out would mean that only the operator ever removes ended bookings.
+None.
 
 ## Rules that must always hold
-1. The start that I was promised never moves, whoever books after me, and even if the server restarts.
+1. The start that I was promised never moves unless I move it, whoever books after me, and even if the server restarts.
 2. No machine is ever booked for more processors or memory than it has.
 3. I'm never shown an offer when another finishes sooner and uses fewer processor hours.
 4. Every offer gives my job its whole running time. It's divided only if it can pause, and then each piece has my restart time too.
 5. When I accept, I get exactly the offer that I was shown, or nothing. An offer that has lapsed, or that I've abandoned, refined or already accepted, books nothing.
-6. Nobody else can cancel my booking.
+6. Nobody else can cancel or move my booking.
+7. A move leaves me exactly one of the two bookings, never both or neither, even if I race myself or the server crashes.
+8. My booking is replaced only when I accept an offer for moving that very booking, and no other booking changes.
+9. Every rule for offers and bookings holds for moves too.
 
 ## Other rules
 - Time goes in whole minutes, and replies give it in UTC. A booking may start in the minute that another ends.
+- Each piece runs on one machine, though the next may be on another. Every piece of a divided job gets the restart time, the first included, and a job in one piece gets none.
+- Offers hold no room. Whoever accepts first gets it, and the other gets new offers.
 - The earliest start offered is one lapse period away, rounded up to a minute, so that it's still ahead when the caller answers.
 - A silence begins once the last reply has been sent, so time that a caller spends not reading a long one doesn't count. Any line ends a silence, but doesn't move an offer's start. After a lapse the job is remembered, and REFINE gets new offers. After 15 more minutes of silence the connection is closed.
 - Offers belong to their connection, and end with it. Their numbers are never reused there. A mistyped request leaves them open.
@@ -27,6 +25,13 @@
 - If several machines could start a whole run at the same time, it gets the one with the fewest processors, and then the least memory.
 - A GAP starts at least two lapse periods away, so that it hasn't shrunk by the time the caller asks for it.
 - Canceling a booking moves no other. A booking that's running can be canceled too.
+- A booking keeps the terms that its offer was made for. They change only when a move is accepted, which makes a new booking. Those saved before terms were kept have none.
+- A move's offers are what JOB would get if the booking were canceled, so they may be later than it. Until one is accepted, every other request finds the booking's room taken.
+- REFINE goes on with a move, even after a lapse. JOB, ABANDON or another MOVE ends it, unless that's refused.
+- MOVE's refusals come in this order: `number`, a mistyped term, `missing`, `begun`, `incomplete`. A booking has begun from the minute that its first piece starts.
+- If a booking goes, ends or begins during its move, a well-formed REFINE or an ACCEPT of an open offer gets `ERR missing` or `ERR begun`, ahead of `ERR late` and `ERR taken`. The job and its offers are then dropped.
+- A move needs no free place under either quota, so no ended booking makes way for it.
+- SOONER checks the 100 of my bookings that start first, among those that have terms and haven't begun, and the lower number wins a tie. Each is judged alone, by the calendar and the clock as they were when the request began to run.
 - A researcher may have 1,000 bookings that haven't ended, and the server 10,000. Those that have ended, by the server's clock, aren't listed and can't be canceled. They stay saved until a quota needs their place, and then the earliest to finish goes first.
 - A researcher may have 64 connections at once, and the next gets `ERR busy`. One whose network has gone counts until it's closed for silence.
 - A researcher's requests run one at a time, across all their connections. One that has waited 30 seconds for its turn gets `ERR busy`, and does nothing.
