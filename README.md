@@ -8,7 +8,15 @@ List the machines in cluster.json, and give each researcher a token, as `name:to
     export TOKENS="ann:$(openssl rand -hex 16)"; echo "$TOKENS"
     tmp/main --listen 127.0.0.1:7000 --cluster cluster.json
 
-`--data DIR` is where bookings are saved (data by default), and `--lapse TIME` is how long a silence ends a caller's offers (2m). Once there are bookings, set `DATA_THERE=1`, or a wrong folder starts an empty calendar and their room is promised again. Tokens travel unencrypted, so use a trusted network or an SSH tunnel.
+`--data DIR` is where bookings are saved (data by default), and `--lapse TIME` is how long a silence ends a caller's offers (2m). Once there are bookings, set `DATA_THERE=1`, or a wrong folder starts an empty calendar and their room is promised again.
+
+### Limits
+- **A booking's length isn't limited.** One ACCEPT can take a whole machine until the year 9999.
+- **No operator can cancel a booking.** Only its owner can, and it stays after their token is withdrawn.
+- **Tokens aren't encrypted.** Whoever can read the traffic can act as any researcher, so use a trusted network or an SSH tunnel.
+- **The server's clock is believed.** While it's ahead, bookings seem to have begun or ended, and they come back when it's put right. But if a quota is full at the time, each new booking removes for good the one that finishes first, if that seems to have ended.
+
+To free a departed researcher's bookings, put a new token in TOKENS under exactly their name, and restart the server. Sign in with it, send `BOOKINGS`, and `CANCEL` each one. Then take the token out, and restart again.
 
 ## A dialogue
 Connect with any line-based client, such as `nc 127.0.0.1 7000`. The lines marked `>` are yours. Here it's just before 09:00. All of oak is booked for three days from noon, and all of elm from 18:00 to 20:00. This job would wait days for 64 processors, but if it takes 16 and can pause, it starts now.

@@ -364,6 +364,24 @@ test "a researcher whose name is nearly another's has bookings of their own" {
   })
 }
 
+test "a departed researcher's bookings stay, until a new token under their name cancels them" {
+  with_server(() => {
+    ask_for_oak("ann")
+    expect last_line(send("ann", "ACCEPT 1")) == "OK booking=1"
+    send_sigterm()
+    start(["TOKENS=bob:bob-0123456789abcdef"])
+    log_in("bob")
+    expect pieces(send("bob", all_of_oak)) == ["oak start=01T10:00Z end=01T11:00Z"]
+
+    send_sigterm()
+    start(["TOKENS=ann:operator-0123456789abcdef"])
+    expect send("operator", "LOGIN operator-0123456789abcdef") == "OK hello ann"
+    expect plans_in(send("operator", "BOOKINGS"), "BOOKING").keys() == [1]
+    expect send("operator", "CANCEL 1") == "OK canceled"
+    expect pieces(send("operator", all_of_oak)) == ["oak start=01T09:00Z end=01T10:00Z"]
+  })
+}
+
 test "a researcher may have 64 connections, and gets one back however it ends" {
   with_server(() => {
     for i in 0..64 { log_in("ann-{i}") }
