@@ -30,13 +30,15 @@ pub fn run(
   edit negotiation: Negotiation,
   request: Request,
 ) -> Text {
-  // Only ACCEPT books, and it books the offer that's open under its number.
-  claim before State.book(_, _, plan, _) {
-    request is :accept(number) and (old negotiation).open_offer(number) == plan
+  // Only ACCEPT books, and it books the offer that's open under its number, with its terms.
+  claim before State.book(_, _, plan, job, _) {
+    request is :accept(number)
+      and (old negotiation).open_offer(number) == plan
+      and (old negotiation).job == job
   }
 
   // Bookings that have ended get their chance to make way for it.
-  claim before State.book(_, owner, _, now) { State.free_a_place(owner: owner, now: now) called }
+  claim before State.book(_, owner, _, _, now) { State.free_a_place(owner: owner, now: now) called }
 
   // Only CANCEL cancels, and it cancels the booking that it names.
   claim before State.cancel(_, _, id, _) { request is :cancel(named) and Int(id) == named }
@@ -150,19 +152,19 @@ fn make_offers(lab: Lab, edit negotiation: Negotiation, job: Job) -> Text {
 
 fn accept(lab: Lab, caller: VerifiedUser, edit negotiation: Negotiation, number: Int) -> Text {
   plan = negotiation.offer(number)
+  job = negotiation.job else panic("an open offer has a job")
   id = database.change(rules.verified_user(caller), (state, tx) => {
     // Only State.book refuses an offer, and it's told the time of this change.
     claim succeeds or State.book failed _
-    claim before State.book(_, _, _, minute) { minute == clock_minute((old tx).now) }
+    claim before State.book(_, _, _, _, minute) { minute == clock_minute((old tx).now) }
 
     now = clock_minute(tx.now)
     state.free_a_place(tx.user_id, now)
-    state.book(tx.user_id, plan, now)
+    state.book(tx.user_id, plan, job, now)
   }) catch Refusal(refusal) {
     if refusal is not (:taken | :late) { fail refusal }
 
     // The caller never gets different times without agreeing to them, so they choose again.
-    job = negotiation.job else panic("an open offer has a job")
     return make_offers(lab, edit negotiation, job) + replies.refused(refusal)
   }
 

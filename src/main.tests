@@ -16,12 +16,19 @@ const elm = `{"name":"elm","processors":16,"memory_gb":128}`
 
 fn cluster_file(machines: [Str]) -> Text { `{"machines":[` + machines.join(",") + "]}" }
 
-fn with_server(scenario: fn()) {
+fn with_server(scenario: fn()) { with_server_on([], scenario) }
+
+// The server finds these files in its data folder.
+fn with_server_on(saved: [(Str, [u8])], scenario: fn()) {
   cluster = cluster_file([oak, elm])
+  paths = saved.map(((name, _)) => "data/{name}")
+  var files: List<(Str, [u8])> = [("cluster.json", cluster.bytes)]
+  for i, (_, contents) in saved { files.push((paths[i], contents)) }
+
   scenarios.run(
     main,
     settings: [tokens, "--listen", "127.0.0.1:8090", "--cluster", "cluster.json"],
-    files: [("cluster.json", cluster.bytes)],
+    files: files,
     () => {
       set_clock("2027-03-01T08:57:10Z")  // The first offers then start at 09:00.
       scenario()
@@ -495,6 +502,24 @@ test "the server starts on a full disk, and still lists bookings" {
     ask_for_oak("ann-later")
     expect last_line(send("ann-later", "BOOKINGS")) == "OK bookings=1"
     expect send("ann-later", "ACCEPT 1").starts_with("ERR down ")
+  })
+}
+
+// The last build that kept no terms wrote these, and most of the journal's padding was cut off. Bob
+// booked oak and canceled, which left Ann's booking 2 from 02:00 to 06:00 on 2030-03-01.
+const before_terms = embed "../test/before-terms/"
+
+test "bookings that were saved without terms are listed, keep their room and can be canceled" {
+  with_server_on(before_terms, () => {
+    log_in("ann")
+    expect send("ann", "BOOKINGS").lines() == [
+      "BOOKING 2 finish=2030-03-01T06:00Z processors=64 memory=100G processor-hours=256.00",
+      "  PIECE machine=oak start=2030-03-01T02:00Z end=2030-03-01T06:00Z",
+      "OK bookings=1",
+    ]
+    expect send("ann", "{all_of_oak} after=2030-03-01T02:00Z").contains("start=2030-03-01T06:00Z")
+    expect last_line(send("ann", "ACCEPT 1")) == "OK booking=3"
+    expect send("ann", "CANCEL 2") == "OK canceled"
   })
 }
 

@@ -2,6 +2,7 @@
 import server/saved_state
 import server/store
 import ./cluster { Cluster, is_listed, Machine }
+import ./job { Job }
 import ./plan { occupies_once, Plan, Resource, total_load }
 import ./refusal { Refusal }
 import ./timeline
@@ -20,6 +21,8 @@ type Key = (Text, BookingId)
 // so it's the only row of a table that isn't saved.
 pub type State {
   bookings: store.Table<Key, Plan> = store.Table(),
+  // The terms that each booking's offer was made for. Those saved before terms were kept have none.
+  terms: store.Table<Key, Job> = store.Table(),
   last_id: Int = 0,
   setup: store.Table<Int, Cluster, store.Unsaved> = store.Table(),
 }
@@ -66,6 +69,17 @@ pub State is saved_state.Stored {
     kept_fairly_added =
       tx.keeps_rule("a new booking is the caller's own, and hasn't begun", fairly_added)
     proved require kept_fairly_added
+
+    terms_follow = bookings.all_changes(
+      before.bookings,
+      (key, _, plan) => after.terms.has(key) == (plan is not none),
+    )
+    terms_stand = after.terms.all_changes(
+      before.terms,
+      (key, _, _) => bookings.has(key) != before.bookings.has(key),
+    )
+    kept_terms = tx.keeps_rule("terms come and go with their booking", terms_follow and terms_stand)
+    proved require kept_terms
 
     is_set_once =
       before.setup.get(only_row) is not some(cluster) or after.setup.get(only_row) == cluster
@@ -207,7 +221,7 @@ pub spec fn State.has_room_for(self, plan: Plan) -> Bool {
   }
 }
 
-pub fn State.book(edit self, owner: Str, plan: Plan, now: Minute) -> BookingId {
+pub fn State.book(edit self, owner: Str, plan: Plan, job: Job, now: Minute) -> BookingId {
   require owner != ""
 
   // Nothing that was promised is moved or removed.
@@ -225,6 +239,10 @@ pub fn State.book(edit self, owner: Str, plan: Plan, now: Minute) -> BookingId {
       and old @last_id < Int(result) <= @last_id
       and plan.start() > now
       and every piece in plan.pieces { is_listed(piece.machine, @machines()) }
+  }
+
+  claim if succeeds {
+    @terms.row((owner, result)) == job and @terms.differs_only_at(old @terms, (owner, result))
   }
 
   claim if fails { identical(self, old self) }
@@ -271,7 +289,13 @@ pub fn State.book(edit self, owner: Str, plan: Plan, now: Minute) -> BookingId {
   @last_id += 1
   id = BookingId(@last_id)
   @bookings.insert((owner, id), plan)
+  @terms.insert((owner, id), job)
   id
+}
+
+fn State.remove(edit self, key: Key) {
+  @bookings.remove(key)
+  @terms.remove(key)
 }
 
 // The other bookings keep their times, even if they could now start sooner.
@@ -283,7 +307,7 @@ pub fn State.cancel(edit self, owner: Str, id: BookingId, now: Minute) {
 
   plan = @bookings.get((owner, id)) else fail Refusal.missing
   if plan.has_ended(now) { fail Refusal.missing }
-  @bookings.remove((owner, id))
+  @remove((owner, id))
 }
 
 // Forgets one booking that has ended, if a quota leaves no place for the owner's next. They're kept
@@ -299,7 +323,7 @@ pub fn State.free_a_place(edit self, owner: Str, now: Minute) {
 
   claim @adds_no_load_to(old self)
 
-  if @first_to_go(owner) is some((key, plan)) and plan.has_ended(now) { @bookings.remove(key) }
+  if @first_to_go(owner) is some((key, plan)) and plan.has_ended(now) { @remove(key) }
 }
 
 // The booking that finishes first, among those that count toward a quota which stops this owner.

@@ -1,4 +1,13 @@
+import ./job { JobSize }
 import ./samples { any_plan, lab, plan_on, spare }
+
+const small_job = Job { memory: 1024, sizes: [JobSize { processors: 1, running_time: 10 }] }
+
+// Adds a booking and its terms, without any checks.
+fn State.plant(edit self, key: Key, plan: Plan) {
+  @bookings.insert(key, plan)
+  @terms.insert(key, small_job)
+}
 
 fn empty_lab() -> State {
   var state = State {}
@@ -19,7 +28,7 @@ const anns: Key = ("ann", BookingId(1))
 // The rule that a user's change breaks, if it's made at `now` while Ann has oak from 10 to 60.
 fn broken_rule(user: Str, now: Minute, change: fn(edit State)) -> Text? {
   var before = State { ..empty_lab(), last_id: 1 }
-  before.bookings.insert(anns, plan_on("oak", 4, 10, 60))
+  before.plant(anns, plan_on("oak", 4, 10, 60))
   var after = copy before, tx = saved_state.fake_tx(user, Moment.from_seconds(now * 60))
   change(edit after)
   saved_state.run_rules(before, after, edit tx)
@@ -37,7 +46,7 @@ test "the store refuses a change that moves a booking" {
 const removal_rule = "a booking stays until it's canceled, or ended and in the way"
 
 fn rule_against_removing(user: Str, now: Minute) -> Text? {
-  broken_rule(user, now, (edit state) => state.bookings.remove(anns))
+  broken_rule(user, now, (edit state) => state.remove(anns))
 }
 
 test rule_against_removing {
@@ -49,8 +58,8 @@ test rule_against_removing {
 
 test "the store refuses to let an owner's new booking replace their old one" {
   expect broken_rule("ann", 0, (edit state) => {
-    state.bookings.remove(anns)
-    state.bookings.insert(("ann", BookingId(2)), plan_on("oak", 4, 11, 61))
+    state.remove(anns)
+    state.plant(("ann", BookingId(2)), plan_on("oak", 4, 11, 61))
   }) == removal_rule
 }
 
@@ -58,7 +67,7 @@ fn rule_against_adding(user: Str, owner: Str, now: Minute) -> Text? {
   broken_rule(
     user,
     now,
-    (edit state) => state.bookings.insert((owner, BookingId(2)), plan_on("elm", 4, 10, 60)),
+    (edit state) => state.plant((owner, BookingId(2)), plan_on("elm", 4, 10, 60)),
   )
 }
 
@@ -67,6 +76,17 @@ test rule_against_adding {
   "bob", "bob", 10 => "a new booking is the caller's own, and hasn't begun"
   "bob", "ann", 9  => "a new booking is the caller's own, and hasn't begun"
   "", "", 9        => "a new booking is the caller's own, and hasn't begun"
+}
+
+test "the store keeps a booking's terms for as long as the booking, and as they were" {
+  other: Key = ("ann", BookingId(2))
+  expect broken_rule("ann", 0, (edit state) => match each(0..5) {
+    0 => state.terms.put(anns, Job { ..small_job, after: 1 })
+    1 => state.terms.remove(anns)
+    2 => state.bookings.remove(anns)
+    3 => state.terms.insert(other, small_job)
+    else => state.bookings.insert(other, plan_on("elm", 4, 10, 60))
+  }) == "terms come and go with their booking"
 }
 
 test "the store refuses a change to the cluster" {
@@ -78,17 +98,17 @@ test "the store refuses a change to the cluster" {
 
 test "a machine can be filled exactly, and no further" {
   var state = empty_lab()
-  expect state.book("ann", plan_on("oak", 5, 10, 20), 0) == BookingId(1)
-  expect state.book("bob", plan_on("oak", 4, 19, 30), 0) fails :taken
-  expect state.book("bob", plan_on("oak", 4, 1, 30), 0) fails :taken
-  expect state.book("bob", plan_on("oak", 3, 1, 30), 0) == BookingId(2)
-  expect state.book("bob", plan_on("oak", 5, 20, 30), 0) == BookingId(3)
+  expect state.book("ann", plan_on("oak", 5, 10, 20), small_job, 0) == BookingId(1)
+  expect state.book("bob", plan_on("oak", 4, 19, 30), small_job, 0) fails :taken
+  expect state.book("bob", plan_on("oak", 4, 1, 30), small_job, 0) fails :taken
+  expect state.book("bob", plan_on("oak", 3, 1, 30), small_job, 0) == BookingId(2)
+  expect state.book("bob", plan_on("oak", 5, 20, 30), small_job, 0) == BookingId(3)
 }
 
 test "a plan is refused if it has begun, or if its machine doesn't exist" {
   var state = empty_lab()
-  expect state.book("ann", plan_on("oak", 1, 10, 20), 10) fails :late
-  expect state.book("ann", plan_on("yew", 1, 10, 20), 9) fails :taken
+  expect state.book("ann", plan_on("oak", 1, 10, 20), small_job, 10) fails :late
+  expect state.book("ann", plan_on("yew", 1, 10, 20), small_job, 9) fails :taken
 }
 
 test "a plan is booked exactly when it overfills no machine" (count: u8) {
@@ -104,7 +124,7 @@ test "a plan is booked exactly when it overfills no machine" (count: u8) {
       }
     }
 
-    _ = state.book("ann", plan, 0) catch _ {}
+    _ = state.book("ann", plan, small_job, 0) catch _ {}
     expect (state.plans() == with_plan) == fits
   }
 }
@@ -113,7 +133,7 @@ test "a plan is booked exactly when it overfills no machine" (count: u8) {
 fn with_full_quotas(researchers: Int) -> State {
   var state = State { ..empty_lab(), last_id: researchers * 1_000 }
   for id in 0..researchers * 1_000 {
-    state.bookings.insert(("user{id / 1_000}", BookingId(id)), plan_on("elm", 1, 1, 2))
+    state.plant(("user{id / 1_000}", BookingId(id)), plan_on("elm", 1, 1, 2))
   }
 
   state
@@ -121,11 +141,11 @@ fn with_full_quotas(researchers: Int) -> State {
 
 test "one researcher's quota doesn't stop another, until the server is full" {
   var state = with_full_quotas(1)
-  expect state.book("user0", plan_on("oak", 1, 10, 20), 0) fails :quota
-  expect state.book("ann", plan_on("oak", 1, 10, 20), 0) == BookingId(1_001)
+  expect state.book("user0", plan_on("oak", 1, 10, 20), small_job, 0) fails :quota
+  expect state.book("ann", plan_on("oak", 1, 10, 20), small_job, 0) == BookingId(1_001)
 
   state = with_full_quotas(10)
-  expect state.book("ann", plan_on("oak", 1, 10, 20), 0) fails :full
+  expect state.book("ann", plan_on("oak", 1, 10, 20), small_job, 0) fails :full
 }
 
 test "bookings that have ended stop counting toward a quota" {
@@ -134,7 +154,8 @@ test "bookings that have ended stop counting toward a quota" {
   state.free_a_place(owner, 1)
   expect state.plans().size == researchers * 1_000
   state.free_a_place(owner, 2)
-  expect state.book(owner, plan_on("oak", 1, 10, 20), 2) == BookingId(researchers * 1_000 + 1)
+  expect state.book(owner, plan_on("oak", 1, 10, 20), small_job, 2)
+    == BookingId(researchers * 1_000 + 1)
 }
 
 test "a clock that's ahead costs no promise while a booking that has really ended can go" {
@@ -153,7 +174,7 @@ test "the store lets an ended booking go once a quota is full" {
   before = with_full_quotas(1)
   now = each(1, 2)
   var after = copy before, tx = saved_state.fake_tx("bob", Moment.from_seconds(now * 60))
-  after.bookings.remove(("user0", BookingId(0)))
+  after.remove(("user0", BookingId(0)))
   saved_state.run_rules(before, after, edit tx)
   expect (tx.broken_rule is none) == (now == 2)
 }

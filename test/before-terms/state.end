@@ -1,0 +1,2 @@
+
+3948671520 1661 8 2 1376

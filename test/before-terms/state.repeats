@@ -1,0 +1,2 @@
+:A๑uๆD}ส~fKy|Pc
+ำAือ5ÿลฎ<ศ๚
