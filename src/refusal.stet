@@ -16,6 +16,7 @@ pub table Refusal | advice: Str {
   lapsed          | "that offer is no longer open"
   taken           | "that offer's room has been booked"
   late            | "that offer's start has passed"
+  begun           | "that booking has begun, so it can't be moved"
   quota           | "you have as many bookings as one researcher may"
   full            | "the server has as many bookings as it can keep"
   down            | "that may or may not have been saved, so check BOOKINGS before you try again"

@@ -51,14 +51,14 @@ pub State is saved_state.Stored {
     }
 
     adds_none = bookings.all_changes(before.bookings, (_, was, _) => was is not none)
-    fairly_removed = bookings.all_changes(before.bookings, ((owner, _), was, _) => {
+    fairly_removed = bookings.all_changes(before.bookings, (key, was, _) => {
       plan = was else return true
-      is_canceled = owner == tx.user_id and adds_none
-      is_canceled or (plan.has_ended(now) and before.is_at_a_quota(owner))
+      is_given_up = key.0 == tx.user_id and (adds_none or after.replaces_only(before, key, now))
+      is_given_up or (plan.has_ended(now) and before.is_at_a_quota(key.0))
     })
 
     kept_fairly_removed =
-      tx.keeps_rule("a booking stays until it's canceled, or ended and in the way", fairly_removed)
+      tx.keeps_rule("a booking stays until it's given up, or ended and in the way", fairly_removed)
     proved require kept_fairly_removed
 
     // The user is "" in a change that's made for nobody.
@@ -91,7 +91,8 @@ pub State is saved_state.Stored {
       proved require after.overfills_nothing_since(before)
       proved require every key: Key {
         if before.bookings.row(key) is not none and after.bookings.row(key) is none {
-          (key.0 == tx.user_id and adds_none) or before.is_first_to_go(key)
+          (key.0 == tx.user_id and (adds_none or after.replaces_only(before, key, now)))
+            or before.is_first_to_go(key)
         }
       }
 
@@ -103,6 +104,15 @@ pub State is saved_state.Stored {
       }
     }
   }
+}
+
+// Whether one new booking has taken the place of this one, which hadn't begun, and no other has
+// gone.
+fn State.replaces_only(self, before: State, key: Key, now: Minute) -> Bool {
+  before.bookings.get(key) is some(plan)
+    and plan.start() > now
+    and @bookings.size() == before.bookings.size()
+    and @bookings.all_changes(before.bookings, (other, was, _) => was is none or other == key)
 }
 
 fn State.is_at_a_quota(self, owner: Str) -> Bool {
@@ -263,6 +273,85 @@ pub fn State.book(edit self, owner: Str, plan: Plan, job: Job, now: Minute) -> B
   if plan.start() <= now { fail Refusal.late }
   if @bookings.count_under(owner) >= max_bookings_each { fail Refusal.quota }
   if @bookings.size() >= max_bookings { fail Refusal.full }
+  @add(owner, plan, job)
+}
+
+// The booking that this owner may move.
+pub fn State.movable(self, owner: Str, id: BookingId, now: Minute) -> Plan {
+  claim match @bookings.row((owner, id)) {
+    none => fails :missing
+    some(plan) if plan.finish() <= now => fails :missing
+    some(plan) if plan.start() <= now => fails :begun
+    some(plan) => succeeds and result == plan
+  }
+
+  plan = @bookings.get((owner, id)) else fail Refusal.missing
+  if plan.has_ended(now) { fail Refusal.missing }
+  if plan.start() <= now { fail Refusal.begun }
+  plan
+}
+
+// What the state would be if this booking were canceled.
+pub fn State.without(self, owner: Str, id: BookingId) -> State {
+  claim result.bookings.row((owner, id)) is none
+  claim result.bookings.differs_only_at(@bookings, (owner, id))
+
+  var rest = copy self
+  rest.remove((owner, id))
+  rest
+}
+
+// Books the plan in place of booking `id`. That leaves as many as before, so no quota applies.
+pub fn State.move(
+  edit self,
+  owner: Str,
+  id: BookingId,
+  plan: Plan,
+  job: Job,
+  now: Minute,
+) -> BookingId {
+  require owner != ""
+
+  // The owner is left with exactly one of the two bookings, and no other changes.
+  claim if fails { identical(self, old self) }
+  claim if succeeds {
+    @bookings.row((owner, result)) == plan
+      and @terms.row((owner, result)) == job
+      and old @last_id < Int(result) <= @last_id
+      and (result == id or @bookings.row((owner, id)) is none)
+  }
+
+  claim if succeeds {
+    every key: Key {
+      key == (owner, id)
+        or (key == (owner, result) and (old @bookings).row(key) is none)
+        or (@bookings.row(key) == (old @bookings).row(key)
+          and @terms.row(key) == (old @terms).row(key))
+    }
+  }
+
+  claim @overfills_nothing_since(old self)
+
+  // It's refused only for a reason that's true, and the first of these is given.
+  claim match (old @bookings).row((owner, id)) {
+    none => fails :missing
+    some(current) if current.finish() <= now => fails :missing
+    some(current) if current.start() <= now => fails :begun
+    some(_) if plan.start() <= now => fails :late
+    some(_) if (old self).without(owner, id).has_room_for(plan) => succeeds
+    some(_) => fails :taken
+  }
+
+  _ = @movable(owner, id, now)
+  if plan.start() <= now { fail Refusal.late }
+  var moved = @without(owner, id)
+  new_id = moved.add(owner, plan, job)
+  self = moved
+  new_id
+}
+
+// Gives the plan a new number, if there's room for it.
+fn State.add(edit self, owner: Str, plan: Plan, job: Job) -> BookingId {
   cluster = @setup.get(only_row) else panic("the cluster is set at startup")
   booked = @plans()
   if not timeline.has_room_for(cluster, booked, plan) { fail Refusal.taken }

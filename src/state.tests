@@ -43,7 +43,7 @@ test "the store refuses a change that moves a booking" {
   ) == "a booking is never moved"
 }
 
-const removal_rule = "a booking stays until it's canceled, or ended and in the way"
+const removal_rule = "a booking stays until it's given up, or ended and in the way"
 
 fn rule_against_removing(user: Str, now: Minute) -> Text? {
   broken_rule(user, now, (edit state) => state.remove(anns))
@@ -56,11 +56,33 @@ test rule_against_removing {
   "bob", 60 => removal_rule
 }
 
-test "the store refuses to let an owner's new booking replace their old one" {
-  expect broken_rule("ann", 0, (edit state) => {
+// The user removes Ann's booking, and adds this many of their own.
+fn rule_against_replacing(user: Str, now: Minute, added: Int) -> Text? {
+  broken_rule(user, now, (edit state) => {
     state.remove(anns)
-    state.plant(("ann", BookingId(2)), plan_on("oak", 4, 11, 61))
-  }) == removal_rule
+    for i in 0..added {
+      state.plant((user, BookingId(2 + i)), plan_on("oak", 4, 11, 61))
+    }
+  })
+}
+
+test rule_against_replacing {
+  "ann", 9, 1  => none
+  "ann", 10, 1 => removal_rule
+  "ann", 9, 2  => removal_rule
+  "bob", 9, 1  => removal_rule
+}
+
+test "the store refuses a change that books, and removes two of its caller's promises" {
+  before = with_full_quotas(1)
+  var after = copy before, tx = saved_state.fake_tx("user0", Moment.epoch())
+  for id in 0..2 { after.remove(("user0", BookingId(id))) }
+  for i in 0..each(1, 2) {
+    after.plant(("user0", BookingId(1_001 + i)), plan_on("oak", 1, 1, 2))
+  }
+
+  saved_state.run_rules(before, after, edit tx)
+  expect tx.broken_rule.map(rule => "{rule}") == removal_rule
 }
 
 fn rule_against_adding(user: Str, owner: Str, now: Minute) -> Text? {
@@ -177,4 +199,74 @@ test "the store lets an ended booking go once a quota is full" {
   after.remove(("user0", BookingId(0)))
   saved_state.run_rules(before, after, edit tx)
   expect (tx.broken_rule is none) == (now == 2)
+}
+
+// Ann has all of oak from 10 to 20 and from 30 to 40, in one booking, and Bob has it from 50 to 60.
+fn before_a_move() -> State {
+  var state = empty_lab()
+  first = plan_on("oak", 8, 10, 20)
+  divided = Plan { ..first, pieces: first.pieces + plan_on("oak", 8, 30, 40).pieces }
+  _ = state.book("ann", divided, small_job, 0)
+  _ = state.book("bob", plan_on("oak", 8, 50, 60), small_job, 0)
+  state
+}
+
+test "a move may use the booking's own room, and replaces it and its terms" {
+  var state = before_a_move()
+  (plan, job) = (plan_on("oak", 8, 15, 50), Job { ..small_job, after: 15 })
+  expect state.move("ann", BookingId(1), plan, job, 9) == BookingId(3)
+  expect state.plans() == [plan, plan_on("oak", 8, 50, 60)]
+  expect state.terms.all().to_list()
+    == [(("ann", BookingId(3)), job), (("bob", BookingId(2)), small_job)]
+}
+
+// Why booking 1 can't be moved to half an hour of oak from `start`.
+fn refusal_of_move(owner: Str, start: Minute, now: Minute) -> Refusal? {
+  var state = before_a_move()
+  _ = state.move(
+    owner,
+    BookingId(1),
+    plan_on("oak", 8, start, start + 30),
+    small_job,
+    now,
+  ) catch refusal {
+    expect state.plans() == before_a_move().plans()
+    return refusal
+  }
+
+  none
+}
+
+test refusal_of_move {
+  "ann", 20, 9  => none
+  "ann", 21, 9  => :taken
+  "ann", 9, 9   => :late
+  "ann", 60, 10 => :begun
+  "ann", 21, 25 => :begun
+  "ann", 21, 39 => :begun
+  "ann", 21, 40 => :missing
+  "bob", 60, 9  => :missing
+}
+
+test "a move needs no place under either quota" {
+  researchers = each(1, 10)
+  var state = with_full_quotas(researchers)
+  _ = state.move("user0", BookingId(0), plan_on("oak", 1, 10, 20), small_job, 0)
+  expect state.plans().size == researchers * 1_000
+}
+
+test "a booking is moved exactly when the plan could be booked after canceling it" (count: u8) {
+  var state = empty_lab()
+  for _ in 0..count % 24 {
+    _ = state.book("ann", any_plan(), small_job, 0) catch _ {}
+  }
+
+  for (id, _) in state.bookings_of("ann", 0) {
+    plan = any_plan()
+    var expected = copy state
+    expected.cancel("ann", id, 0)
+    _ = expected.book("ann", plan, small_job, 0) catch _ { expected = copy state }
+    _ = state.move("ann", id, plan, small_job, 0) catch _ {}
+    expect state.bookings_of("ann", 0) == expected.bookings_of("ann", 0)
+  }
 }
