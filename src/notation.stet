@@ -43,8 +43,9 @@ pub fn time_text(minute: Minute) -> Text {
 }
 
 pub fn duration_text(minutes: Int) -> Text {
-  require minutes > 0
+  require minutes >= 0
 
+  if minutes == 0 { return "0m" }
   var text = "", left = minutes
   for (unit, scale) in minutes_per_unit {
     if left >= scale { text += "{left / scale}{unit}" }

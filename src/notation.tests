@@ -52,7 +52,7 @@ test "only a zone may follow the minutes, and it moves the time by its offset" {
   expect parse_time("1970-01-01T10:00{ending}") == offsets.get(ending).map(offset => 600 - offset)
 }
 
-expect [1, 60, 1_441].map(duration_text) == ["1m", "1h", "1d1m"]
+expect [0, 1, 60, 1_441].map(duration_text) == ["0m", "1m", "1h", "1d1m"]
 
 test "a duration reads back as it's written" (minutes: units.RunningTime) {
   expect parse_duration(duration_text(minutes)) == minutes

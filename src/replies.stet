@@ -7,6 +7,7 @@ import ./offers { Opening }
 import ./plan { Demand, Plan, Slot }
 import ./refusal { Refusal }
 import ./state { BookingId }
+import ./units { last_minute }
 
 pub fn refused(refusal: Refusal) -> Text { "ERR {refusal.name} {refusal.advice}\n" }
 
@@ -17,6 +18,16 @@ pub fn offers(negotiation: Negotiation) -> Text {
   }
 
   lines
+}
+
+// All six terms, as JOB would take them.
+pub fn terms(job: Job) -> Text {
+  sizes = job.sizes.map(size => "{size.processors}:{duration_text(size.running_time)}").join(",")
+  restart = job.restart.map(duration_text) else "never"
+  after = if job.after == 0 { "any" } else { time_text(job.after) }
+  deadline = if job.deadline == last_minute { "any" } else { time_text(job.deadline) }
+  "TERMS memory={memory_text(job.memory)} sizes={sizes} restart={restart}"
+    + " pieces={job.max_pieces} after={after} by={deadline}\n"
 }
 
 pub fn openings(found: [Opening]) -> Text {
