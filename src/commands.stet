@@ -6,7 +6,8 @@ import server/saved_state
 import ./cluster { Cluster }
 import ./job { Job }
 import ./negotiation { Negotiation }
-import ./offers
+import ./offers { Quote }
+import ./plan { Plan }
 import ./protocol { Request }
 import ./refusal { Refusal }
 import ./replies
@@ -35,9 +36,19 @@ pub fn run(
     request is :accept(number)
       and (old negotiation).open_offer(number) == plan
       and (old negotiation).job == job
+      and (old negotiation).replaces is none
   }
 
-  // Bookings that have ended get their chance to make way for it.
+  // The same goes for a move, and the booking that it replaces is the one that the offer was for.
+  claim before State.move(_, _, id, plan, job, _) {
+    request is :accept(number)
+      and (old negotiation).open_offer(number) == plan
+      and (old negotiation).job == job
+      and (old negotiation).replaces == id
+  }
+
+  // Bookings that have ended get their chance to make way for a new one, but not for a move.
+  claim if (old negotiation).replaces is not none { State.free_a_place never called }
   claim before State.book(_, owner, _, _, now) { State.free_a_place(owner: owner, now: now) called }
 
   // Only CANCEL cancels, and it cancels the booking that it names.
@@ -55,13 +66,27 @@ pub fn run(
   }
 
   // Offers are for the job that the caller described, with any refinements.
-  claim before make_offers(_, _, job) {
+  claim before make_offers(_, _, _, job, _) {
     match request {
       :job(described) => job == described
+      :move(named, terms) => any State.job_to_move(_, owner, id, given, _) returned found {
+        owner == caller.user and Int(id) == named and given == terms and found == job
+      }
       :refine(terms) => (old negotiation).job is some(earlier) and earlier.refined(terms) == job
       else => (old negotiation).job == job
     }
   }
+
+  // Offers are for moving a booking only if MOVE named it, and no JOB has come since.
+  claim negotiation.job is none
+    or negotiation.replaces == match request {
+      :job(_) if succeeds => none
+      :move(named, _) if succeeds => BookingId(named)
+      else => (old negotiation).replaces
+    }
+
+  // A refused MOVE leaves the offers open.
+  claim if fails and request is :move(_, _) { identical(negotiation, old negotiation) }
 
   // An open offer always gets as far as the store.
   claim if request is :accept(number) and (old negotiation).open_offer(number) is not none {
@@ -70,20 +95,23 @@ pub fn run(
 
   // A booking is confirmed only once it's saved, and as it was offered.
   claim if succeeds and request is :accept(number) {
-    not saved_state.Database.change returned _ or any replies.booked(_, plan) returned reply {
+    not saved_state.Database.change returned _ or any replies.booked(_, plan, _) returned reply {
       result == reply and (old negotiation).open_offer(number) == plan
     }
   }
 
-  claim before replies.booked(id, plan) {
-    saved_state.Database<State>.change<BookingId> returned id and State.book(plan: plan) returned _
+  claim before replies.booked(id, plan, replaces) {
+    saved_state.Database<State>.change<BookingId> returned id and match replaces {
+      some(old_id) => State.move(id: old_id, plan: plan) returned _
+      none => State.book(plan: plan) returned _
+    }
   }
 
   // A number never comes to mean another offer.
   claim identical(negotiation, old negotiation) or negotiation.has_withdrawn(old negotiation)
 
   // Offers end when they're replaced or abandoned, or when one of them is booked.
-  claim if succeeds and request is :job(_) | :refine(_) | :abandon | :accept(_) {
+  claim if succeeds and request is :job(_) | :move(_, _) | :refine(_) | :abandon | :accept(_) {
     negotiation.has_withdrawn(old negotiation)
   }
 
@@ -94,15 +122,35 @@ pub fn run(
   // No offer is opened without being shown.
   claim identical(negotiation, old negotiation)
     or negotiation.offers.is_empty()
-    or (succeeds and result.starts_with(replies.offers(negotiation)))
+    or (succeeds and result.contains(replies.offers(negotiation)))
 
   match request {
-    :job(job) => bargain(lab, edit negotiation, job)
+    :job(job) => bargain(lab, caller, edit negotiation, job, none)
+    :move(number, terms) => {
+      id = BookingId(number)
+      job = database.state().job_to_move(caller.user, id, terms, clock_minute(Clock.now()))
+      bargain(lab, caller, edit negotiation, job, id)
+    }
     :refine(terms) => {
       job = negotiation.job else fail Refusal.job
-      bargain(lab, edit negotiation, job.refined(terms))
+      bargain(
+        lab,
+        caller,
+        edit negotiation,
+        job.refined(terms),
+        negotiation.replaces,
+      ) catch Refusal(refusal) {
+        negotiation.note_refusal(refusal)
+        fail refusal
+      }
     }
-    :accept(number) => accept(lab, caller, edit negotiation, number)
+    :accept(number) => {
+      plan = negotiation.offer(number)
+      accept(lab, caller, edit negotiation, plan) catch Refusal(refusal) {
+        negotiation.note_refusal(refusal)
+        fail refusal
+      }
+    }
     :abandon => {
       negotiation.end()
       "OK abandoned\n"
@@ -119,17 +167,31 @@ pub fn run(
   }
 }
 
-fn bargain(lab: Lab, edit negotiation: Negotiation, job: Job) -> Text {
-  listing = make_offers(lab, edit negotiation, job)
+fn bargain(
+  lab: Lab,
+  caller: VerifiedUser,
+  edit negotiation: Negotiation,
+  job: Job,
+  replaces: BookingId?,
+) -> Text {
+  listing = make_offers(lab, caller, edit negotiation, job, replaces)
   "{listing}OK offers={negotiation.offers.size}\n"
 }
 
 // Starts a new round, and returns the lines that describe it.
-fn make_offers(lab: Lab, edit negotiation: Negotiation, job: Job) -> Text {
-  // The offers are this job's quote, among the saved bookings.
+fn make_offers(
+  lab: Lab,
+  caller: VerifiedUser,
+  edit negotiation: Negotiation,
+  job: Job,
+  replaces: BookingId?,
+) -> Text {
+  // The offers are this job's quote, among the saved bookings apart from any that it replaces.
   claim before offers.quote(cluster, booked, quoted, _, _) {
     cluster == lab.cluster and quoted == job and State.plans returned booked
   }
+
+  claim before State.without(_, owner, id) { owner == caller.user and replaces == id }
 
   claim before offers.quote(_, _, _, start, _) {
     any Clock.now returned now { start == lab.earliest_start(now) }
@@ -139,35 +201,50 @@ fn make_offers(lab: Lab, edit negotiation: Negotiation, job: Job) -> Text {
     any offers.quote returned made { negotiation.offers == made.offers }
   }
 
-  from = lab.earliest_start(Clock.now())
-  thinking_minutes = lab.lapse.ms().ceil_div(60_000)
-  booked = database.state().plans()
-  quote = cores.compute(() => offers.quote(lab.cluster, booked, job, from, thinking_minutes))
-    else fail Refusal.busy
-  negotiation.propose(job, quote)
-  replies.offers(negotiation)
+  now = Clock.now()
+  saved = database.state()
+  (heading, booked) = if replaces is some(id) {
+    current = saved.movable(caller.user, id, clock_minute(now))
+    (replies.moving(id, current, job), saved.without(caller.user, id).plans())
+  } else {
+    ("", saved.plans())
+  }
+
+  quote = lab.quote(booked, job, now)
+  negotiation.propose(job, replaces, quote)
+  heading
+    + replies.offers(negotiation)
     + replies.openings(quote.openings)
     + replies.oversized(lab.cluster, job)
 }
 
-fn accept(lab: Lab, caller: VerifiedUser, edit negotiation: Negotiation, number: Int) -> Text {
-  plan = negotiation.offer(number)
+fn Lab.quote(self, booked: [Plan], job: Job, now: Moment) -> Quote {
+  from = @earliest_start(now)
+  thinking_minutes = @lapse.ms().ceil_div(60_000)
+  cores.compute(() => offers.quote(@cluster, booked, job, from, thinking_minutes))
+    else fail Refusal.busy
+}
+
+fn accept(lab: Lab, caller: VerifiedUser, edit negotiation: Negotiation, plan: Plan) -> Text {
   job = negotiation.job else panic("an open offer has a job")
+  replaces = negotiation.replaces
   id = database.change(rules.verified_user(caller), (state, tx) => {
-    // Only State.book refuses an offer, and it's told the time of this change.
-    claim succeeds or State.book failed _
+    // Only State.book or State.move refuses an offer, and it's told the time of this change.
+    claim succeeds or State.book failed _ or State.move failed _
     claim before State.book(_, _, _, _, minute) { minute == clock_minute((old tx).now) }
+    claim before State.move(_, _, _, _, _, minute) { minute == clock_minute((old tx).now) }
 
     now = clock_minute(tx.now)
+    if replaces is some(old_id) { return state.move(tx.user_id, old_id, plan, job, now) }
     state.free_a_place(tx.user_id, now)
     state.book(tx.user_id, plan, job, now)
   }) catch Refusal(refusal) {
     if refusal is not (:taken | :late) { fail refusal }
 
     // The caller never gets different times without agreeing to them, so they choose again.
-    return make_offers(lab, edit negotiation, job) + replies.refused(refusal)
+    return make_offers(lab, caller, edit negotiation, job, replaces) + replies.refused(refusal)
   }
 
   negotiation.end()
-  replies.booked(id, plan)
+  replies.booked(id, plan, replaces)
 }

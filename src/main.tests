@@ -505,6 +505,150 @@ test "the server starts on a full disk, and still lists bookings" {
   })
 }
 
+const usual_terms = "memory=100G after=2030-03-01T00:00Z"
+
+// Accepts the reply's first offer.
+fn accept_first(connection: Str, reply: Str) -> Text {
+  send(connection, "ACCEPT {plans_in(reply, "OFFER").keys()[0]}")
+}
+
+fn book(connection: Str, terms: Str) -> Text {
+  last_line(accept_first(connection, send(connection, "JOB {usual_terms} {terms}")))
+}
+
+fn undated(reply: Str) -> List<Text> {
+  reply.replace("2030-03-01T", "").lines().map(line => "{line}")
+}
+
+fn booking_numbers(connection: Str) -> List<Int> {
+  plans_in(send(connection, "BOOKINGS"), "BOOKING").keys()
+}
+
+fn restart_for(connections: [Str]) {
+  power_loss()
+  start([])
+  for connection in connections {
+    close(connection)
+    log_in(connection)
+  }
+}
+
+// Each of the next five functions goes on from the one before, on 2030-03-01.
+fn offer_a_move_into_freed_room() {
+  for name in ["ann", "bob"] { log_in(name) }
+
+  expect book("bob", "sizes=64:2h") == "OK booking=1"
+  expect book("ann", "sizes=64:4h") == "OK booking=2"
+  expect book("bob", "sizes=64:10h") == "OK booking=3"
+  expect send("bob", "CANCEL 1") == "OK canceled"
+  restart_for(["ann", "bob"])
+
+  expect send("ann", "MOVE 2").lines() == [
+    "CURRENT 2 finish=2030-03-01T06:00Z processors=64 memory=100G processor-hours=256.00",
+    "  PIECE machine=oak start=2030-03-01T02:00Z end=2030-03-01T06:00Z",
+    "TERMS memory=100G sizes=64:4h restart=never pieces=16 after=2030-03-01T00:00Z by=any",
+    "OFFER 1 finish=2030-03-01T04:00Z processors=64 memory=100G processor-hours=256.00",
+    "  PIECE machine=oak start=2030-03-01T00:00Z end=2030-03-01T04:00Z",
+    "OK offers=1",
+  ]
+}
+
+fn accept_the_move() {
+  expect undated(send("bob", "JOB {usual_terms} sizes=64:3h"))[1..] == [
+    "  PIECE machine=oak start=16:00Z end=19:00Z",
+    "GAP processors=64 length=2h machine=oak start=00:00Z end=02:00Z",
+    "OK offers=1",
+  ]
+  expect undated(send("ann", "ACCEPT 1")) == [
+    "BOOKING 4 finish=04:00Z processors=64 memory=100G processor-hours=256.00",
+    "  PIECE machine=oak start=00:00Z end=04:00Z",
+    "OK booking=4 replaces=2",
+  ]
+  expect booking_numbers("ann") == [4]
+  expect send("ann", "CANCEL 2").starts_with("ERR missing ")
+  expect undated(send("bob", "BOOKINGS"))[1] == "  PIECE machine=oak start=06:00Z end=16:00Z"
+}
+
+fn lose_the_room_and_abandon() {
+  as_booked = send("ann", "BOOKINGS")
+  beginning: List<Text> = [
+    "CURRENT 4 finish=04:00Z processors=64 memory=100G processor-hours=256.00",
+    "  PIECE machine=oak start=00:00Z end=04:00Z",
+    "TERMS memory=100G sizes=64:4h,16:15h restart=never pieces=16 after=00:00Z by=any",
+  ]
+  expect undated(send("ann", "MOVE 4 sizes=64:4h,16:15h"))
+    == beginning + [
+      "OFFER 2 finish=04:00Z processors=64 memory=100G processor-hours=256.00",
+      "  PIECE machine=oak start=00:00Z end=04:00Z",
+      "OFFER 3 finish=15:00Z processors=16 memory=100G processor-hours=240.00",
+      "  PIECE machine=elm start=00:00Z end=15:00Z",
+      "OK offers=2",
+    ]
+  expect book("bob", "sizes=16:1h") == "OK booking=5"
+  expect undated(send("ann", "ACCEPT 3"))
+    == beginning + [
+      "OFFER 4 finish=04:00Z processors=64 memory=100G processor-hours=256.00",
+      "  PIECE machine=oak start=00:00Z end=04:00Z",
+      "OFFER 5 finish=16:00Z processors=16 memory=100G processor-hours=240.00",
+      "  PIECE machine=elm start=01:00Z end=16:00Z",
+      "GAP processors=16 length=6h machine=oak start=00:00Z end=06:00Z",
+      "ERR taken that offer's room has been booked",
+    ]
+  expect send("ann", "ABANDON") == "OK abandoned"
+  expect send("ann", "BOOKINGS") == as_booked
+  expect send("ann", "MOVE 4").contains(" sizes=64:4h ")
+}
+
+const missing = "ERR missing you have nothing with that number"
+
+fn move_on_two_connections() {
+  log_in("ann-second")
+  for connection in ["ann", "ann-second"] {
+    expect undated(send(connection, "MOVE 4 after=2030-03-01T03:00Z"))[4]
+      == "  PIECE machine=oak start=16:00Z end=20:00Z"
+  }
+
+  refined = send("ann", "REFINE restart=10m")
+  expect undated(refined)[2..] == [
+    "TERMS memory=100G sizes=64:4h restart=10m pieces=16 after=03:00Z by=any",
+    "OFFER 8 finish=17:20Z processors=64 memory=100G processor-hours=277.33",
+    "  PIECE machine=oak start=03:00Z end=06:00Z",
+    "  PIECE machine=oak start=16:00Z end=17:20Z",
+    "OFFER 9 finish=20:00Z processors=64 memory=100G processor-hours=256.00",
+    "  PIECE machine=oak start=16:00Z end=20:00Z",
+    "GAP processors=64 length=3h machine=oak start=03:00Z end=06:00Z",
+    "OK offers=2",
+  ]
+  expect last_line(accept_first("ann", refined)) == "OK booking=6 replaces=4"
+  expect send("ann-second", "ACCEPT 1") == missing
+  expect send("ann-second", "REFINE").starts_with("ERR job ")
+  expect booking_numbers("ann") == [6]
+  expect send("ann", "MOVE 6").contains(" restart=10m pieces=16 after=2030-03-01T03:00Z ")
+}
+
+fn make_mistakes_and_start_afresh() {
+  expect send("bob", "MOVE 6") == missing and send("bob", "MOVE 99") == missing
+  offered = send("ann", "MOVE 6")
+  expect send("ann", "MOVE").starts_with("ERR number ")
+  expect send("ann", "MOVE 6 pieces=0").starts_with("ERR pieces ")
+  expect send("ann", "MOVE 3") == missing
+  expect last_line(accept_first("ann", offered)) == "OK booking=7 replaces=6"
+
+  expect send("ann", "MOVE 7").starts_with("CURRENT 7 ")
+  expect book("ann", "sizes=16:1h") == "OK booking=8"
+  expect booking_numbers("ann") == [7, 8]
+}
+
+test "a booking is bargained over again, and stands until an offer for moving it is accepted" {
+  with_server(() => {
+    offer_a_move_into_freed_room()
+    accept_the_move()
+    lose_the_room_and_abandon()
+    move_on_two_connections()
+    make_mistakes_and_start_afresh()
+  })
+}
+
 // The last build that kept no terms wrote these, and most of the journal's padding was cut off. Bob
 // booked oak and canceled, which left Ann's booking 2 from 02:00 to 06:00 on 2030-03-01.
 const before_terms = embed "../test/before-terms/"

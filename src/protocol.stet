@@ -4,7 +4,14 @@ import ./notation { parse_duration, parse_memory, parse_number, parse_time }
 import ./refusal { Refusal }
 import ./units { last_minute, Processors, RestartTime, RunningTime }
 
-pub type Request = job(Job) | refine(List<Term>) | accept(Int) | abandon | bookings | cancel(Int)
+pub type Request =
+  | job(Job)
+  | move(Int, List<Term>)
+  | refine(List<Term>)
+  | accept(Int)
+  | abandon
+  | bookings
+  | cancel(Int)
 
 // Returns the token, if this line is a LOGIN.
 pub fn parse_login(line: Str) -> Text? {
@@ -19,6 +26,8 @@ pub fn parse(line: Str) -> Request {
   words = lowered.words().list()
   match words {
     ["job", ..] => :job(Job.from_terms(parse_terms(words[1..])))
+    ["move"] => fail Refusal.number
+    ["move", ..] => :move(parse_only_number(words[1..2]), parse_terms(words[2..]))
     ["refine", ..] => :refine(parse_terms(words[1..]))
     ["accept", ..] => :accept(parse_only_number(words[1..]))
     ["abandon"] => :abandon

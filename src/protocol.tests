@@ -32,3 +32,11 @@ test "a job pauses only if it gives a restart time" {
 expect parse("REFINE after=any by=1970-01-01T01:00Z") == :refine([:after(0), :deadline(60)])
 expect parse("REFINE after=tomorrow") fails :time
 expect parse("REFINE after=2027-03-01T09:00.9Z") fails :time
+
+test "MOVE takes a number, which is looked at before its terms" {
+  expect parse("move 2") == :move(2, [])
+  expect parse("MOVE 2 pieces=3 after=any") == :move(2, [:pieces(3), :after(0)])
+  expect parse("MOVE {each("", "pieces=3", "two pieces=0", "-2")}") fails :number
+  expect parse("MOVE 2 pieces=0") fails :pieces
+  expect parse("MOVE 2 3") fails :terms
+}

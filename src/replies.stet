@@ -20,8 +20,13 @@ pub fn offers(negotiation: Negotiation) -> Text {
   lines
 }
 
+// What comes before the offers for moving a booking.
+pub fn moving(id: BookingId, current: Plan, job: Job) -> Text {
+  plan_lines("CURRENT {id}", current) + terms(job)
+}
+
 // All six terms, as JOB would take them.
-pub fn terms(job: Job) -> Text {
+fn terms(job: Job) -> Text {
   sizes = job.sizes.map(size => "{size.processors}:{duration_text(size.running_time)}").join(",")
   restart = job.restart.map(duration_text) else "never"
   after = if job.after == 0 { "any" } else { time_text(job.after) }
@@ -46,8 +51,9 @@ pub fn oversized(cluster: Cluster, job: Job) -> Text {
   too_big.map(demand => "TOO-BIG {demand_text(demand)}\n").join("")
 }
 
-pub fn booked(id: BookingId, plan: Plan) -> Text {
-  plan_lines("BOOKING {id}", plan) + "OK booking={id}\n"
+pub fn booked(id: BookingId, plan: Plan, replaces: BookingId?) -> Text {
+  ending = replaces.map(old_id => " replaces={old_id}") else ""
+  plan_lines("BOOKING {id}", plan) + "OK booking={id}{ending}\n"
 }
 
 pub fn bookings(owned: [(BookingId, Plan)]) -> Text {

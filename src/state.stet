@@ -2,7 +2,7 @@
 import server/saved_state
 import server/store
 import ./cluster { Cluster, is_listed, Machine }
-import ./job { Job }
+import ./job { Job, Term }
 import ./plan { occupies_once, Plan, Resource, total_load }
 import ./refusal { Refusal }
 import ./timeline
@@ -289,6 +289,15 @@ pub fn State.movable(self, owner: Str, id: BookingId, now: Minute) -> Plan {
   if plan.has_ended(now) { fail Refusal.missing }
   if plan.start() <= now { fail Refusal.begun }
   plan
+}
+
+// The job that a move bargains over: the booking's own, if it has one, with the terms that are
+// given.
+pub fn State.job_to_move(self, owner: Str, id: BookingId, given: [Term], now: Minute) -> Job {
+  claim if succeeds and @terms.row((owner, id)) is some(job) { result == job.refined(given) }
+
+  _ = @movable(owner, id, now)
+  if @terms.get((owner, id)) is some(job) { job.refined(given) } else { Job.from_terms(given) }
 }
 
 // What the state would be if this booking were canceled.
