@@ -439,17 +439,35 @@ test "a running job keeps its room, and is forgotten once it has ended" {
   })
 }
 
+// Ann books each of oak's next 1,000 hours, and is refused offer 1001.
+fn fill_anns_quota() {
+  log_in("ann")
+  for batch in 0..10 {
+    lines = List.filled_by(100, i => "{all_of_oak}\nACCEPT {batch * 100 + i + 1}")
+    expect last_line(send("ann", lines.join("\n"))) == "OK booking={batch * 100 + 100}"
+  }
+
+  _ = send("ann", all_of_oak)
+  expect send("ann", "ACCEPT 1001").starts_with("ERR quota ")
+}
+
+test "a researcher at their quota can move a booking, and no ended one makes way for it" {
+  set_time_limit(120s)
+  with_server(() => {
+    fill_anns_quota()
+    expect last_line(accept_first("ann", send("ann", "MOVE 500"))) == "OK booking=1001 replaces=500"
+
+    set_clock("2027-03-01T10:00:00Z")
+    expect last_line(accept_first("ann", send("ann", "MOVE 501"))) == "OK booking=1002 replaces=501"
+    set_clock("2027-03-01T08:57:30Z")
+    expect last_line(send("ann", "BOOKINGS")) == "OK bookings=1000"
+  })
+}
+
 test "a researcher at their quota can book again as their bookings end" {
   set_time_limit(120s)
   with_server(() => {
-    log_in("ann")
-    for batch in 0..10 {
-      lines = List.filled_by(100, i => "{all_of_oak}\nACCEPT {batch * 100 + i + 1}")
-      expect last_line(send("ann", lines.join("\n"))) == "OK booking={batch * 100 + 100}"
-    }
-
-    _ = send("ann", all_of_oak)
-    expect send("ann", "ACCEPT 1001").starts_with("ERR quota ")
+    fill_anns_quota()
     set_clock("2027-03-01T10:00:00Z")
     expect last_line(send("ann", "ACCEPT 1001")) == "OK booking=1001"
     _ = send("ann", all_of_oak)
@@ -649,6 +667,91 @@ test "a booking is bargained over again, and stands until an offer for moving it
   })
 }
 
+const begun = "ERR begun that booking has begun, so it can't be moved"
+
+// Ann's booking 1 is the whole of oak from 09:00 to 10:00.
+fn book_oak_for_ann() {
+  ask_for_oak("ann")
+  expect last_line(send("ann", "ACCEPT 1")) == "OK booking=1"
+}
+
+test "a move is over once its booking begins, ends or goes" {
+  with_server(() => {
+    book_oak_for_ann()
+    log_in("ann-later")
+    set_clock("2027-03-01T08:59:00Z")
+
+    // The first of these offers will be late, too.
+    after = each("any", "2027-03-02T09:00Z")
+    expect last_line(send("ann", "MOVE 1 after={after}")) == "OK offers=1"
+    (moment, refusal) =
+      each(("09:00", begun), ("09:59", begun), ("10:00", missing), ("09:05", missing))
+    set_clock("2027-03-01T{moment}:00Z")
+    if moment == "09:05" { expect send("ann-later", "CANCEL 1") == "OK canceled" }
+    listed = send("ann", "BOOKINGS")
+
+    // None of these ends it.
+    expect send("ann", "MOVE 1") == refusal
+    expect send("ann", "REFINE pieces=0").starts_with("ERR pieces ")
+    expect send("ann", "ACCEPT 1").starts_with("ERR lapsed ")
+    expect send("ann", "ACCEPT 3") == missing
+
+    expect send("ann", each("ACCEPT 2", "REFINE")) == refusal
+    expect send("ann", "ACCEPT 2").starts_with("ERR lapsed ")
+    expect send("ann", "REFINE").starts_with("ERR job ")
+    expect send("ann", "BOOKINGS") == listed
+  })
+}
+
+test "a divided booking can't be moved between its pieces" {
+  with_server(() => {
+    log_in("bob")
+    _ = send("bob", "{all_of_oak} after=2027-03-01T10:00Z")
+    expect last_line(send("bob", "ACCEPT 1")) == "OK booking=1"
+    log_in("ann")
+    _ = send("ann", "JOB memory=1G sizes=64:2h restart=0m")
+    expect pieces(send("ann", "ACCEPT 1"))
+      == ["oak start=01T09:00Z end=01T10:00Z", "oak start=01T11:00Z end=01T12:00Z"]
+    expect send("ann", "MOVE 2 after=2027-03-02T09:00Z").contains(" restart=0m ")
+
+    set_clock("2027-03-01T10:30:00Z")
+    expect send("ann", "ACCEPT 3") == begun and send("ann", "MOVE 2") == begun
+    set_clock("2027-03-01T12:00:00Z")
+    expect send("ann", "MOVE 2") == missing
+  })
+}
+
+test "a move goes on after its offers lapse, or their start passes" {
+  with_server(() => {
+    log_in("ann")
+    expect book("ann", "sizes=64:1h") == "OK booking=1"
+    beginning = send("ann", "MOVE 1 after=any").lines()[..3].join("\n")
+
+    has_lapsed = each(false, true)
+    if has_lapsed { wait(5m) } else { move_clock(5m) }
+    var reply = send("ann", "ACCEPT 2")
+    expect last_line(reply).starts_with(if has_lapsed { "ERR lapsed " } else { "ERR late " })
+    if has_lapsed { reply = send("ann", "REFINE") }
+
+    expect reply.starts_with("{beginning}\nOFFER 3 finish=2027-03-01T10:05Z ")
+    expect last_line(send("ann", "ACCEPT 3")) == "OK booking=2 replaces=1"
+  })
+}
+
+test "another MOVE ends the one before, and only the booking that it names is replaced" {
+  with_server(() => {
+    log_in("ann")
+    for id in 1..=2 { expect book("ann", "sizes=64:{id}h") == "OK booking={id}" }
+
+    expect send("ann", "MOVE 1").contains("\nOFFER 3 ")
+    expect send("ann", "MOVE 2").contains("\nOFFER 4 ")
+    expect send("ann", "ACCEPT 3").starts_with("ERR lapsed ")
+    expect send("ann", "JOB memory=1G").starts_with("ERR incomplete ")
+    expect last_line(send("ann", "ACCEPT 4")) == "OK booking=3 replaces=2"
+    expect booking_numbers("ann") == [1, 3]
+  })
+}
+
 // The last build that kept no terms wrote these, and most of the journal's padding was cut off. Bob
 // booked oak and canceled, which left Ann's booking 2 from 02:00 to 06:00 on 2030-03-01.
 const before_terms = embed "../test/before-terms/"
@@ -664,6 +767,28 @@ test "bookings that were saved without terms are listed, keep their room and can
     expect send("ann", "{all_of_oak} after=2030-03-01T02:00Z").contains("start=2030-03-01T06:00Z")
     expect last_line(send("ann", "ACCEPT 1")) == "OK booking=3"
     expect send("ann", "CANCEL 2") == "OK canceled"
+  })
+}
+
+test "a booking without terms is moved by giving them, and then has them" {
+  with_server_on(before_terms, () => {
+    log_in("ann")
+    expect send("ann", "MOVE 2 {each("", "memory=100G", "sizes=64:4h")}")
+      .starts_with("ERR incomplete ")
+    offered = send("ann", "MOVE 2 memory=100G sizes=64:4h")
+    terms = "\nTERMS memory=100G sizes=64:4h restart=never pieces=16 after=any by=any\n"
+    expect offered.starts_with("CURRENT 2 ") and offered.contains(terms)
+    expect last_line(accept_first("ann", offered)) == "OK booking=3 replaces=2"
+    restart_for(["ann"])
+    expect booking_numbers("ann") == [3] and send("ann", "MOVE 3").contains(terms)
+  })
+}
+
+test "a booking without terms that has begun is refused as begun, and not as incomplete" {
+  with_server_on(before_terms, () => {
+    set_clock("2030-03-01T02:00:00Z")
+    log_in("ann")
+    expect send("ann", "MOVE 2") == begun
   })
 }
 
