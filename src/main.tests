@@ -752,6 +752,67 @@ test "another MOVE ends the one before, and only the booking that it names is re
   })
 }
 
+test "when a researcher's moves and a CANCEL race for one booking, just one of them gets it" {
+  with_server(() => {
+    book_oak_for_ann()
+    requests = [
+      ("ann-0", "ACCEPT 1"),
+      ("ann-1", "ACCEPT 1"),
+      ("ann-2", each("ACCEPT 1", "CANCEL 1")),
+    ]
+    for i, (connection, _) in requests {
+      log_in(connection)
+      expect last_line(send(connection, "MOVE 1 after=2027-03-0{2 + i}T09:00Z")) == "OK offers=1"
+    }
+
+    replies = simulate(only: [], () => tasks.map(requests, ((name, line)) => send(name, line)))
+    [winner] = replies.filter(reply => reply != missing) else panic("just one gets it: {replies}")
+    expect last_line(winner) is "OK booking=2 replaces=1" | "OK canceled"
+    expect plans_in(send("ann", "BOOKINGS"), "BOOKING") == plans_in(winner, "BOOKING")
+  })
+}
+
+test "when a move and another's job race for the same room, the loser keeps what they had" {
+  with_server(() => {
+    book_oak_for_ann()
+    _ = send("ann", "MOVE 1 after=2027-03-01T10:00Z")
+    ask_for_oak("bob")
+    requests = [("ann", "ACCEPT 2"), ("bob", "ACCEPT 1")]
+    replies = simulate(only: [], () => tasks.map(requests, ((name, line)) => send(name, line)))
+    expect replies.count(reply => last_line(reply).starts_with("ERR taken ")) == 1
+    has_moved = last_line(replies[0]) == "OK booking=2 replaces=1"
+    expect booking_numbers("ann") == [if has_moved { 2 } else { 1 }]
+    expect booking_numbers("bob").is_empty() == has_moved
+  })
+}
+
+test "whatever fails, a move leaves exactly one of the two bookings, with its own terms" {
+  with_server(() => {
+    book_oak_for_ann()
+    _ = send("ann", "MOVE 1 sizes=64:2h")
+    reply = simulate(() => send("ann", "ACCEPT 2"))
+
+    set_clock("2027-03-01T08:57:30Z")
+    log_in("ann-later")
+    [id] = booking_numbers("ann-later") else panic("there's exactly one booking")
+    expect id == 2 or (id == 1 and not reply.contains("BOOKING 2"))
+    shown = send("ann-later", "MOVE {id}")
+    expect pieces(shown)[0] == "oak start=01T09:00Z end=01T{9 + id}:00Z"
+    expect shown.contains(" sizes=64:{id}h ")
+  })
+}
+
+test "a move that can't be saved leaves the booking as it was" {
+  with_server(() => {
+    book_oak_for_ann()
+    _ = send("ann", "MOVE 1 sizes=64:2h")
+    set_disk_fault(:full)
+    expect send("ann", "ACCEPT 2").starts_with("ERR down ")
+    log_in("ann-later")
+    expect booking_numbers("ann-later") == [1]
+  })
+}
+
 // The last build that kept no terms wrote these, and most of the journal's padding was cut off. Bob
 // booked oak and canceled, which left Ann's booking 2 from 02:00 to 06:00 on 2030-03-01.
 const before_terms = embed "../test/before-terms/"
@@ -798,6 +859,7 @@ data Researcher {
   open: Map<Int, Text> = Map(),
   last_number: Int = 0,
   promised: Map<Int, Text> = Map(),
+  moving: Int? = none,  // The booking that the open offers are for moving.
 }
 
 // The plans that a reply lists under this heading, by their numbers.
@@ -822,6 +884,24 @@ fn Researcher.note_round(edit self, reply: Str) {
   }
 }
 
+// Sends a JOB or an ABANDON.
+fn Researcher.start_afresh(edit self, request: Str) {
+  @note_round(send(@name, request))
+  @moving = none
+}
+
+fn Researcher.ask_to_move(edit self, id: Int) {
+  reply = send(@name, "MOVE {id} after=2027-03-01T{10 + Sim.below(3)}:00Z")
+  current = @promised.get(id) else {
+    expect reply == missing
+    return
+  }
+
+  expect plans_in(reply, "CURRENT") == Map.of_pairs([(id, current)])
+  @note_round(reply)
+  @moving = id
+}
+
 fn Researcher.accept(edit self, number: Int) {
   reply = send(@name, "ACCEPT {number}")
   shown = @open.get(number) else {
@@ -829,7 +909,10 @@ fn Researcher.accept(edit self, number: Int) {
     return
   }
 
-  if not last_line(reply).starts_with("ERR taken ") {
+  if @moving is some(id) and not @promised.has(id) {
+    expect reply == missing
+  } else if not last_line(reply).starts_with("ERR taken ") {
+    if @moving is some(id) { @promised.swap_remove(id) }
     booked = plans_in(reply, "BOOKING")
     expect booked.values() == [shown]
     for id, plan in booked { expect @promised.put(id, plan) is none }
@@ -843,7 +926,17 @@ fn Researcher.cancel(edit self, id: Int) {
   expect send(@name, "CANCEL {id}").starts_with(if is_own { "OK canceled" } else { "ERR missing " })
 }
 
-type Move = ask | accept | accept_any_number | abandon | cancel | fall_silent | lose_power
+type Move =
+  | ask
+  | ask_to_move
+  | move_at_once
+  | accept
+  | accept_any_number
+  | abandon
+  | cancel
+  | fall_silent
+  | lose_power
+
 type Moves = List<Move> where it.size <= 24
 
 test "whatever two researchers do, each has just what they were shown and promised" (moves: Moves) {
@@ -854,15 +947,20 @@ test "whatever two researchers do, each has just what they were shown and promis
     for move in moves {
       // They both have offers to begin with, so that they compete for the same room.
       for edit one in both {
-        if one.open.is_empty() and move is :accept { one.note_round(send(one.name, any_job())) }
+        if one.open.is_empty() and move is :accept { one.start_afresh(any_job()) }
       }
 
       edit one = both[Sim.below(2)]
       match move {
-        :ask => one.note_round(send(one.name, any_job()))
+        :ask => one.start_afresh(any_job())
+        :ask_to_move => one.ask_to_move(1 + Sim.below(3))
+        :move_at_once => if not one.promised.is_empty() {
+          one.ask_to_move(sim.one_of(one.promised.keys()))
+          one.accept(sim.one_of(one.open.keys()))
+        }
         :accept => one.accept(sim.one_of(one.open.keys()))
         :accept_any_number => one.accept(1 + Sim.below(one.last_number + 1))
-        :abandon => one.note_round(send(one.name, "ABANDON"))
+        :abandon => one.start_afresh("ABANDON")
         :cancel => one.cancel(1 + Sim.below(3))
         :fall_silent => {
           wait(2m, jumps: 2)
@@ -889,4 +987,33 @@ test "whatever two researchers do, each has just what they were shown and promis
 fn any_job() -> Text {
   hours = 1 + Sim.below(3)
   "JOB memory=1G sizes=64:{hours}h,16:{3 * hours}h restart=5m after=2027-03-01T{10 + Sim.below(3)}:00Z"
+}
+
+// Ann makes eight bookings of any shape, and cancels three to leave gaps. Returns the others.
+fn book_with_gaps() -> List<Int> {
+  log_in("ann")
+  for _ in 0..8 {
+    offered = plans_in(send("ann", any_job()), "OFFER")
+    expect last_line(send("ann", "ACCEPT {sim.one_of(offered.keys())}")).starts_with("OK ")
+  }
+
+  for _ in 0..3 {
+    expect send("ann", "CANCEL {sim.one_of(booking_numbers("ann"))}") == "OK canceled"
+  }
+
+  booking_numbers("ann")
+}
+
+test "a move is offered exactly what its terms would be once the booking is canceled" (pick: u8) {
+  with_server(() => {
+    id = book_with_gaps()[pick % 5]
+    for connection in ["ann-move", "ann-job"] { log_in(connection) }
+
+    given = sim.one_of(["", "restart=never", "sizes=16:2h,65:1h", "by=2027-03-01T15:00Z pieces=2"])
+    (_, some(rest)) =
+      send("ann-move", "MOVE {id} {given}").cut_text("\nTERMS ") else panic("no TERMS")
+    (terms, answer) = rest.cut('\n')
+    expect send("ann", "CANCEL {id}") == "OK canceled"
+    expect answer == send("ann-job", "JOB {terms}")
+  })
 }
