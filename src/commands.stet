@@ -14,6 +14,9 @@ import ./replies
 import ./state { BookingId, database, State }
 import ./units { clock_minute, Minute }
 
+// The most bookings that one SOONER checks.
+const max_checked = 100
+
 // What the operator set when starting the server.
 pub data Lab { cluster: Cluster, lapse: Duration }
 
@@ -85,8 +88,10 @@ pub fn run(
       else => (old negotiation).replaces
     }
 
-  // A refused MOVE leaves the offers open.
-  claim if fails and request is :move(_, _) { identical(negotiation, old negotiation) }
+  // SOONER leaves the offers open, and so does a MOVE that's refused.
+  claim if request is :sooner or (fails and request is :move(_, _)) {
+    identical(negotiation, old negotiation)
+  }
 
   // An open offer always gets as far as the store.
   claim if request is :accept(number) and (old negotiation).open_offer(number) is not none {
@@ -157,6 +162,7 @@ pub fn run(
     }
     :bookings =>
       replies.bookings(database.state().bookings_of(caller.user, clock_minute(Clock.now())))
+    :sooner => find_sooner(lab, caller)
     :cancel(id) => {
       database.change(
         rules.verified_user(caller),
@@ -216,6 +222,23 @@ fn make_offers(
     + replies.offers(negotiation)
     + replies.openings(quote.openings)
     + replies.oversized(lab.cluster, job)
+}
+
+// Reports the bookings whose move would have a first offer that finishes sooner.
+fn find_sooner(lab: Lab, caller: VerifiedUser) -> Text {
+  // Others may book meanwhile, but every booking is judged against the same calendar and time.
+  now = Clock.now()
+  saved = database.state()
+  checked = saved.next_to_begin(caller.user, clock_minute(now), max_checked)
+  var found = List<(BookingId, Plan)>()
+  for (id, current, job) in checked {
+    quote = lab.quote(saved.without(caller.user, id).plans(), job, now)
+    if quote.offers.first() is some(offer) and offer.finish() < current.finish() {
+      found.push((id, offer))
+    }
+  }
+
+  replies.sooner(found, checked.size)
 }
 
 fn Lab.quote(self, booked: [Plan], job: Job, now: Moment) -> Quote {

@@ -55,7 +55,8 @@ fn log_in(connection: Str) {
 test "a researcher signs in, survives a typing mistake, and leaves" {
   with_server(() => {
     log_in("ann")
-    expect send("ann", "BOKINGS").starts_with("ERR unknown ")
+    expect send("ann", "BOKINGS")
+      == "ERR unknown the commands are JOB, REFINE, ACCEPT, ABANDON, BOOKINGS, SOONER, MOVE, CANCEL and QUIT"
     expect send("ann", "bookings\r") == "OK bookings=0"
     reply = write_bytes("ann", "QUIT\n", 1s)
     expect reply.bytes() == "OK bye\n" and reply.is_closed()
@@ -456,6 +457,7 @@ test "a researcher at their quota can move a booking, and no ended one makes way
   with_server(() => {
     fill_anns_quota()
     expect last_line(accept_first("ann", send("ann", "MOVE 500"))) == "OK booking=1001 replaces=500"
+    expect send("ann", "SOONER") == "OK sooner=0 checked=100"
 
     set_clock("2027-03-01T10:00:00Z")
     expect last_line(accept_first("ann", send("ann", "MOVE 501"))) == "OK booking=1002 replaces=501"
@@ -558,9 +560,14 @@ fn offer_a_move_into_freed_room() {
   expect book("bob", "sizes=64:2h") == "OK booking=1"
   expect book("ann", "sizes=64:4h") == "OK booking=2"
   expect book("bob", "sizes=64:10h") == "OK booking=3"
+  expect send("ann", "SOONER") == "OK sooner=0 checked=1"
   expect send("bob", "CANCEL 1") == "OK canceled"
   restart_for(["ann", "bob"])
 
+  expect send("ann", "SOONER").lines() == [
+    "SOONER 2 finish=2030-03-01T04:00Z processors=64 memory=100G processor-hours=256.00",
+    "OK sooner=1 checked=1",
+  ]
   expect send("ann", "MOVE 2").lines() == [
     "CURRENT 2 finish=2030-03-01T06:00Z processors=64 memory=100G processor-hours=256.00",
     "  PIECE machine=oak start=2030-03-01T02:00Z end=2030-03-01T06:00Z",
@@ -577,6 +584,8 @@ fn accept_the_move() {
     "GAP processors=64 length=2h machine=oak start=00:00Z end=02:00Z",
     "OK offers=1",
   ]
+  expect send("bob", "SOONER") == "OK sooner=0 checked=1"
+  expect last_line(send("ann", "SOONER")) == "OK sooner=1 checked=1"
   expect undated(send("ann", "ACCEPT 1")) == [
     "BOOKING 4 finish=04:00Z processors=64 memory=100G processor-hours=256.00",
     "  PIECE machine=oak start=00:00Z end=04:00Z",
@@ -585,6 +594,7 @@ fn accept_the_move() {
   expect booking_numbers("ann") == [4]
   expect send("ann", "CANCEL 2").starts_with("ERR missing ")
   expect undated(send("bob", "BOOKINGS"))[1] == "  PIECE machine=oak start=06:00Z end=16:00Z"
+  expect send("bob", "SOONER").starts_with("SOONER 3 finish=2030-03-01T14:00Z ")
 }
 
 fn lose_the_room_and_abandon() {
@@ -692,6 +702,7 @@ test "a move is over once its booking begins, ends or goes" {
 
     // None of these ends it.
     expect send("ann", "MOVE 1") == refusal
+    expect send("ann", "SOONER") == "OK sooner=0 checked=0"
     expect send("ann", "REFINE pieces=0").starts_with("ERR pieces ")
     expect send("ann", "ACCEPT 1").starts_with("ERR lapsed ")
     expect send("ann", "ACCEPT 3") == missing
@@ -716,6 +727,7 @@ test "a divided booking can't be moved between its pieces" {
 
     set_clock("2027-03-01T10:30:00Z")
     expect send("ann", "ACCEPT 3") == begun and send("ann", "MOVE 2") == begun
+    expect send("ann", "SOONER") == "OK sooner=0 checked=0"
     set_clock("2027-03-01T12:00:00Z")
     expect send("ann", "MOVE 2") == missing
   })
@@ -836,12 +848,14 @@ test "a booking without terms is moved by giving them, and then has them" {
     log_in("ann")
     expect send("ann", "MOVE 2 {each("", "memory=100G", "sizes=64:4h")}")
       .starts_with("ERR incomplete ")
+    expect send("ann", "SOONER") == "OK sooner=0 checked=0"
     offered = send("ann", "MOVE 2 memory=100G sizes=64:4h")
     terms = "\nTERMS memory=100G sizes=64:4h restart=never pieces=16 after=any by=any\n"
     expect offered.starts_with("CURRENT 2 ") and offered.contains(terms)
     expect last_line(accept_first("ann", offered)) == "OK booking=3 replaces=2"
     restart_for(["ann"])
     expect booking_numbers("ann") == [3] and send("ann", "MOVE 3").contains(terms)
+    expect send("ann", "SOONER") == "OK sooner=0 checked=1"
   })
 }
 
@@ -1015,5 +1029,36 @@ test "a move is offered exactly what its terms would be once the booking is canc
     (terms, answer) = rest.cut('\n')
     expect send("ann", "CANCEL {id}") == "OK canceled"
     expect answer == send("ann-job", "JOB {terms}")
+  })
+}
+
+test "SOONER shows each first offer of a plain MOVE that would finish sooner" (minutes: u8) {
+  with_server(() => {
+    ids = book_with_gaps()
+    set_clock("2027-03-01T09:00:00Z")
+    move_clock(1m * Int(minutes))
+    reported = send("ann", "SOONER")
+
+    var lines = "", checked = 0
+    for id in ids {
+      reply = send("ann", "MOVE {id}")
+      current = plans_in(reply, "CURRENT").get(id) else continue
+      checked += 1
+      (offer, _) = plans_in(reply, "OFFER").values()[0].cut_text(" PIECE")
+      if offer.cut(' ').0 < current.cut(' ').0 { lines += "SOONER {id} {offer}\n" }
+    }
+
+    expect reported == "{lines}OK sooner={lines.count("\n")} checked={checked}"
+  })
+}
+
+test "SOONER counts a booking whose move would get no offer" {
+  with_server(() => {
+    log_in("ann")
+    _ = send("ann", "{all_of_oak} by=2027-03-01T10:00Z")
+    expect last_line(send("ann", "ACCEPT 1")) == "OK booking=1"
+    set_clock("2027-03-01T08:59:00Z")
+    expect last_line(send("ann", "MOVE 1")) == "OK offers=0"
+    expect send("ann", "SOONER") == "OK sooner=0 checked=1"
   })
 }

@@ -11,6 +11,7 @@ pub type Request =
   | accept(Int)
   | abandon
   | bookings
+  | sooner
   | cancel(Int)
 
 // Returns the token, if this line is a LOGIN.
@@ -32,6 +33,7 @@ pub fn parse(line: Str) -> Request {
     ["accept", ..] => :accept(parse_only_number(words[1..]))
     ["abandon"] => :abandon
     ["bookings"] => :bookings
+    ["sooner"] => :sooner
     ["cancel", ..] => :cancel(parse_only_number(words[1..]))
     else => fail Refusal.unknown
   }

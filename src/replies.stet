@@ -61,12 +61,21 @@ pub fn bookings(owned: [(BookingId, Plan)]) -> Text {
   "{listing}OK bookings={owned.size}\n"
 }
 
+pub fn sooner(found: [(BookingId, Plan)], checked: Int) -> Text {
+  listing = found.map(((id, offer)) => first_line("SOONER {id}", offer)).join("")
+  "{listing}OK sooner={found.size} checked={checked}\n"
+}
+
 fn plan_lines(heading: Str, plan: Plan) -> Text {
-  var lines = "{heading} finish={time_text(plan.finish())} {demand_text(plan.demand)}"
-  lines += " processor-hours={hours_text(plan.processor_minutes())}\n"
+  var lines = first_line(heading, plan)
   for piece in plan.pieces { lines += "  PIECE {slot_text(piece)}\n" }
 
   lines
+}
+
+fn first_line(heading: Str, plan: Plan) -> Text {
+  "{heading} finish={time_text(plan.finish())} {demand_text(plan.demand)}"
+    + " processor-hours={hours_text(plan.processor_minutes())}\n"
 }
 
 fn demand_text(demand: Demand) -> Text {

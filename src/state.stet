@@ -200,6 +200,30 @@ pub fn State.bookings_of(self, owner: Str, now: Minute) -> List<(BookingId, Plan
   owned.filter_map(((key, plan)) => if plan.has_ended(now) { none } else { (key.1, plan) })
 }
 
+// Up to `limit` of the owner's bookings that have terms and haven't begun. Those that start first
+// are chosen, and they're returned oldest first.
+pub fn State.next_to_begin(
+  self,
+  owner: Str,
+  now: Minute,
+  limit: Size,
+) -> List<(BookingId, Plan, Job)> {
+  claim result.size <= limit
+  claim every (id, plan, job) in result {
+    @bookings.row((owner, id)) == plan and @terms.row((owner, id)) == job and plan.start() > now
+  }
+
+  var waiting = @bookings_of(owner, now).filter_map(((id, plan)) => {
+    job = try @terms.get((owner, id))
+    if plan.start() > now { (id, plan, job) } else { none }
+  })
+
+  waiting.sort_by(((id, plan, _)) => (plan.start(), Int(id)))
+  waiting.truncate(limit)
+  waiting.sort_by(((id, _, _)) => Int(id))
+  waiting
+}
+
 pub fn State.plans(self) -> List<Plan> {
   claim every machine: Text {
     every resource: Resource {

@@ -270,3 +270,15 @@ test "a booking is moved exactly when the plan could be booked after canceling i
     expect state.bookings_of("ann", 0) == expected.bookings_of("ann", 0)
   }
 }
+
+test "the next to begin are chosen by start and then by number, among those that have terms" {
+  var state = empty_lab()
+  for i, start in [10, 40, 30, 30, 20, 5] {
+    state.plant(("ann", BookingId(i + 1)), plan_on("oak", 1, start, 100 - start))
+  }
+
+  state.terms.remove(("ann", BookingId(1)))
+  state.plant(("anna", BookingId(7)), plan_on("oak", 1, 10, 20))
+  chosen = [1, 2, 3, 100].map(limit => state.next_to_begin("ann", 5, limit).map(row => Int(row.0)))
+  expect chosen == [[5], [3, 5], [3, 4, 5], [2, 3, 4, 5]]
+}
