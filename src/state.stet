@@ -46,14 +46,28 @@ pub State is saved_state.Stored {
       (_, was, plan) => was is none or plan is none or was == plan,
     )
     tx.guard_rule("a booking is never moved", none_moved)
+
+    terms_follow = bookings.all_changes(
+      before.bookings,
+      (key, _, plan) => after.terms.has(key) == (plan is not none),
+    )
+    terms_stand = after.terms.all_changes(
+      before.terms,
+      (key, _, _) => bookings.has(key) != before.bookings.has(key),
+    )
+    tx.guard_rule("terms come and go with their booking", terms_follow and terms_stand)
     if not tx.skips_proof {
       proved require if before.has_counted_ids() { none_moved and after.has_counted_ids() }
+      proved require if before.has_counted_ids() { terms_follow and terms_stand }
     }
 
     adds_none = bookings.all_changes(before.bookings, (_, was, _) => was is not none)
     fairly_removed = bookings.all_changes(before.bookings, (key, was, _) => {
       plan = was else return true
-      is_given_up = key.0 == tx.user_id and (adds_none or after.replaces_only(before, key, now))
+      is_replaced = plan.start() > now
+        and bookings.size() == before.bookings.size()
+        and bookings.all_changes(before.bookings, (other, had, _) => had is none or other == key)
+      is_given_up = key.0 == tx.user_id and (adds_none or is_replaced)
       is_given_up or (plan.has_ended(now) and before.is_at_a_quota(key.0))
     })
 
@@ -70,17 +84,6 @@ pub State is saved_state.Stored {
       tx.keeps_rule("a new booking is the caller's own, and hasn't begun", fairly_added)
     proved require kept_fairly_added
 
-    terms_follow = bookings.all_changes(
-      before.bookings,
-      (key, _, plan) => after.terms.has(key) == (plan is not none),
-    )
-    terms_stand = after.terms.all_changes(
-      before.terms,
-      (key, _, _) => bookings.has(key) != before.bookings.has(key),
-    )
-    kept_terms = tx.keeps_rule("terms come and go with their booking", terms_follow and terms_stand)
-    proved require kept_terms
-
     is_set_once =
       before.setup.get(only_row) is not some(cluster) or after.setup.get(only_row) == cluster
     kept_is_set_once = tx.keeps_rule("the cluster never changes once it's set", is_set_once)
@@ -91,7 +94,7 @@ pub State is saved_state.Stored {
       proved require after.overfills_nothing_since(before)
       proved require every key: Key {
         if before.bookings.row(key) is not none and after.bookings.row(key) is none {
-          (key.0 == tx.user_id and (adds_none or after.replaces_only(before, key, now)))
+          (key.0 == tx.user_id and (adds_none or after.is_move_of(key, before, now)))
             or before.is_first_to_go(key)
         }
       }
@@ -108,11 +111,13 @@ pub State is saved_state.Stored {
 
 // Whether one new booking has taken the place of this one, which hadn't begun, and no other has
 // gone.
-fn State.replaces_only(self, before: State, key: Key, now: Minute) -> Bool {
-  before.bookings.get(key) is some(plan)
+spec fn State.is_move_of(self, key: Key, before: State, now: Int) -> Bool {
+  before.bookings.row(key) is some(plan)
     and plan.start() > now
-    and @bookings.size() == before.bookings.size()
-    and @bookings.all_changes(before.bookings, (other, was, _) => was is none or other == key)
+    and @bookings.count_in(:all) == before.bookings.count_in(:all)
+    and every other: Key {
+      other == key or before.bookings.row(other) is none or @bookings.row(other) is not none
+    }
 }
 
 fn State.is_at_a_quota(self, owner: Str) -> Bool {
@@ -276,7 +281,9 @@ pub fn State.book(edit self, owner: Str, plan: Plan, job: Job, now: Minute) -> B
   }
 
   claim if succeeds {
-    @terms.row((owner, result)) == job and @terms.differs_only_at(old @terms, (owner, result))
+    (old @bookings).row((owner, result)) is none
+      and @terms.row((owner, result)) == job
+      and @terms.differs_only_at(old @terms, (owner, result))
   }
 
   claim if fails { identical(self, old self) }
@@ -297,6 +304,7 @@ pub fn State.book(edit self, owner: Str, plan: Plan, job: Job, now: Minute) -> B
   if plan.start() <= now { fail Refusal.late }
   if @bookings.count_under(owner) >= max_bookings_each { fail Refusal.quota }
   if @bookings.size() >= max_bookings { fail Refusal.full }
+  if not @can_take(plan) { fail Refusal.taken }
   @add(owner, plan, job)
 }
 
@@ -328,6 +336,8 @@ pub fn State.job_to_move(self, owner: Str, id: BookingId, given: [Term], now: Mi
 pub fn State.without(self, owner: Str, id: BookingId) -> State {
   claim result.bookings.row((owner, id)) is none
   claim result.bookings.differs_only_at(@bookings, (owner, id))
+  claim result.machines() == @machines()
+  claim if @bookings.row((owner, id)) is some(plan) { @has_load_of(result, plan) }
 
   var rest = copy self
   rest.remove((owner, id))
@@ -348,16 +358,19 @@ pub fn State.move(
   // The owner is left with exactly one of the two bookings, and no other changes.
   claim if fails { identical(self, old self) }
   claim if succeeds {
-    @bookings.row((owner, result)) == plan
+    (old @bookings).row((owner, result)) is none
+      and @bookings.row((owner, result)) == plan
       and @terms.row((owner, result)) == job
+      and @bookings.row((owner, id)) is none
+      and @terms.row((owner, id)) is none
+      and @bookings.count_in(:all) == (old @bookings).count_in(:all)
       and old @last_id < Int(result) <= @last_id
-      and (result == id or @bookings.row((owner, id)) is none)
   }
 
   claim if succeeds {
     every key: Key {
       key == (owner, id)
-        or (key == (owner, result) and (old @bookings).row(key) is none)
+        or key == (owner, result)
         or (@bookings.row(key) == (old @bookings).row(key)
           and @terms.row(key) == (old @terms).row(key))
     }
@@ -377,17 +390,31 @@ pub fn State.move(
 
   _ = @movable(owner, id, now)
   if plan.start() <= now { fail Refusal.late }
-  var moved = @without(owner, id)
-  new_id = moved.add(owner, plan, job)
-  self = moved
+  if not @without(owner, id).can_take(plan) { fail Refusal.taken }
+
+  // Adding comes first, so that the new booking can never be given the old one's number.
+  new_id = @add(owner, plan, job)
+  @remove((owner, id))
   new_id
 }
 
-// Gives the plan a new number, if there's room for it.
-fn State.add(edit self, owner: Str, plan: Plan, job: Job) -> BookingId {
+fn State.can_take(self, plan: Plan) -> Bool {
+  claim result == @has_room_for(plan)
+  claim if result {
+    every machine in @machines() {
+      every resource: Resource {
+        every minute: Minute {
+          plan.load(machine.name, resource, minute) == 0
+            or @load(machine.name, resource, minute) + plan.load(machine.name, resource, minute)
+              <= machine.capacity(resource)
+        }
+      }
+    }
+  }
+
   cluster = @setup.get(only_row) else panic("the cluster is set at startup")
   booked = @plans()
-  if not timeline.has_room_for(cluster, booked, plan) { fail Refusal.taken }
+  if not timeline.has_room_for(cluster, booked, plan) { return false }
 
   // A name belongs to just one machine.
   prove every machine in cluster.machines {
@@ -408,6 +435,12 @@ fn State.add(edit self, owner: Str, plan: Plan, job: Job) -> BookingId {
     occupies_once(plan, machine.name, resource, minute)
   }
 
+  true
+}
+
+fn State.add(edit self, owner: Str, plan: Plan, job: Job) -> BookingId {
+  claim @has_load_of(old self, plan)
+
   @last_id += 1
   id = BookingId(@last_id)
   @bookings.insert((owner, id), plan)
@@ -416,6 +449,8 @@ fn State.add(edit self, owner: Str, plan: Plan, job: Job) -> BookingId {
 }
 
 fn State.remove(edit self, key: Key) {
+  claim if (old @bookings).row(key) is some(plan) { (old self).has_load_of(self, plan) }
+
   @bookings.remove(key)
   @terms.remove(key)
 }
@@ -441,6 +476,14 @@ pub fn State.free_a_place(edit self, owner: Str, now: Minute) {
         and (old self).is_first_to_go(key)
         and (old @bookings).row(key) is some(plan)
         and every piece in plan.pieces { piece.end <= now })
+  }
+
+  claim every key: Key {
+    if @bookings.row(key) == (old @bookings).row(key) {
+      @terms.row(key) == (old @terms).row(key)
+    } else {
+      @terms.row(key) is none
+    }
   }
 
   claim @adds_no_load_to(old self)
@@ -477,6 +520,18 @@ spec fn State.adds_no_load_to(self, before: State) -> Bool {
     every resource: Resource {
       every minute: Minute {
         @load(machine, resource, minute) <= before.load(machine, resource, minute)
+      }
+    }
+  }
+}
+
+// Whether the load is always that of the other state and the plan together.
+spec fn State.has_load_of(self, other: State, plan: Plan) -> Bool {
+  every machine: Text {
+    every resource: Resource {
+      every minute: Minute {
+        @load(machine, resource, minute)
+          == other.load(machine, resource, minute) + plan.load(machine, resource, minute)
       }
     }
   }
