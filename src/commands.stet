@@ -127,7 +127,10 @@ pub fn run(
   // No offer is opened without being shown.
   claim identical(negotiation, old negotiation)
     or negotiation.offers.is_empty()
-    or (succeeds and result.contains(replies.offers(negotiation)))
+    or (succeeds and result.starts_with(replies.offers(negotiation)))
+    or (succeeds
+      and negotiation.replaces is not none
+      and result.contains(replies.offers(negotiation)))
 
   match request {
     :job(job) => bargain(lab, caller, edit negotiation, job, none)
@@ -194,15 +197,29 @@ fn make_offers(
 ) -> Text {
   // The offers are this job's quote, among the saved bookings apart from any that it replaces.
   claim before offers.quote(cluster, booked, quoted, _, _) {
-    cluster == lab.cluster and quoted == job and State.plans returned booked
+    cluster == lab.cluster and quoted == job and match replaces {
+      some(id) => State.plans_without(owner: caller.user, id: id) returned booked
+      none => State.plans returned booked and State.plans_without never called
+    }
   }
 
-  claim before State.without(_, owner, id) { owner == caller.user and replaces == id }
+  // The booking that's shown beside them is that one, and it's the caller's and hasn't begun.
+  claim before replies.moving(id, current, shown) {
+    replaces == id
+      and shown == job
+      and any State.movable(_, owner, asked, minute) returned found {
+        owner == caller.user
+          and asked == id
+          and found == current
+          and any Clock.now returned now { minute == clock_minute(now) }
+      }
+  }
 
   claim before offers.quote(_, _, _, start, _) {
     any Clock.now returned now { start == lab.earliest_start(now) }
   }
 
+  claim if succeeds { negotiation.job == job and negotiation.replaces == replaces }
   claim if succeeds {
     any offers.quote returned made { negotiation.offers == made.offers }
   }
@@ -211,7 +228,7 @@ fn make_offers(
   saved = database.state()
   (heading, booked) = if replaces is some(id) {
     current = saved.movable(caller.user, id, clock_minute(now))
-    (replies.moving(id, current, job), saved.without(caller.user, id).plans())
+    (replies.moving(id, current, job), saved.plans_without(caller.user, id))
   } else {
     ("", saved.plans())
   }
@@ -226,13 +243,20 @@ fn make_offers(
 
 // Reports the bookings whose move would have a first offer that finishes sooner.
 fn find_sooner(lab: Lab, caller: VerifiedUser) -> Text {
+  // Only the caller's bookings are checked, as they stand now.
+  claim before State.next_to_begin(_, owner, minute, limit) {
+    owner == caller.user
+      and limit == 100
+      and any Clock.now returned now { minute == clock_minute(now) }
+  }
+
   // Others may book meanwhile, but every booking is judged against the same calendar and time.
   now = Clock.now()
   saved = database.state()
   checked = saved.next_to_begin(caller.user, clock_minute(now), max_checked)
   var found = List<(BookingId, Plan)>()
   for (id, current, job) in checked {
-    quote = lab.quote(saved.without(caller.user, id).plans(), job, now)
+    quote = lab.quote(saved.plans_without(caller.user, id), job, now)
     if quote.offers.first() is some(offer) and offer.finish() < current.finish() {
       found.push((id, offer))
     }

@@ -326,14 +326,32 @@ pub fn State.movable(self, owner: Str, id: BookingId, now: Minute) -> Plan {
 // The job that a move bargains over: the booking's own, if it has one, with the terms that are
 // given.
 pub fn State.job_to_move(self, owner: Str, id: BookingId, given: [Term], now: Minute) -> Job {
-  claim if succeeds and @terms.row((owner, id)) is some(job) { result == job.refined(given) }
+  claim if @terms.row((owner, id)) is some(job) and State.movable returned _ {
+    succeeds and result == job.refined(given)
+  }
 
   _ = @movable(owner, id, now)
   if @terms.get((owner, id)) is some(job) { job.refined(given) } else { Job.from_terms(given) }
 }
 
-// What the state would be if this booking were canceled.
-pub fn State.without(self, owner: Str, id: BookingId) -> State {
+// What would be booked if this booking were canceled.
+pub fn State.plans_without(self, owner: Str, id: BookingId) -> List<Plan> {
+  claim if @bookings.row((owner, id)) is some(plan) {
+    every machine: Text {
+      every resource: Resource {
+        every minute: Minute {
+          total_load(result, machine, resource, minute)
+            == @load(machine, resource, minute) - plan.load(machine, resource, minute)
+        }
+      }
+    }
+  }
+
+  @without(owner, id).plans()
+}
+
+// This is private, or a change could use it to drop a booking without `cancel` or `move`.
+fn State.without(self, owner: Str, id: BookingId) -> State {
   claim result.bookings.row((owner, id)) is none
   claim result.bookings.differs_only_at(@bookings, (owner, id))
   claim result.machines() == @machines()
