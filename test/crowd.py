@@ -1,5 +1,5 @@
 #!/usr/bin/env python3
-"""Runs the built server: many callers compete for room, it's killed, and it gets the largest job.
+"""Runs the built server: many callers book and move, it's killed, and it gets the largest job.
 
 The argument is how many bookings each caller makes, and 1000 fills the server.
 """
@@ -57,6 +57,37 @@ def book_jobs(caller):
     return promised
 
 
+def move(caller, promised, old):
+    """Accepts a move's first offer, however often it's taken, unless the booking has begun."""
+    status, plans = caller.ask(f"MOVE {old}")
+    while status.startswith(("OK offers=", "ERR taken ")):
+        shown = plans[min(plans)]
+        status, plans = caller.ask(f"ACCEPT {min(plans)}")
+    if status.startswith("ERR begun "):
+        assert minute(promised[old]["pieces"][0]["start"]) <= time.time() / 60
+        return
+    [(new, plan)] = plans.items()
+    assert status == f"OK booking={new} replaces={old}" and plan == shown
+    del promised[old]
+    promised[new] = plan
+
+
+def move_those_worth_moving(caller, promised):
+    """Returns how many SOONER reported."""
+    status, found = caller.ask("SOONER")
+    assert status.startswith(f"OK sooner={len(found)} "), status
+    for number, offer in found.items():
+        assert offer["finish"] < promised[number]["finish"]
+        move(caller, promised, number)
+    return len(found)
+
+
+def cancel_a_fifth(caller, promised):
+    for number in list(promised)[::5]:
+        assert caller.ask(f"CANCEL {number}")[0] == "OK canceled"
+        del promised[number]
+
+
 def check_not_overfilled(machine, plans):
     changes = [
         (piece[edge], sign, int(plan["processors"]), int(plan["memory"].removesuffix("G")))
@@ -84,7 +115,11 @@ def main():
     server = start_server(MACHINES)
     try:
         with ThreadPoolExecutor(len(TOKENS)) as pool:
-            promises = list(pool.map(book_jobs, [Caller(name) for name in TOKENS]))
+            callers = [Caller(name) for name in TOKENS]
+            promises = list(pool.map(book_jobs, callers))
+            move(callers[0], promises[0], max(promises[0]))  # The calendar is at its fullest.
+            list(pool.map(cancel_a_fifth, callers, promises))
+            assert sum(pool.map(move_those_worth_moving, callers, promises)) > 0
         for machine in MACHINES:
             check_not_overfilled(machine, [plan for each in promises for plan in each.values()])
 

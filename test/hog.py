@@ -18,6 +18,7 @@ DIALOGUES = [
     [("BOOKINGS", "OK bookings=1000")] * 4,
     [(f"{DIVISIBLE_JOB} sizes={TIED_SIZES}", "OK offers=256"), ("REFINE", "OK offers=256")],
     [("ACCEPT 257", "ERR quota"), ("CANCEL 0", "ERR missing")],
+    [(f"MOVE 1000 sizes={TIED_SIZES}", "OK offers=256")],
     [],
 ]
 
@@ -61,6 +62,13 @@ def main():
                 for _, expected in dialogue:
                     status, _ = hog.read_reply()
                     assert status.startswith(expected), status
+
+        # SOONER does the work of 100 MOVEs, so more of these would wait too long for their turn.
+        for hog in hogs[:4]:
+            hog.send("SOONER")
+        book(Caller("user1"), "JOB memory=1M sizes=1:1m")
+        for hog in hogs[:4]:
+            assert hog.read_reply()[0] == "OK sooner=0 checked=100"
     finally:
         server.kill()
 

@@ -61,8 +61,10 @@ class Caller:
             if kind in ("OK", "ERR"):
                 return line.strip(), plans
             fields = dict(word.split("=") for word in words if "=" in word)
-            if kind in ("OFFER", "BOOKING"):
+            if kind in ("OFFER", "BOOKING", "SOONER"):
                 plan = plans[int(words[0])] = {**fields, "pieces": []}
+            elif kind == "CURRENT":
+                plan = {"pieces": []}
             elif kind == "PIECE":
                 plan["pieces"].append(fields)
         raise AssertionError(f"{self.name} got no reply")
