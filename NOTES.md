@@ -32,6 +32,7 @@ None.
 - If a booking goes, ends or begins during its move, a well-formed REFINE or an ACCEPT of an open offer gets `ERR missing` or `ERR begun`, ahead of `ERR late` and `ERR taken`. The job and its offers are then dropped.
 - A move needs no free place under either quota, so no ended booking makes way for it.
 - SOONER checks the 100 of my bookings that start first, among those that have terms and haven't begun, and the lower number wins a tie. Each is judged alone, by the calendar and the clock as they were when the request began to run.
+- SOONER takes as long as a MOVE for each booking that it checks, and its caller's other requests wait for it.
 - A researcher may have 1,000 bookings that haven't ended, and the server 10,000. Those that have ended, by the server's clock, aren't listed and can't be canceled. They stay saved until a quota needs their place, and then the earliest to finish goes first.
 - A researcher may have 64 connections at once, and the next gets `ERR busy`. One whose network has gone counts until it's closed for silence.
 - A researcher's requests run one at a time, across all their connections. One that has waited 30 seconds for its turn gets `ERR busy`, and does nothing.

@@ -8,7 +8,7 @@ List the machines in cluster.json, and give each researcher a token, as `name:to
     export TOKENS="ann:$(openssl rand -hex 16)"; echo "$TOKENS"
     tmp/main --listen 127.0.0.1:7000 --cluster cluster.json
 
-`--data DIR` is where bookings are saved (data by default), and `--lapse TIME` is how long a silence ends a caller's offers (2m). Once there are bookings, set `DATA_THERE=1`, or a wrong folder starts an empty calendar and their room is promised again.
+`--data DIR` is where bookings are saved (data by default), and `--lapse TIME` is how long a silence ends a caller's offers (2m). Once there are bookings, set `DATA_THERE=1`, or a wrong folder starts an empty calendar and their room is promised again. Data from before bookings kept their terms opens as it is, but once a booking has terms, those older builds refuse it.
 
 ### Limits
 - **A booking's length isn't limited.** One ACCEPT can take a whole machine until the year 9999.
@@ -48,6 +48,26 @@ Connect with any line-based client, such as `nc 127.0.0.1 7000`. The lines marke
       PIECE machine=elm start=2027-03-01T20:00Z end=2027-03-02T04:20Z
     OK booking=3
 
+## Moving a booking
+Canceling a booking moves no other. `SOONER` tells you which of yours could now finish sooner, and `MOVE` bargains over one again while you keep it. Here the booking ahead of yours has been canceled.
+
+    > SOONER
+    SOONER 2 finish=2030-03-01T04:00Z processors=64 memory=100G processor-hours=256.00
+    OK sooner=1 checked=1
+    > MOVE 2
+    CURRENT 2 finish=2030-03-01T06:00Z processors=64 memory=100G processor-hours=256.00
+      PIECE machine=oak start=2030-03-01T02:00Z end=2030-03-01T06:00Z
+    TERMS memory=100G sizes=64:4h restart=never pieces=16 after=2030-03-01T00:00Z by=any
+    OFFER 1 finish=2030-03-01T04:00Z processors=64 memory=100G processor-hours=256.00
+      PIECE machine=oak start=2030-03-01T00:00Z end=2030-03-01T04:00Z
+    OK offers=1
+    > ACCEPT 1
+    BOOKING 4 finish=2030-03-01T04:00Z processors=64 memory=100G processor-hours=256.00
+      PIECE machine=oak start=2030-03-01T00:00Z end=2030-03-01T04:00Z
+    OK booking=4 replaces=2
+
+The offers are those that JOB would get if the booking were canceled, so they may be later than it. A booking that has begun can't be moved (`ERR begun`). One that was saved before terms were kept needs `memory=` and `sizes=`, and SOONER skips it. SOONER judges each booking alone, so two of its lines may count on the same room.
+
 ## The protocol
 A request is one line, in either case. A reply ends with a line that begins `OK`, or `ERR` and a word for the reason (src/refusal.stet lists them).
 
@@ -55,10 +75,12 @@ A request is one line, in either case. A reply ends with a line that begins `OK`
 |-|-|
 | `LOGIN token` | Has to come first. |
 | `JOB terms` | Describes a job, and gets offers, soonest finish first. |
+| `MOVE n terms` | Gets offers to replace your booking n. Any terms that you give replace those that it was booked with. |
 | `REFINE terms` | Changes just those terms, if any, and gets new offers in place of the old. |
-| `ACCEPT n` | Books offer n. If its room has gone (`ERR taken`) or its start has passed (`ERR late`), the reply has new offers instead. |
+| `ACCEPT n` | Books offer n, in place of the booking that's being moved, if any. If its room has gone (`ERR taken`) or its start has passed (`ERR late`), the reply has new offers instead. |
 | `ABANDON` | Drops the job and its offers. |
 | `BOOKINGS`, `CANCEL n` | Lists your bookings, or gives one up. |
+| `SOONER` | Checks up to 100 of your bookings, those that start next, and lists each whose MOVE would finish sooner. It changes nothing. |
 | `QUIT` | Closes the connection. |
 
 | Term | Meaning |
@@ -78,8 +100,8 @@ The proofs assume that the store and the server's other libraries work as docume
 
 **Every saved change,** whichever code makes it (`State.rules`):
 - It takes no machine over its processors or memory in any minute.
-- It alters no booking. That proof needs no booking's number to be ahead of the counter, which is proved of a new store and kept by every change, but isn't checked of data that's loaded.
-- It removes a booking only if the change is made for its owner and books nothing, or if the booking has ended and a quota is full. "Ended" is by the server's clock, but whatever that says, none of the bookings that fill the quota finishes sooner.
+- It alters no booking. A new booking has terms, which stay as they are until they go with it. Those proofs need no booking's number to be ahead of the counter, which is proved of a new store and kept by every change, but isn't checked of data that's loaded.
+- It removes a booking only in three cases: the change is made for its owner and books nothing; it's made for its owner before the booking begins, adds exactly one and removes no other; or the booking has ended and a quota is full. "Ended" is by the server's clock, but whatever that says, none of the bookings that fill the quota finishes sooner.
 - It adds a booking only for the user that it's made for, in the future, and on listed machines.
 - The cluster is set once in each run, and only if it has room for all that's booked from then on.
 
@@ -90,18 +112,22 @@ The proofs assume that the store and the server's other libraries work as docume
 - Every offer has the job's memory, and the processors and whole running time of one of its sizes. It's divided only if the job can pause, into no more pieces than allowed, which don't overlap, with the restart time added for each.
 
 **Requests,** once they're parsed (`talk.handle_connection`, `commands.run` and `State`'s methods):
-- Only ACCEPT books, and it books the offer that's open under that number on that connection. It's confirmed only once the store has said that it's saved.
-- An open offer always reaches the store, once the request has its turn. Booking it there changes no other booking that hasn't ended. Unless it can't be saved, it's refused only if it has begun, a quota is reached or it doesn't fit.
+- Only ACCEPT books, and it books the offer that's open under that number on that connection, with the terms in force. It's confirmed only once the store has said that it's saved.
+- An open offer always reaches the store, once the request has its turn. Booking a JOB's offer there changes no other booking that hasn't ended. Unless it can't be saved, it's refused only if it has begun, a quota is reached or it doesn't fit.
+- A booking is replaced only by accepting an offer from a MOVE that named it, or from that move's later rounds. One change then adds the new booking and removes the old, or does neither, and no other booking or its terms change.
+- Unless it can't be saved, a move's offer is refused only if the booking is missing or has ended, the booking has begun, the offer's start has passed, or it doesn't fit once the booking's room is freed. The first of those reasons is the one that the store gives, and no quota applies.
+- A move's offers are worked out with just that booking's room freed. MOVE starts from the booking's saved terms, and shows only a booking of the caller's own that hasn't begun. SOONER and a refused MOVE leave the open offers as they were.
+- SOONER checks at most 100 bookings, which are the caller's own, have terms and haven't begun. That they're the first to start, and what it reports of them, is only tested.
 - An offer's number never comes to mean another offer. It books nothing once its round has been replaced, abandoned, accepted from or found to have lapsed. A lapse is looked for before each request, but timing the silence is only tested.
 - After a change that may or may not have been saved, that connection runs no more requests.
 - Only CANCEL cancels, and it removes just the booking that it names. No request but that and ACCEPT changes what's saved.
 - Each request's change is made for whoever signed in, and BOOKINGS looks up just that caller's bookings that haven't ended. That a token signs in the right person, and that the store then knows them by the same name, is only tested.
 
-The store also checks at run time that no booking is altered, who may add or remove one and when, and that the cluster stays as it was set. Room is checked as each booking is made, and at startup.
+The store also checks at run time that no booking or its terms are altered, who may add or remove one and when, and that the cluster stays as it was set. Room is checked as each booking is made or moved, and at startup.
 
-The rest is only tested. That includes the order of offers, which GAP is shown, the text of requests and replies, how REFINE merges terms, reading a machine's capacity from its file, that an owner's CANCEL goes through, that an ended booking does make way at a quota, that a cluster with enough room is accepted at startup, callers who race, the limit on each researcher's connections, that their requests take turns, and that promises survive crashes and disk faults.
+The rest is only tested. That includes the order of offers, which GAP is shown, the text of requests and replies, how REFINE and MOVE merge terms, the order of MOVE's own refusals, that a move is dropped once its booking has gone or begun, that older data opens, reading a machine's capacity from its file, that an owner's CANCEL goes through, that an ended booking does make way at a quota, that a cluster with enough room is accepted at startup, callers who race, the limit on each researcher's connections, that their requests take turns, and that promises, terms and moves survive crashes and disk faults.
 
 ## The code
 - **talk**, **protocol**, **replies** and **notation** handle a connection's text. **commands** carries out each request, and **negotiation** keeps a caller's open offers.
 - **timeline** finds each machine's gaps, **placement** and **routes** fit a run into them, and **offers** chooses what to show.
-- **state** holds the saved bookings, checks each new one for itself, and has the rules that every saved change keeps.
+- **state** holds the saved bookings and their terms, checks each new one for itself, and has the rules that every saved change keeps.
