@@ -41,11 +41,11 @@ pub State is saved_state.Stored {
     now = clock_minute(tx.now)
     bookings = after.bookings
 
-    none_moved = bookings.all_changes(
+    none_altered = bookings.all_changes(
       before.bookings,
       (_, was, plan) => was is none or plan is none or was == plan,
     )
-    tx.guard_rule("a booking is never moved", none_moved)
+    tx.guard_rule("a booking is never altered", none_altered)
 
     terms_follow = bookings.all_changes(
       before.bookings,
@@ -57,7 +57,7 @@ pub State is saved_state.Stored {
     )
     tx.guard_rule("terms come and go with their booking", terms_follow and terms_stand)
     if not tx.skips_proof {
-      proved require if before.has_counted_ids() { none_moved and after.has_counted_ids() }
+      proved require if before.has_counted_ids() { none_altered and after.has_counted_ids() }
       proved require if before.has_counted_ids() { terms_follow and terms_stand }
     }
 

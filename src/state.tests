@@ -35,12 +35,12 @@ fn broken_rule(user: Str, now: Minute, change: fn(edit State)) -> Text? {
   tx.broken_rule.map(rule => "{rule}")
 }
 
-test "the store refuses a change that moves a booking" {
+test "the store refuses a change that alters a booking" {
   expect broken_rule(
     each("ann", "bob", ""),
     0,
     (edit state) => state.bookings.put(anns, plan_on("oak", 4, 11, 61)),
-  ) == "a booking is never moved"
+  ) == "a booking is never altered"
 }
 
 const removal_rule = "a booking stays until it's given up, or ended and in the way"
