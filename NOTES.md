@@ -1,7 +1,8 @@
 # Notes
 
 ## Open questions
-None.
+1. **What should EXTEND do when the extra time is already booked?** The ticket doesn't say, and granting it would break rule 1 or 2. It's refused whole, with a new word, `ERR room`, since `ERR taken` speaks of an offer.
+2. **Should extending a booking end a move of it that's under way?** The ticket says that EXTEND leaves offers open, so the move goes on with the terms that it had. Accepting one of its offers books just what was shown, without the extra time. A new MOVE includes it.
 
 ## Rules that must always hold
 1. The start that I was promised never moves unless I move it, whoever books after me, and even if the server restarts.
@@ -9,10 +10,12 @@ None.
 3. I'm never shown an offer when another finishes sooner and uses fewer processor hours.
 4. Every offer gives my job its whole running time. It's divided only if it can pause, and then each piece has my restart time too.
 5. When I accept, I get exactly the offer that I was shown, or nothing. An offer that has lapsed, or that I've abandoned, refined or already accepted, books nothing.
-6. Nobody else can cancel or move my booking.
+6. Nobody else can cancel, move or extend my booking.
 7. A move leaves me exactly one of the two bookings, never both or neither, even if I race myself or the server crashes.
 8. My booking is replaced only when I accept an offer for moving that very booking, and no other booking changes.
 9. Every rule for offers and bookings holds for moves too.
+10. When I extend my booking, it grows by exactly the time that I asked for, or not at all.
+11. A confirmed extension survives a restart or a crash.
 
 ## Other rules
 - Time goes in whole minutes, and replies give it in UTC. A booking may start in the minute that another ends.
@@ -25,12 +28,15 @@ None.
 - If several machines could start a whole run at the same time, it gets the one with the fewest processors, and then the least memory.
 - A GAP starts at least two lapse periods away, so that it hasn't shrunk by the time the caller asks for it.
 - Canceling a booking moves no other. A booking that's running can be canceled too.
-- A booking keeps the terms that its offer was made for. They change only when a move is accepted, which makes a new booking. Those saved before terms were kept have none.
+- A booking keeps the terms that its offer was made for. They change only when it's extended, or when a move is accepted, which makes a new booking. Those saved before terms were kept have none, even once they're extended.
 - A move's offers are what JOB would get if the booking were canceled, so they may be later than it. Until one is accepted, every other request finds the booking's room taken.
 - REFINE goes on with a move, even after a lapse. JOB, ABANDON or another MOVE ends it, unless that's refused.
 - MOVE's refusals come in this order: `number`, a mistyped term, `missing`, `begun`, `incomplete`. A booking has begun from the minute that its first piece starts.
 - If a booking goes, ends or begins during its move, a well-formed REFINE or an ACCEPT of an open offer gets `ERR missing` or `ERR begun`, ahead of `ERR late` and `ERR taken`. The job and its offers are then dropped.
-- A move needs no free place under either quota, so no ended booking makes way for it.
+- An extension needs room on the last piece's machine for every minute that it adds. The owner's other bookings count against that, and open offers don't.
+- EXTEND's refusals come in this order: `number`, `length` for a time that `sizes` wouldn't take, `missing`, `length` for an end after 9999-12-31T23:59Z, `room`.
+- EXTEND leaves the offers open, unless it gets `ERR down`, which closes the connection as it does for any change.
+- A move or an extension needs no free place under either quota, so no ended booking makes way for it.
 - SOONER checks the 100 of my bookings that start first, among those that have terms and haven't begun, and the lower number wins a tie. Each is judged alone, by the calendar and the clock as they were when the request began to run.
 - SOONER takes as long as a MOVE for each booking that it checks, and its caller's other requests wait for it.
 - A researcher may have 1,000 bookings that haven't ended, and the server 10,000. Those that have ended, by the server's clock, aren't listed and can't be canceled. They stay saved until a quota needs their place, and then the earliest to finish goes first.
