@@ -53,6 +53,26 @@ pub fn Job.refined(self, terms: [Term]) -> Job {
   job
 }
 
+// The same job at just the size that's booked, which takes this much longer.
+pub fn Job.extended(self, processors: Processors, extra: RunningTime) -> Job {
+  claim result.extends(self, processors, extra)
+
+  booked = @sizes.first_where(size => size.processors == processors)
+    else panic("a booking has one of its job's sizes")
+  Job { ..self, sizes: [JobSize { processors, running_time: booked.running_time + extra }] }
+}
+
+// Whether it has only the other job's size on these processors, with `extra` minutes added, and
+// nothing else differs.
+pub fn Job.extends(self, shorter: Job, processors: Processors, extra: Int) -> Bool {
+  [only] = @sizes else return false
+  self == Job { ..shorter, sizes: @sizes }
+    and only.processors == processors
+    and shorter.sizes.any(size => {
+      size.processors == processors and only.running_time - size.running_time == extra
+    })
+}
+
 pub fn Job.demand_at(self, size: JobSize) -> Demand {
   Demand { processors: size.processors, memory: @memory }
 }

@@ -1,5 +1,5 @@
 // Where and when a job runs. An offer proposes a plan, and a booking promises one.
-import ./units { last_minute, Megabytes, Minute, Processors }
+import ./units { last_minute, Megabytes, Minute, Processors, RunningTime }
 
 // The time on one machine from `start` up to, but not including, `end`.
 pub data Slot { machine: Text, start: Minute, end: Minute } where start < end
@@ -51,6 +51,31 @@ pub fn Plan.has_ended(self, now: Minute) -> Bool {
   claim result == every piece in @pieces { piece.end <= now }
 
   @finish() <= now
+}
+
+// The same plan, ending this much later. It's none if that would be after the year 9999.
+pub fn Plan.extended(self, extra: RunningTime) -> Plan? {
+  claim match result {
+    some(longer) => longer.extends(self) and longer.finish() == @finish() + extra
+    none => @finish() + extra > last_minute
+  }
+
+  end = try Minute.of(@finish() + extra)
+  last = @pieces.size - 1
+  var pieces = @pieces
+  pieces[last] = Slot { ..pieces[last], end }
+  Plan { ..self, pieces }
+}
+
+// Whether its last piece ends later than the other plan's, and nothing else differs.
+pub fn Plan.extends(self, shorter: Plan) -> Bool {
+  last = @pieces.size - 1
+  @demand == shorter.demand
+    and @pieces.size == shorter.pieces.size
+    and @pieces[..last] == shorter.pieces[..last]
+    and @pieces[last].machine == shorter.pieces[last].machine
+    and @pieces[last].start == shorter.pieces[last].start
+    and @finish() > shorter.finish()
 }
 
 pub fn Plan.processor_minutes(self) -> Int {
