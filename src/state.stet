@@ -41,29 +41,34 @@ pub State is saved_state.Stored {
     now = clock_minute(tx.now)
     bookings = after.bookings
 
-    none_altered = bookings.all_changes(
-      before.bookings,
-      (_, was, plan) => was is none or plan is none or was == plan,
-    )
-    tx.guard_rule("a booking is never altered", none_altered)
+    only_extended = bookings.all_changes(before.bookings, ((owner, _), was, plan) => {
+      (some(shorter), some(longer)) = (was, plan) else return true
+      longer.extends(shorter) and owner == tx.user_id and not shorter.has_ended(now)
+    })
 
-    terms_follow = bookings.all_changes(
-      before.bookings,
-      (key, _, plan) => after.terms.has(key) == (plan is not none),
-    )
+    tx.guard_rule("a booking is altered only when its owner extends it", only_extended)
+
+    terms_follow = bookings.all_changes(before.bookings, (key, was, plan) => {
+      (some(shorter), some(longer)) =
+        (was, plan) else return after.terms.has(key) == (plan is not none)
+      job = before.terms.get(key) else return not after.terms.has(key)
+      after.terms.get(key) is some(kept)
+        and kept.extends(job, longer.demand.processors, longer.finish() - shorter.finish())
+    })
+
     terms_stand = after.terms.all_changes(
       before.terms,
-      (key, _, _) => bookings.has(key) != before.bookings.has(key),
+      (key, _, _) => bookings.get(key) != before.bookings.get(key),
     )
-    tx.guard_rule("terms come and go with their booking", terms_follow and terms_stand)
+    tx.guard_rule("terms come, go and grow with their booking", terms_follow and terms_stand)
     if not tx.skips_proof {
-      proved require if before.has_counted_ids() { none_altered and after.has_counted_ids() }
+      proved require if before.has_counted_ids() { only_extended and after.has_counted_ids() }
       proved require if before.has_counted_ids() { terms_follow and terms_stand }
     }
 
     adds_none = bookings.all_changes(before.bookings, (_, was, _) => was is not none)
-    fairly_removed = bookings.all_changes(before.bookings, (key, was, _) => {
-      plan = was else return true
+    fairly_removed = bookings.all_changes(before.bookings, (key, was, kept) => {
+      (some(plan), none) = (was, kept) else return true
       is_replaced = plan.start() > now
         and bookings.size() == before.bookings.size()
         and bookings.all_changes(before.bookings, (other, had, _) => had is none or other == key)
@@ -76,8 +81,9 @@ pub State is saved_state.Stored {
     proved require kept_fairly_removed
 
     // The user is "" in a change that's made for nobody.
-    fairly_added = bookings.all_changes(before.bookings, ((owner, _), _, added) => {
-      added is not some(plan) or (owner == tx.user_id and owner != "" and plan.start() > now)
+    fairly_added = bookings.all_changes(before.bookings, ((owner, _), was, added) => {
+      (none, some(plan)) = (was, added) else return true
+      owner == tx.user_id and owner != "" and plan.start() > now
     })
 
     kept_fairly_added =

@@ -28,19 +28,64 @@ const anns: Key = ("ann", BookingId(1))
 // The rule that a user's change breaks, if it's made at `now` while Ann has oak from 10 to 60.
 fn broken_rule(user: Str, now: Minute, change: fn(edit State)) -> Text? {
   var before = State { ..empty_lab(), last_id: 1 }
-  before.plant(anns, plan_on("oak", 4, 10, 60))
+  before.bookings.insert(anns, plan_on("oak", 4, 10, 60))
+  before.terms.insert(anns, terms_until(60))
   var after = copy before, tx = saved_state.fake_tx(user, Moment.from_seconds(now * 60))
   change(edit after)
   saved_state.run_rules(before, after, edit tx)
   tx.broken_rule.map(rule => "{rule}")
 }
 
-test "the store refuses a change that alters a booking" {
+const alteration_rule = "a booking is altered only when its owner extends it"
+const terms_rule = "terms come, go and grow with their booking"
+
+test "the store refuses a change that shifts a booking" {
   expect broken_rule(
     each("ann", "bob", ""),
     0,
     (edit state) => state.bookings.put(anns, plan_on("oak", 4, 11, 61)),
-  ) == "a booking is never altered"
+  ) == alteration_rule
+}
+
+// The terms of Ann's booking, if it ended at `end`.
+fn terms_until(end: Minute) -> Job {
+  Job { ..small_job, sizes: [JobSize { processors: 4, running_time: end - 10 }] }
+}
+
+// The user changes when Ann's booking ends, and gives it the terms for ending at `terms_end`.
+fn rule_against_extending(user: Str, now: Minute, end: Minute, terms_end: Minute?) -> Text? {
+  broken_rule(user, now, (edit state) => {
+    state.bookings.put(anns, plan_on("oak", 4, 10, end))
+    match terms_end {
+      some(minute) => state.terms.put(anns, terms_until(minute))
+      none => state.terms.remove(anns)
+    }
+  })
+}
+
+test rule_against_extending {
+  "ann", 0, 70, 70   => none
+  "ann", 59, 61, 61  => none
+  "ann", 60, 70, 70  => alteration_rule
+  "bob", 0, 70, 70   => alteration_rule
+  "", 0, 70, 70      => alteration_rule
+  "ann", 0, 59, 59   => alteration_rule
+  "ann", 0, 70, 60   => terms_rule
+  "ann", 0, 70, 71   => terms_rule
+  "ann", 0, 60, 70   => terms_rule
+  "ann", 0, 70, none => terms_rule
+}
+
+test "the store lets a booking without terms be extended, but not gain any that way" {
+  var before = State { ..empty_lab(), last_id: 1 }
+  before.bookings.insert(anns, plan_on("oak", 4, 10, 60))
+  var after = copy before, tx = saved_state.fake_tx("ann", Moment.epoch())
+  after.bookings.put(anns, plan_on("oak", 4, 10, 70))
+  gains_terms = each(false, true)
+  if gains_terms { after.terms.insert(anns, terms_until(70)) }
+
+  saved_state.run_rules(before, after, edit tx)
+  expect tx.broken_rule.map(rule => "{rule}") == if gains_terms { terms_rule } else { none }
 }
 
 const removal_rule = "a booking stays until it's given up, or ended and in the way"
@@ -103,12 +148,12 @@ test rule_against_adding {
 test "the store keeps a booking's terms for as long as the booking, and as they were" {
   other: Key = ("ann", BookingId(2))
   expect broken_rule("ann", 0, (edit state) => match each(0..5) {
-    0 => state.terms.put(anns, Job { ..small_job, after: 1 })
+    0 => state.terms.put(anns, Job { ..terms_until(60), after: 1 })
     1 => state.terms.remove(anns)
     2 => state.bookings.remove(anns)
     3 => state.terms.insert(other, small_job)
     else => state.bookings.insert(other, plan_on("elm", 4, 10, 60))
-  }) == "terms come and go with their booking"
+  }) == terms_rule
 }
 
 test "the store refuses a change to the cluster" {
