@@ -12,11 +12,13 @@ pub table Refusal | advice: Str {
   time            | "write a time like 2027-03-01T09:00Z or 2027-03-01T10:00+01:00, or any"
   job             | "describe a job first, with JOB"
   number          | "give one number, as in ACCEPT 2"
+  length          | "give one length of time, as in EXTEND 2 1h30m, that ends the booking within the year 9999"
   missing         | "you have nothing with that number"
   lapsed          | "that offer is no longer open"
   taken           | "that offer's room has been booked"
   late            | "that offer's start has passed"
   begun           | "that booking has begun, so it can't be moved"
+  room            | "that booking's machine has no room for all of the extra time"
   quota           | "you have as many bookings as one researcher may"
   full            | "the server has as many bookings as it can keep"
   down            | "that may or may not have been saved, so check BOOKINGS before you try again"

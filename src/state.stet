@@ -3,10 +3,10 @@ import server/saved_state
 import server/store
 import ./cluster { Cluster, is_listed, Machine }
 import ./job { Job, Term }
-import ./plan { occupies_once, Plan, Resource, total_load }
+import ./plan { occupies_once, Plan, Resource, Slot, total_load }
 import ./refusal { Refusal }
 import ./timeline
-import ./units { clock_minute, Minute }
+import ./units { clock_minute, last_minute, Minute, RunningTime }
 
 // Quotas on the bookings that haven't ended.
 const max_bookings = 10_000
@@ -420,6 +420,68 @@ pub fn State.move(
   new_id = @add(owner, plan, job)
   @remove((owner, id))
   new_id
+}
+
+// Makes the booking's last piece end this much later, and returns the booking as it then is. That
+// leaves as many as before, so no quota applies.
+pub fn State.extend(edit self, owner: Str, id: BookingId, extra: RunningTime, now: Minute) -> Plan {
+  // It grows by exactly that much, or not at all.
+  claim if fails { identical(self, old self) }
+  claim if succeeds {
+    (old @bookings).row((owner, id)) is some(current)
+      and result.extends(current)
+      and result.finish() == current.finish() + extra
+      and @bookings.row((owner, id)) == result
+  }
+
+  // Its terms gain the same time, if it has any.
+  claim if succeeds {
+    match (old @terms).row((owner, id)) {
+      none => @terms.row((owner, id)) is none
+      some(job) =>
+        @terms.row((owner, id)) is some(kept) and kept.extends(job, result.demand.processors, extra)
+    }
+  }
+
+  // Nobody else pays for it.
+  claim @bookings.differs_only_at(old @bookings, (owner, id))
+  claim @terms.differs_only_at(old @terms, (owner, id))
+  claim @overfills_nothing_since(old self)
+
+  // It's refused only for a reason that's true, and the first of these is given.
+  claim match (old @bookings).row((owner, id)) {
+    none => fails :missing
+    some(current) if current.finish() <= now => fails :missing
+    some(current) if current.finish() + extra > last_minute => fails :length
+    some(current) if (old self).has_room_after(current, extra) => succeeds
+    some(_) => fails :room
+  }
+
+  key: Key = (owner, id)
+  plan = @bookings.get(key) else fail Refusal.missing
+  if plan.has_ended(now) { fail Refusal.missing }
+  longer = plan.extended(extra) else fail Refusal.length
+
+  // Only the added time needs room. The rest is promised, even if it's past and the machine has
+  // since been shrunk.
+  added = Slot { ..longer.pieces[longer.pieces.size - 1], start: plan.finish() }
+  if not @can_take(Plan { demand: plan.demand, pieces: [added] }) { fail Refusal.room }
+
+  @bookings.put(key, longer)
+  if @terms.get(key) is some(job) { @terms.put(key, job.extended(plan.demand.processors, extra)) }
+  longer
+}
+
+// Whether the machine of the plan's last piece could go on running it for this much longer.
+spec fn State.has_room_after(self, plan: Plan, extra: Int) -> Bool {
+  any machine in @machines() {
+    machine.name == plan.pieces[plan.pieces.size - 1].machine and every resource: Resource {
+      every minute in plan.finish()..plan.finish() + extra {
+        @load(machine.name, resource, minute) + plan.demand.amount(resource)
+          <= machine.capacity(resource)
+      }
+    }
+  }
 }
 
 fn State.can_take(self, plan: Plan) -> Bool {

@@ -1,3 +1,4 @@
+import sim
 import ./job { JobSize }
 import ./samples { any_plan, lab, plan_on, spare }
 
@@ -178,19 +179,24 @@ test "a plan is refused if it has begun, or if its machine doesn't exist" {
   expect state.book("ann", plan_on("yew", 1, 10, 20), small_job, 9) fails :taken
 }
 
+// Looks at every minute that a plan from `any_plan` could reach, even once it's extended.
+fn overfills_nothing(plans: [Plan]) -> Bool {
+  for machine in lab.machines {
+    for minute in 0..70 {
+      (processors, memory) = spare(machine, plans, minute)
+      if processors < 0 or memory < 0 { return false }
+    }
+  }
+
+  true
+}
+
 test "a plan is booked exactly when it overfills no machine" (count: u8) {
   var state = empty_lab()
   for _ in 0..count % 24 {
     plan = any_plan()
     with_plan = state.plans() + [plan]
-    var fits = plan.start() > 0
-    for machine in lab.machines {
-      for minute in 0..60 {
-        (processors, memory) = spare(machine, with_plan, minute)
-        if processors < 0 or memory < 0 { fits = false }
-      }
-    }
-
+    fits = plan.start() > 0 and overfills_nothing(with_plan)
     _ = state.book("ann", plan, small_job, 0) catch _ {}
     expect (state.plans() == with_plan) == fits
   }
@@ -314,6 +320,91 @@ test "a booking is moved exactly when the plan could be booked after canceling i
     _ = state.move("ann", id, plan, small_job, 0) catch _ {}
     expect state.bookings_of("ann", 0) == expected.bookings_of("ann", 0)
   }
+}
+
+// Terms for all of this plan's time, at its size.
+fn terms_for(plan: Plan) -> Job {
+  running_time = plan.pieces.sum(piece => piece.length())
+  sizes: List<JobSize> = [JobSize { processors: plan.demand.processors, running_time }]
+  Job { memory: plan.demand.memory, sizes, restart: 0 }
+}
+
+// Ann has half of oak from 10 to 20 and all of elm from 30 to 40, in one booking. Bob has one of
+// elm's processors from 50 to 60.
+fn before_an_extension() -> State {
+  var state = empty_lab()
+  first = plan_on("oak", 4, 10, 20)
+  divided = Plan { ..first, pieces: first.pieces + plan_on("elm", 4, 30, 40).pieces }
+  for (owner, plan) in [("ann", divided), ("bob", plan_on("elm", 1, 50, 60))] {
+    _ = state.book(owner, plan, terms_for(plan), 0)
+  }
+
+  state
+}
+
+// Why booking 1 can't be extended.
+fn refusal_of_extension(owner: Str, extra: RunningTime, now: Minute) -> Refusal? {
+  var state = before_an_extension()
+  _ = state.extend(owner, BookingId(1), extra, now) catch refusal {
+    expect state.plans() == before_an_extension().plans()
+    expect state.terms.all().to_list() == before_an_extension().terms.all().to_list()
+    return refusal
+  }
+
+  none
+}
+
+test refusal_of_extension {
+  "ann", 10, 0               => none
+  "ann", 10, 25              => none
+  "ann", 10, 39              => none
+  "ann", 11, 0               => :room
+  "ann", 100, 0              => :room
+  "ann", last_minute - 40, 0 => :room
+  "ann", last_minute - 39, 0 => :length
+  "ann", last_minute, 40     => :missing
+  "bob", last_minute, 0      => :missing
+}
+
+test "a booking is extended exactly when that overfills no machine" (count: u8) {
+  var state = empty_lab()
+  for _ in 0..count % 24 {
+    plan = any_plan()
+    _ = state.book("ann", plan, terms_for(plan), 0) catch _ {}
+  }
+
+  for at, (id, plan) in state.bookings_of("ann", 0) {
+    extra = 1 + Sim.below(10)
+    var pieces = plan.pieces
+    last = pieces.pop() else panic("a plan has a piece")
+    before = state.plans()
+    var wanted = copy before
+    wanted[at] = Plan { ..plan, pieces: pieces + [Slot { ..last, end: last.end + extra }] }
+    fits = overfills_nothing(wanted)
+
+    _ = state.extend("ann", id, extra, 0) catch :room {}
+    expect state.plans() == if fits { wanted } else { before }
+    expect state.terms.all().values() == state.plans().map(terms_for)
+  }
+}
+
+test "an extension needs no room in the past, on a machine that has since been shrunk or removed" {
+  var state = State { last_id: 1 }
+  first = plan_on(each("elm", "yew"), 8, 10, 20)
+  state.bookings.insert(anns, Plan {
+    ..first,
+    pieces: first.pieces + plan_on("oak", 8, 30, 40).pieces,
+  })
+
+  state.set_cluster(lab, 25)
+  expect state.extend("ann", BookingId(1), 5, 25).finish() == 45
+}
+
+test "an extension needs no place under either quota" {
+  researchers = each(1, 10)
+  var state = with_full_quotas(researchers)
+  expect state.extend("user0", BookingId(0), 5, 0) == plan_on("elm", 1, 1, 7)
+  expect state.plans().size == researchers * 1_000
 }
 
 test "the next to begin are chosen by start and then by number, among those that have terms" {
