@@ -12,7 +12,7 @@ import ./protocol { Request }
 import ./refusal { Refusal }
 import ./replies
 import ./state { BookingId, database, State }
-import ./units { clock_minute, Minute }
+import ./units { clock_minute, Minute, RunningTime }
 
 // The most bookings that one SOONER checks.
 const max_checked = 100
@@ -57,8 +57,13 @@ pub fn run(
   // Only CANCEL cancels, and it cancels the booking that it names.
   claim before State.cancel(_, _, id, _) { request is :cancel(named) and Int(id) == named }
 
-  // Only ACCEPT and CANCEL make a change. They make just one, which is made for the caller.
-  claim before saved_state.Database.change { request is :accept(_) | :cancel(_) }
+  // Only EXTEND extends, and it extends the booking that it names by the time that it gives.
+  claim before State.extend(_, _, id, extra, _) {
+    request is :extend(named, asked) and Int(id) == named and extra == asked
+  }
+
+  // Only ACCEPT, EXTEND and CANCEL make a change. They make just one, which is made for the caller.
+  claim before saved_state.Database.change { request is :accept(_) | :extend(_, _) | :cancel(_) }
   claim saved_state.Database.change.calls.size <= 1
   claim before rules.verified_user(who) { who.user == caller.user }
   claim never uses rules.no_caller
@@ -88,8 +93,8 @@ pub fn run(
       else => (old negotiation).replaces
     }
 
-  // SOONER leaves the offers open, and so does a MOVE that's refused.
-  claim if request is :sooner or (fails and request is :move(_, _)) {
+  // SOONER and EXTEND leave the offers open, and so does a MOVE that's refused.
+  claim if request is :sooner | :extend(_, _) or (fails and request is :move(_, _)) {
     identical(negotiation, old negotiation)
   }
 
@@ -166,6 +171,7 @@ pub fn run(
     :bookings =>
       replies.bookings(database.state().bookings_of(caller.user, clock_minute(Clock.now())))
     :sooner => find_sooner(lab, caller)
+    :extend(id, extra) => extend(caller, BookingId(id), extra)
     :cancel(id) => {
       database.change(
         rules.verified_user(caller),
@@ -294,4 +300,12 @@ fn accept(lab: Lab, caller: VerifiedUser, edit negotiation: Negotiation, plan: P
 
   negotiation.end()
   replies.booked(id, plan, replaces)
+}
+
+fn extend(caller: VerifiedUser, id: BookingId, extra: RunningTime) -> Text {
+  longer = database.change(
+    rules.verified_user(caller),
+    (state, tx) => state.extend(tx.user_id, id, extra, clock_minute(tx.now)),
+  )
+  replies.extended(id, longer)
 }

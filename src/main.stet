@@ -16,10 +16,11 @@ import ./state { database, Overbooked }
 import ./talk
 import ./units { clock_minute }
 
-// Bookings are only made, moved or canceled by a request on a connection, so the claims of these
-// two functions cover them all.
+// Bookings are only made, moved, extended or canceled by a request on a connection, so the claims
+// of these two functions cover them all.
 claim never uses state.State.book except [commands.run]
 claim never uses state.State.move except [commands.run]
+claim never uses state.State.extend except [commands.run]
 claim never uses state.State.cancel except [commands.run]
 claim never uses commands.run except [talk.handle_connection]
 claim never uses saved_state.Database.change except [commands.run, set_cluster]

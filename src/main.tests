@@ -56,7 +56,7 @@ test "a researcher signs in, survives a typing mistake, and leaves" {
   with_server(() => {
     log_in("ann")
     expect send("ann", "BOKINGS")
-      == "ERR unknown the commands are JOB, REFINE, ACCEPT, ABANDON, BOOKINGS, SOONER, MOVE, CANCEL and QUIT"
+      == "ERR unknown the commands are JOB, REFINE, ACCEPT, ABANDON, BOOKINGS, SOONER, MOVE, EXTEND, CANCEL and QUIT"
     expect send("ann", "bookings\r") == "OK bookings=0"
     reply = write_bytes("ann", "QUIT\n", 1s)
     expect reply.bytes() == "OK bye\n" and reply.is_closed()
@@ -452,15 +452,17 @@ fn fill_anns_quota() {
   expect send("ann", "ACCEPT 1001").starts_with("ERR quota ")
 }
 
-test "a researcher at their quota can move a booking, and no ended one makes way for it" {
+test "a researcher at their quota can move or extend a booking, and no ended one makes way for it" {
   set_time_limit(120s)
   with_server(() => {
     fill_anns_quota()
     expect last_line(accept_first("ann", send("ann", "MOVE 500"))) == "OK booking=1001 replaces=500"
     expect send("ann", "SOONER") == "OK sooner=0 checked=100"
+    expect last_line(send("ann", "EXTEND 1000 1h")) == "OK extended=1000"
 
     set_clock("2027-03-01T10:00:00Z")
     expect last_line(accept_first("ann", send("ann", "MOVE 501"))) == "OK booking=1002 replaces=501"
+    expect last_line(send("ann", "EXTEND 1000 1h")) == "OK extended=1000"
     set_clock("2027-03-01T08:57:30Z")
     expect last_line(send("ann", "BOOKINGS")) == "OK bookings=1000"
   })
@@ -864,6 +866,113 @@ test "a booking without terms that has begun is refused as begun, and not as inc
     set_clock("2030-03-01T02:00:00Z")
     log_in("ann")
     expect send("ann", "MOVE 2") == begun
+  })
+}
+
+// Each of the next five functions goes on from the one before, on 2030-03-01.
+fn extend_twice_and_lose_power() {
+  for name in ["ann", "bob"] { log_in(name) }
+
+  expect book("ann", "sizes=64:4h,16:17h") == "OK booking=1"
+  expect send("ann", "EXTEND 1 30m").lines() == [
+    "BOOKING 1 finish=2030-03-01T04:30Z processors=64 memory=100G processor-hours=288.00",
+    "  PIECE machine=oak start=2030-03-01T00:00Z end=2030-03-01T04:30Z",
+    "OK extended=1",
+  ]
+  until_six: List<Text> = [
+    "BOOKING 1 finish=06:00Z processors=64 memory=100G processor-hours=384.00",
+    "  PIECE machine=oak start=00:00Z end=06:00Z",
+  ]
+  expect undated(send("ann", "extend 1 1h30m")) == until_six + ["OK extended=1"]
+  restart_for(["ann", "bob"])
+  expect undated(send("ann", "BOOKINGS")) == until_six + ["OK bookings=1"]
+}
+
+fn find_the_extra_time_counted() {
+  expect undated(send("ann", "MOVE 1"))[2..] == [
+    "TERMS memory=100G sizes=64:6h restart=never pieces=16 after=00:00Z by=any",
+    "OFFER 1 finish=06:00Z processors=64 memory=100G processor-hours=384.00",
+    "  PIECE machine=oak start=00:00Z end=06:00Z",
+    "OK offers=1",
+  ]
+  expect send("ann", "ABANDON") == "OK abandoned"
+  expect send("ann", "SOONER") == "OK sooner=0 checked=1"
+  expect undated(send("bob", "JOB {usual_terms} sizes=64:2h"))[1..]
+    == ["  PIECE machine=oak start=06:00Z end=08:00Z", "OK offers=1"]
+}
+
+fn extend_a_divided_job_past_its_deadline() {
+  bobs = send("bob", "JOB memory=100G sizes=64:2h after=2030-03-01T08:00Z")
+  expect undated(accept_first("bob", bobs))[1..]
+    == ["  PIECE machine=oak start=08:00Z end=10:00Z", "OK booking=2"]
+  anns = send("ann", "JOB {usual_terms} sizes=64:3h restart=10m by=2030-03-01T11:20Z")
+  expect undated(accept_first("ann", anns)) == [
+    "BOOKING 3 finish=11:20Z processors=64 memory=100G processor-hours=213.33",
+    "  PIECE machine=oak start=06:00Z end=08:00Z",
+    "  PIECE machine=oak start=10:00Z end=11:20Z",
+    "OK booking=3",
+  ]
+  expect undated(send("ann", "EXTEND 3 40m")) == [
+    "BOOKING 3 finish=12:00Z processors=64 memory=100G processor-hours=256.00",
+    "  PIECE machine=oak start=06:00Z end=08:00Z",
+    "  PIECE machine=oak start=10:00Z end=12:00Z",
+    "OK extended=3",
+  ]
+  moving = send("ann", "MOVE 3")
+  expect undated(moving)[3]
+    == "TERMS memory=100G sizes=64:3h40m restart=10m pieces=16 after=00:00Z by=11:20Z"
+  expect last_line(moving) == "OK offers=0"
+}
+
+fn make_mistakes_in_extending() {
+  listed = send("ann", "BOOKINGS")
+  for line in ["EXTEND", "EXTEND x 1h"] { expect send("ann", line).starts_with("ERR number ") }
+  for rest in ["3", "3 0m", "3 30", "3 1h 1h", "99 soon", "3 2920000d"] {
+    expect send("ann", "EXTEND {rest}").starts_with("ERR length ")
+  }
+
+  expect send("ann", "EXTEND 99 1h") == missing and send("bob", "EXTEND 3 1h") == missing
+  expect send("bob", "EXTEND 3 2920000d") == missing
+  expect send("ann", "BOOKINGS") == listed
+}
+
+fn extend_while_an_offer_is_open() {
+  offered = send("ann", "JOB {usual_terms} sizes=16:1h")
+  expect undated(offered)[1] == "  PIECE machine=elm start=00:00Z end=01:00Z"
+  expect send("ann", "EXTEND 3 1m").starts_with("BOOKING 3 finish=2030-03-01T12:01Z ")
+  expect send("ann", "EXTEND 3").starts_with("ERR length ")
+  expect send("ann", "EXTEND 99 1h") == missing
+  expect last_line(accept_first("ann", offered)) == "OK booking=4"
+}
+
+test "a booking is given more time, which its terms and everyone's offers then allow for" {
+  with_server(() => {
+    extend_twice_and_lose_power()
+    find_the_extra_time_counted()
+    extend_a_divided_job_past_its_deadline()
+    make_mistakes_in_extending()
+    extend_while_an_offer_is_open()
+  })
+}
+
+test "a running booking can be extended until it ends" {
+  with_server(() => {
+    book_oak_for_ann()
+    set_clock("2027-03-01T09:59:00Z")
+    expect pieces(send("ann", "EXTEND 1 15m")) == ["oak start=01T09:00Z end=01T10:15Z"]
+    set_clock("2027-03-01T10:14:00Z")
+    expect pieces(send("ann", "BOOKINGS")) == ["oak start=01T09:00Z end=01T10:15Z"]
+    set_clock("2027-03-01T10:15:00Z")
+    expect send("ann", "EXTEND 1 15m") == missing
+  })
+}
+
+test "a booking without terms can be extended, and still has none" {
+  with_server_on(before_terms, () => {
+    log_in("ann")
+    expect undated(send("ann", "EXTEND 2 1h"))[1..]
+      == ["  PIECE machine=oak start=02:00Z end=07:00Z", "OK extended=2"]
+    expect send("ann", "MOVE 2").starts_with("ERR incomplete ")
   })
 }
 

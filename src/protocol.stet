@@ -12,6 +12,7 @@ pub type Request =
   | abandon
   | bookings
   | sooner
+  | extend(Int, RunningTime)
   | cancel(Int)
 
 // Returns the token, if this line is a LOGIN.
@@ -34,6 +35,8 @@ pub fn parse(line: Str) -> Request {
     ["abandon"] => :abandon
     ["bookings"] => :bookings
     ["sooner"] => :sooner
+    ["extend"] => fail Refusal.number
+    ["extend", ..] => :extend(parse_only_number(words[1..2]), parse_only_length(words[2..]))
     ["cancel", ..] => :cancel(parse_only_number(words[1..]))
     else => fail Refusal.unknown
   }
@@ -42,6 +45,11 @@ pub fn parse(line: Str) -> Request {
 fn parse_only_number(words: [Str]) -> Int {
   [word] = words else fail Refusal.number
   parse_number(word) else fail Refusal.number
+}
+
+fn parse_only_length(words: [Str]) -> RunningTime {
+  [word] = words else fail Refusal.length
+  parse_running_time(word) else fail Refusal.length
 }
 
 fn parse_terms(words: [Str]) -> List<Term> {
@@ -70,6 +78,8 @@ fn parse_term(name: Str, value: Str) -> Term {
   }
 }
 
+fn parse_running_time(text: Str) -> RunningTime? { RunningTime.of(try parse_duration(text)) }
+
 fn parse_restart(text: Str) -> RestartTime? { RestartTime.of(try parse_duration(text)) }
 
 fn parse_piece_count(text: Str) -> PieceCount? { PieceCount.of(try parse_number(text)) }
@@ -80,7 +90,7 @@ fn parse_sizes(text: Str) -> List<JobSize>? {
   for entry in text.split(',') {
     (count, duration) = entry.cut(':')
     processors = try Processors.of(try parse_number(count))
-    running_time = try RunningTime.of(try parse_duration(try duration))
+    running_time = try parse_running_time(try duration)
     if sizes.size == max_sizes or sizes.any(size => size.processors == processors) { return none }
     sizes.push(JobSize { processors, running_time })
   }

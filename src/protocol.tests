@@ -40,3 +40,14 @@ test "MOVE takes a number, which is looked at before its terms" {
   expect parse("MOVE 2 pieces=0") fails :pieces
   expect parse("MOVE 2 3") fails :terms
 }
+
+test "EXTEND takes a number, which is looked at before its one length of time" {
+  expect parse("extend 2 1D1h30M") == :extend(2, 1_530)
+  expect parse("EXTEND {each("", "30m", "x 1h", "-2 1h", "two soon")}") fails :number
+  expect parse(
+    "EXTEND 2 {each("", "0m", "0d0h", "30", "-1h", "30m1h", "1h 30m", "1h by=any")}"
+  ) fails :length
+  expect parse(
+    "EXTEND 2 {each("9999999d", "9223372036854775807m", "{"9".repeat(30)}d")}"
+  ) fails :length
+}

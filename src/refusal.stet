@@ -1,6 +1,6 @@
 // Why a request was refused. The caller gets "ERR", the case's name and its advice.
 pub table Refusal | advice: Str {
-  unknown         | "the commands are JOB, REFINE, ACCEPT, ABANDON, BOOKINGS, SOONER, MOVE, CANCEL and QUIT"
+  unknown         | "the commands are JOB, REFINE, ACCEPT, ABANDON, BOOKINGS, SOONER, MOVE, EXTEND, CANCEL and QUIT"
   long            | "that line is too long"
   login           | "begin with LOGIN and your token"
   incomplete      | "a job needs memory= and sizes="

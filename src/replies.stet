@@ -56,6 +56,10 @@ pub fn booked(id: BookingId, plan: Plan, replaces: BookingId?) -> Text {
   plan_lines("BOOKING {id}", plan) + "OK booking={id}{ending}\n"
 }
 
+pub fn extended(id: BookingId, plan: Plan) -> Text {
+  plan_lines("BOOKING {id}", plan) + "OK extended={id}\n"
+}
+
 pub fn bookings(owned: [(BookingId, Plan)]) -> Text {
   listing = owned.map(((id, plan)) => plan_lines("BOOKING {id}", plan)).join("")
   "{listing}OK bookings={owned.size}\n"
