@@ -226,7 +226,7 @@ test "whatever became of an unanswered request, the next listing is the last wor
     // Her change may have to wait behind Bob's, which takes the room that she was offered.
     set_disk_fault(:slow(each(300ms, 4s)))
     if each(false, true) { _ = write_bytes("bob", "ACCEPT 1\n", 10ms) }
-    _ = write_bytes("ann", "{each("ACCEPT 2", "CANCEL 1")}\n", 10ms)
+    _ = write_bytes("ann", "{each("ACCEPT 2", "EXTEND 1 5m", "CANCEL 1")}\n", 10ms)
     if each(false, true) { close("ann") }
 
     listed = send("ann-later", "BOOKINGS")
@@ -976,6 +976,130 @@ test "a booking without terms can be extended, and still has none" {
   })
 }
 
+const no_room = "ERR room that booking's machine has no room for all of the extra time"
+
+test "an extension stops short of the next booking, even its owner's, and moves nobody" {
+  with_server(() => {
+    book_oak_for_ann()
+    next = each("bob", "ann-second")
+    log_in(next)
+
+    // This needs just one processor, but too much memory for elm.
+    offered = send(next, "JOB memory=200G sizes=1:1h after=2027-03-01T10:30Z")
+    expect pieces(accept_first(next, offered)) == ["oak start=01T10:30Z end=01T11:30Z"]
+    listed = [send("ann", "BOOKINGS"), send(next, "BOOKINGS")]
+    expect send("ann", "EXTEND 1 {each("31m", "1d")}") == no_room
+    expect [send("ann", "BOOKINGS"), send(next, "BOOKINGS")] == listed
+    expect send("ann", "MOVE 1").contains(" sizes=64:1h ")
+
+    expect pieces(send("ann", "EXTEND 1 30m")) == ["oak start=01T09:00Z end=01T10:30Z"]
+    expect send("ann", "EXTEND 1 1m") == no_room
+    expect pieces(send(next, "BOOKINGS")).last() == "oak start=01T10:30Z end=01T11:30Z"
+  })
+}
+
+test "an extension shares its machine while there's memory for both" {
+  with_server(() => {
+    for name in ["ann", "bob"] { log_in(name) }
+
+    expect book("ann", "sizes=32:1h") == "OK booking=1"
+    (memory, reply) = each(("412G", "OK extended=1"), ("413G", no_room))
+    offered = send("bob", "JOB memory={memory} sizes=32:1h after=2030-03-01T01:00Z")
+    expect last_line(accept_first("bob", offered)) == "OK booking=2"
+    expect last_line(send("ann", "EXTEND 1 3h")) == reply
+  })
+}
+
+test "an extension may take the room of its owner's open offer, which is then refused as taken" {
+  with_server(() => {
+    book_oak_for_ann()
+    expect pieces(send("ann", all_of_oak)) == ["oak start=01T10:00Z end=01T11:00Z"]
+    expect last_line(send("ann", "EXTEND 1 5m")) == "OK extended=1"
+    reply = send("ann", "ACCEPT 2")
+    expect last_line(reply).starts_with("ERR taken ")
+    expect pieces(reply) == ["oak start=01T10:05Z end=01T11:05Z"]
+  })
+}
+
+test "a move outlasts an extension of its booking, and books just what it showed" {
+  with_server(() => {
+    book_oak_for_ann()
+    offered = send("ann", "MOVE 1 after=2027-03-01T12:00Z")
+    expect send("ann", "EXTEND 99 1h") == missing
+    expect last_line(send("ann", "EXTEND 1 30m")) == "OK extended=1"
+    moved = accept_first("ann", if each(false, true) { send("ann", "REFINE") } else { offered })
+    expect pieces(moved) == ["oak start=01T12:00Z end=01T13:00Z"]
+    expect last_line(moved) == "OK booking=2 replaces=1"
+    expect send("ann", "MOVE 2").contains(" sizes=64:1h ")
+    expect send("ann", "EXTEND 1 30m") == missing
+  })
+}
+
+test "a booking can be extended to the last minute of the year 9999" {
+  with_server(() => {
+    book_oak_for_ann()
+    expect send("ann", "EXTEND 1 2912018d14h").starts_with("ERR length ")
+    expect pieces(send("ann", "EXTEND 1 2912018d13h59m"))
+      == ["oak start=01T09:00Z end=9999-12-31T23:59Z"]
+    expect send("ann", "EXTEND 1 1m").starts_with("ERR length ")
+    expect send("ann", "MOVE 1").contains(" sizes=64:2912018d14h59m ")
+  })
+}
+
+test "when an extension and another's job race for the same room, one gets it" {
+  with_server(() => {
+    book_oak_for_ann()
+    ask_for_oak("bob")
+    requests = [("ann", "EXTEND 1 30m"), ("bob", "ACCEPT 1")]
+    replies = simulate(only: [], () => tasks.map(requests, ((name, line)) => send(name, line)))
+    if replies[0] == no_room {
+      expect last_line(replies[1]) == "OK booking=2"
+      expect pieces(send("ann", "BOOKINGS")) == ["oak start=01T09:00Z end=01T10:00Z"]
+    } else {
+      expect last_line(replies[1]).starts_with("ERR taken ") and booking_numbers("bob").is_empty()
+      expect pieces(send("ann", "BOOKINGS")) == ["oak start=01T09:00Z end=01T10:30Z"]
+    }
+  })
+}
+
+test "extensions of one booking that are sent at once all count" {
+  with_server(() => {
+    book_oak_for_ann()
+    requests = [("ann-0", "EXTEND 1 1m"), ("ann-1", "EXTEND 1 2m"), ("ann-2", "EXTEND 1 4m")]
+    for (connection, _) in requests { log_in(connection) }
+
+    replies = simulate(only: [], () => tasks.map(requests, ((name, line)) => send(name, line)))
+    expect replies.all(reply => last_line(reply) == "OK extended=1")
+    expect pieces(send("ann", "BOOKINGS")) == ["oak start=01T09:00Z end=01T10:07Z"]
+    expect send("ann", "MOVE 1").contains(" sizes=64:1h7m ")
+  })
+}
+
+test "whatever fails, a booking and its terms grow together or not at all, and stay if confirmed" {
+  with_server(() => {
+    book_oak_for_ann()
+    reply = simulate(() => send("ann", "EXTEND 1 1h"))
+
+    set_clock("2027-03-01T08:57:30Z")
+    log_in("ann-later")
+    shown = send("ann-later", "MOVE 1")
+    hours = if reply.contains("BOOKING 1") or shown.contains(" sizes=64:2h ") { 2 } else { 1 }
+    expect pieces(shown)[0] == "oak start=01T09:00Z end=01T{9 + hours}:00Z"
+    expect shown.contains(" sizes=64:{hours}h ")
+  })
+}
+
+test "an extension that can't be saved leaves the booking as it was" {
+  with_server(() => {
+    book_oak_for_ann()
+    set_disk_fault(:full)
+    reply = write_bytes("ann", "EXTEND 1 1h\n", 10s)
+    expect reply.bytes().starts_with("ERR down ") and reply.is_closed()
+    log_in("ann-later")
+    expect pieces(send("ann-later", "BOOKINGS")) == ["oak start=01T09:00Z end=01T10:00Z"]
+  })
+}
+
 // What a researcher has been told. Each offer and booking is its text, without its heading.
 data Researcher {
   name: Text,
@@ -1044,6 +1168,29 @@ fn Researcher.accept(edit self, number: Int) {
   @note_round(reply)
 }
 
+fn Researcher.extend(edit self, id: Int) {
+  minutes = 1 + Sim.below(90)
+  reply = send(@name, "EXTEND {id} {minutes}m")
+  current = @promised.get(id) else {
+    expect reply == missing
+    return
+  }
+
+  if reply == no_room { return }
+  expect last_line(reply) == "OK extended={id}"
+  longer = plans_in(reply, "BOOKING").values()[0]
+  (kept, end) = cut_last_end(current)
+  expect cut_last_end(longer) == (kept, end + 1m * minutes)
+  @promised[id] = longer
+}
+
+// The text of a plan's pieces up to the last one's end, and that end.
+fn cut_last_end(plan: Str) -> (Text, Moment) {
+  (_, some(all_pieces)) = plan.cut_text(" PIECE") else panic("a plan has a piece")
+  (kept, some(end)) = all_pieces.cut_last('=') else panic("a piece has an end")
+  (kept, time.parse(end.replace("Z", ":00Z")) else panic("that isn't a time"))
+}
+
 fn Researcher.cancel(edit self, id: Int) {
   is_own = @promised.swap_remove(id) is not none
   expect send(@name, "CANCEL {id}").starts_with(if is_own { "OK canceled" } else { "ERR missing " })
@@ -1056,6 +1203,7 @@ type Move =
   | accept
   | accept_any_number
   | abandon
+  | extend
   | cancel
   | fall_silent
   | lose_power
@@ -1084,6 +1232,7 @@ test "whatever two researchers do, each has just what they were shown and promis
         :accept => one.accept(sim.one_of(one.open.keys()))
         :accept_any_number => one.accept(1 + Sim.below(one.last_number + 1))
         :abandon => one.start_afresh("ABANDON")
+        :extend => one.extend(1 + Sim.below(3))
         :cancel => one.cancel(1 + Sim.below(3))
         :fall_silent => {
           wait(2m, jumps: 2)
