@@ -1,5 +1,5 @@
 #!/usr/bin/env python3
-"""Runs the built server: many callers book and move, it's killed, and it gets the largest job.
+"""Runs the built server: callers book, move and extend, it's killed, and it gets the largest job.
 
 The argument is how many bookings each caller makes, and 1000 fills the server.
 """
@@ -82,6 +82,25 @@ def move_those_worth_moving(caller, promised):
     return len(found)
 
 
+def extend_some(caller, promised):
+    """Asks for more time for 60 bookings, and returns how many got it."""
+    rng = random.Random(caller.name)
+    granted = 0
+    for number in rng.choices(list(promised), k=60):
+        extra = rng.randint(1, 120)
+        status, plans = caller.ask(f"EXTEND {number} {extra}m")
+        if status.startswith("ERR room "):
+            continue
+        assert status == f"OK extended={number}", status
+        *earlier, last = promised[number]["pieces"]
+        longer = plans[number]
+        assert longer["pieces"] == [*earlier, {**last, "end": longer["finish"]}], longer
+        assert minute(longer["finish"]) == minute(last["end"]) + extra, longer
+        promised[number] = longer
+        granted += 1
+    return granted
+
+
 def cancel_a_fifth(caller, promised):
     for number in list(promised)[::5]:
         assert caller.ask(f"CANCEL {number}")[0] == "OK canceled"
@@ -120,6 +139,7 @@ def main():
             move(callers[0], promises[0], max(promises[0]))  # The calendar is at its fullest.
             list(pool.map(cancel_a_fifth, callers, promises))
             assert sum(pool.map(move_those_worth_moving, callers, promises)) > 0
+            assert 0 < sum(pool.map(extend_some, callers, promises)) < 60 * len(callers)
         for machine in MACHINES:
             check_not_overfilled(machine, [plan for each in promises for plan in each.values()])
 

@@ -19,6 +19,7 @@ DIALOGUES = [
     [(f"{DIVISIBLE_JOB} sizes={TIED_SIZES}", "OK offers=256"), ("REFINE", "OK offers=256")],
     [("ACCEPT 257", "ERR quota"), ("CANCEL 0", "ERR missing")],
     [(f"MOVE 1000 sizes={TIED_SIZES}", "OK offers=256")],
+    [("EXTEND 1000 1m", "OK extended=1000"), ("EXTEND 1 1d", "ERR room")],
     [],
 ]
 
