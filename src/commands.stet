@@ -117,6 +117,16 @@ pub fn run(
     }
   }
 
+  // An EXTEND always gets as far as the store. It's confirmed only once it's saved, and as saved.
+  claim if request is :extend(_, _) { saved_state.Database.change called }
+  claim if succeeds and request is :extend(_, _) {
+    any replies.extended returned reply { result == reply }
+  }
+
+  claim before replies.extended(id, plan) {
+    saved_state.Database<State>.change<Plan> returned plan and State.extend(id: id) returned plan
+  }
+
   // A number never comes to mean another offer.
   claim identical(negotiation, old negotiation) or negotiation.has_withdrawn(old negotiation)
 
@@ -303,9 +313,15 @@ fn accept(lab: Lab, caller: VerifiedUser, edit negotiation: Negotiation, plan: P
 }
 
 fn extend(caller: VerifiedUser, id: BookingId, extra: RunningTime) -> Text {
-  longer = database.change(
-    rules.verified_user(caller),
-    (state, tx) => state.extend(tx.user_id, id, extra, clock_minute(tx.now)),
-  )
+  longer = database.change(rules.verified_user(caller), (state, tx) => {
+    // Only State.extend refuses it, and it's told whose change this is, and when.
+    claim succeeds or State.extend failed _
+    claim before State.extend(_, owner, _, _, minute) {
+      owner == (old tx).user_id and minute == clock_minute((old tx).now)
+    }
+
+    state.extend(tx.user_id, id, extra, clock_minute(tx.now))
+  })
+
   replies.extended(id, longer)
 }

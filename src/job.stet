@@ -89,6 +89,17 @@ pub spec fn Job.is_done_by(self, plan: Plan) -> Bool {
   }
 }
 
+// An extended booking still has all the time that its terms ask for, restarts included.
+pub proof fn extension_keeps_job_done(job: Job, plan: Plan, longer_job: Job, longer: Plan) {
+  require job.is_done_by(plan) and longer.extends(plan)
+  require longer_job.extends(job, plan.demand.processors, longer.finish() - plan.finish())
+  require every size in job.sizes {
+    every other in job.sizes { size.processors != other.processors or size == other }
+  }
+
+  claim longer_job.is_done_by(longer)
+}
+
 // A job is divided only if it can pause, and is then allowed its restart time for each piece.
 spec fn Job.has_time_in(self, pieces: [Slot], running_time: Int) -> Bool {
   total = pieces.sum(piece => piece.end - piece.start)

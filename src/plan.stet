@@ -69,6 +69,17 @@ pub fn Plan.extended(self, extra: RunningTime) -> Plan? {
 
 // Whether its last piece ends later than the other plan's, and nothing else differs.
 pub fn Plan.extends(self, shorter: Plan) -> Bool {
+  // The promised start doesn't move, no promised time is lost, and none is gained before the end.
+  claim if result {
+    @start() == shorter.start()
+      and (every piece in shorter.pieces { piece.is_within(@pieces) })
+      and every piece in @pieces {
+        every minute in piece.start..min(piece.end, shorter.finish()) {
+          any promised in shorter.pieces { promised.covers(piece.machine, minute) }
+        }
+      }
+  }
+
   last = @pieces.size - 1
   @demand == shorter.demand
     and @pieces.size == shorter.pieces.size
