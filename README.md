@@ -11,7 +11,7 @@ List the machines in cluster.json, and give each researcher a token, as `name:to
 `--data DIR` is where bookings are saved (data by default), and `--lapse TIME` is how long a silence ends a caller's offers (2m). Once there are bookings, set `DATA_THERE=1`, or a wrong folder starts an empty calendar and their room is promised again. Data from before bookings kept their terms opens as it is, but once a booking has terms, those older builds refuse it.
 
 ### Limits
-- **A booking's length isn't limited.** One ACCEPT can take a whole machine until the year 9999.
+- **A booking's length isn't limited.** One ACCEPT or EXTEND can take a whole machine until the year 9999.
 - **No operator can cancel a booking.** Only its owner can, and it stays after their token is withdrawn.
 - **Tokens aren't encrypted.** Whoever can read the traffic can act as any researcher, so use a trusted network or an SSH tunnel.
 - **The server's clock is believed.** While it's ahead, bookings seem to have begun or ended, and they come back when it's put right. But if a quota is full at the time, each new booking removes for good the one that finishes first, if that seems to have ended.
@@ -68,6 +68,18 @@ Canceling a booking moves no other. `SOONER` tells you which of yours could now 
 
 The offers are those that JOB would get if the booking were canceled, so they may be later than it. A booking that has begun can't be moved (`ERR begun`). One that was saved before terms were kept needs `memory=` and `sizes=`, and SOONER skips it. SOONER judges each booking alone, so two of its lines may count on the same room.
 
+## Extending a booking
+`EXTEND` adds time to a booking of yours, whether or not it has begun. Its last piece ends that much later, on the same machine, with no restart time added.
+
+    > EXTEND 4 30m
+    BOOKING 4 finish=2030-03-01T04:30Z processors=64 memory=100G processor-hours=288.00
+      PIECE machine=oak start=2030-03-01T00:00Z end=2030-03-01T04:30Z
+    OK extended=4
+
+There's no bargaining, and nobody is moved to make way. If the machine lacks room for any of the extra time, you get `ERR room` and nothing changes, though a shorter time may fit. The booking's remembered sizes become just the one that's booked, with the time added. Its other terms stay, and `by` doesn't limit an extension.
+
+Your open offers stay open. That includes those of a move that you began earlier, which don't have the extra time, so send `MOVE` again if you want it.
+
 ## The protocol
 A request is one line, in either case. A reply ends with a line that begins `OK`, or `ERR` and a word for the reason (src/refusal.stet lists them).
 
@@ -80,6 +92,7 @@ A request is one line, in either case. A reply ends with a line that begins `OK`
 | `ACCEPT n` | Books offer n, in place of the booking that's being moved, if any. If its room has gone (`ERR taken`) or its start has passed (`ERR late`), the reply has new offers instead. |
 | `ABANDON` | Drops the job and its offers. |
 | `BOOKINGS`, `CANCEL n` | Lists your bookings, or gives one up. |
+| `EXTEND n time` | Adds that much time, written as in `sizes`, to the end of your booking n. |
 | `SOONER` | Checks up to 100 of your bookings, those that start next, and lists each whose MOVE would finish sooner. It changes nothing. |
 | `QUIT` | Closes the connection. |
 
@@ -93,14 +106,14 @@ A request is one line, in either case. A reply ends with a line that begins `OK`
 
 A `GAP` line isn't an offer. It's the longest earlier gap for that size, which you can ask for by refining the running time to its length. A `TOO-BIG` line names a size that no machine could ever hold.
 
-After `ERR down`, or no reply, an ACCEPT or a CANCEL may or may not have been saved. Connect again and check BOOKINGS, which waits for any change of yours that's still being saved.
+After `ERR down`, or no reply, an ACCEPT, an EXTEND or a CANCEL may or may not have been saved. Connect again and check BOOKINGS, which waits for any change of yours that's still being saved. An EXTEND that's sent twice adds its time twice.
 
 ## What's proved
 The proofs assume that the store and the server's other libraries work as documented. They're about calls that return, and don't rule out a panic, which closes that caller's connection.
 
 **Every saved change,** whichever code makes it (`State.rules`):
 - It takes no machine over its processors or memory in any minute.
-- It alters no booking. A new booking has terms, which stay as they are until they go with it. Those proofs need no booking's number to be ahead of the counter, which is proved of a new store and kept by every change, but isn't checked of data that's loaded.
+- It alters a booking only if it's made for the owner before the booking has ended, and then only makes the last piece end later. A new booking has terms, which go when it does. Until then they change only with an extension, which leaves just the booked size and adds the same time to it. Those proofs need no booking's number to be ahead of the counter, which is proved of a new store and kept by every change, but isn't checked of data that's loaded.
 - It removes a booking only in three cases: the change is made for its owner and books nothing; it's made for its owner before the booking begins, adds exactly one and removes no other; or the booking has ended and a quota is full. "Ended" is by the server's clock, but whatever that says, none of the bookings that fill the quota finishes sooner.
 - It adds a booking only for the user that it's made for, in the future, and on listed machines.
 - The cluster is set once in each run, and only if it has room for all that's booked from then on.
@@ -117,15 +130,17 @@ The proofs assume that the store and the server's other libraries work as docume
 - A booking is replaced only by accepting an offer from a MOVE that named it, or from that move's later rounds. One change then adds the new booking and removes the old, or does neither, and no other booking or its terms change.
 - Unless it can't be saved, a move's offer is refused only if the booking is missing or has ended, the booking has begun, the offer's start has passed, or it doesn't fit once the booking's room is freed. The first of those reasons is the one that the store gives, and no quota applies.
 - A move's offers are worked out with just that booking's room freed. MOVE starts from the booking's saved terms, and shows only a booking of the caller's own that hasn't begun. SOONER and a refused MOVE leave the open offers as they were.
+- Only EXTEND extends. The caller's booking that it names grows by exactly the time that it gives, or nothing changes, and no other booking or its terms change. A booking without terms gains none. It's confirmed only once the store has said that it's saved, and it leaves the open offers as they were.
+- Unless it can't be saved, an EXTEND that has its turn is refused only if the booking is missing or has ended, it would end after the year 9999, or its machine lacks room for the extra time. The first of those reasons is the one that the store gives, and no quota applies.
 - SOONER checks at most 100 bookings, which are the caller's own, have terms and haven't begun. That they're the first to start, and what it reports of them, is only tested.
 - An offer's number never comes to mean another offer. It books nothing once its round has been replaced, abandoned, accepted from or found to have lapsed. A lapse is looked for before each request, but timing the silence is only tested.
 - After a change that may or may not have been saved, that connection runs no more requests.
-- Only CANCEL cancels, and it removes just the booking that it names. No request but that and ACCEPT changes what's saved.
+- Only CANCEL cancels, and it removes just the booking that it names. No request but that, ACCEPT and EXTEND changes what's saved.
 - Each request's change is made for whoever signed in, and BOOKINGS looks up just that caller's bookings that haven't ended. That a token signs in the right person, and that the store then knows them by the same name, is only tested.
 
-The store also checks at run time that no booking or its terms are altered, who may add or remove one and when, and that the cluster stays as it was set. Room is checked as each booking is made or moved, and at startup.
+The store also checks at run time that a booking and its terms are altered only by its owner's extension, who may add or remove one and when, and that the cluster stays as it was set. Room is checked as each booking is made, moved or extended, and at startup.
 
-The rest is only tested. That includes the order of offers, which GAP is shown, the text of requests and replies, how REFINE and MOVE merge terms, the order of MOVE's own refusals, that a move is dropped once its booking has gone or begun, that older data opens, reading a machine's capacity from its file, that an owner's CANCEL goes through, that an ended booking does make way at a quota, that a cluster with enough room is accepted at startup, callers who race, the limit on each researcher's connections, that their requests take turns, and that promises, terms and moves survive crashes and disk faults.
+The rest is only tested. That includes the order of offers, which GAP is shown, the text of requests and replies, how REFINE and MOVE merge terms, the order of MOVE's own refusals, that a move is dropped once its booking has gone or begun, that older data opens, reading a machine's capacity from its file, that an owner's CANCEL goes through, that an ended booking does make way at a quota, that a cluster with enough room is accepted at startup, callers who race, the limit on each researcher's connections, that their requests take turns, and that promises, terms, moves and extensions survive crashes and disk faults.
 
 ## The code
 - **talk**, **protocol**, **replies** and **notation** handle a connection's text. **commands** carries out each request, and **negotiation** keeps a caller's open offers.

@@ -21,7 +21,8 @@ type Key = (Text, BookingId)
 // so it's the only row of a table that isn't saved.
 pub type State {
   bookings: store.Table<Key, Plan> = store.Table(),
-  // The terms that each booking's offer was made for. Those saved before terms were kept have none.
+  // The terms that each booking's offer was made for, with any extensions. Those saved before terms
+  // were kept have none.
   terms: store.Table<Key, Job> = store.Table(),
   last_id: Int = 0,
   setup: store.Table<Int, Cluster, store.Unsaved> = store.Table(),
