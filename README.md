@@ -78,7 +78,7 @@ The offers are those that JOB would get if the booking were canceled, so they ma
 
 There's no bargaining, and nobody is moved to make way. If the machine lacks room for any of the extra time, you get `ERR room` and nothing changes, though a shorter time may fit. The booking's remembered sizes become just the one that's booked, with the time added. Its other terms stay, and `by` doesn't limit an extension.
 
-Your open offers stay open. That includes those of a move that you began earlier, which don't have the extra time, so send `MOVE` again if you want it.
+Your open offers stay open. That includes those of a move that you began earlier, which don't have the extra time, even after a REFINE. Accepting one gives that time up, so send `MOVE` again to keep it.
 
 ## The protocol
 A request is one line, in either case. A reply ends with a line that begins `OK`, or `ERR` and a word for the reason (src/refusal.stet lists them).
@@ -109,38 +109,57 @@ A `GAP` line isn't an offer. It's the longest earlier gap for that size, which y
 After `ERR down`, or no reply, an ACCEPT, an EXTEND or a CANCEL may or may not have been saved. Connect again and check BOOKINGS, which waits for any change of yours that's still being saved. An EXTEND that's sent twice adds its time twice.
 
 ## What's proved
-The proofs assume that the store and the server's other libraries work as documented. They're about calls that return, and don't rule out a panic, which closes that caller's connection.
+The proofs assume that the store, which saves the bookings, and the server's other libraries work as documented. They don't rule out a panic, which closes that caller's connection. "Begun" and "ended" are by the server's clock.
 
 **Every saved change,** whichever code makes it (`State.rules`):
 - It takes no machine over its processors or memory in any minute.
-- It alters a booking only if it's made for the owner before the booking has ended, and then only makes the last piece end later. A new booking has terms, which go when it does. Until then they change only with an extension, which leaves just the booked size and adds the same time to it. Those proofs need no booking's number to be ahead of the counter, which is proved of a new store and kept by every change, but isn't checked of data that's loaded.
-- It removes a booking only in three cases: the change is made for its owner and books nothing; it's made for its owner before the booking begins, adds exactly one and removes no other; or the booking has ended and a quota is full. "Ended" is by the server's clock, but whatever that says, none of the bookings that fill the quota finishes sooner.
-- It adds a booking only for the user that it's made for, in the future, and on listed machines.
-- The cluster is set once in each run, and only if it has room for all that's booked from then on.
+- It adds a booking only for the researcher who asked, in the future, and on listed machines.
+- It alters a booking only for its owner, before it has ended, and only by making the last piece end later.
+- A new booking has terms, which go when it does. Only an extension changes them: it leaves just the booked size, and adds the same time to that.
+- It removes a booking in only three cases:
+  - Its owner gives it up, and books nothing.
+  - Its owner swaps it for exactly one new booking, before it begins.
+  - It has ended, and a quota is full. Even if the clock is wrong, no booking in that quota finishes sooner.
+- The machines are set once in each run, and only if they have room for all that's booked from then on.
 
-**Offers,** among the bookings that were read when they were made (`offers.quote`):
-- Every offer and every GAP is in free room on a listed machine, keeps to `after` and `by`, and starts no sooner than the earliest start, which is the first whole minute that's a lapse period from the clock's reading.
-- Wherever one of the job's sizes could run in one piece, there's an offer that finishes no later and uses no more processor hours. That divided offers are found, and finish as soon as they could, is only tested, against a search of every minute.
+The rules on altering a booking and on its terms assume that no saved booking has a number that's still to be given out. That's proved of data that this server writes from an empty start, but isn't checked when data is loaded.
+
+**Offers,** given the bookings as they stood when the offers were made (`offers.quote`):
+- Every offer and every GAP is in free room on a listed machine, keeps to `after` and `by`, and starts at least a lapse period from now.
+- Every offer has the job's memory, and the processors and whole running time of one of its sizes. It's divided only if the job can pause, into no more pieces than allowed. The pieces don't overlap, and each has the restart time added.
 - Among a job's offers, none finishes sooner than another while using fewer processor hours.
-- Every offer has the job's memory, and the processors and whole running time of one of its sizes. It's divided only if the job can pause, into no more pieces than allowed, which don't overlap, with the restart time added for each.
+- Wherever one of the job's sizes could run in one piece, there's an offer that finishes no later and uses no more processor hours. That divided offers are found, and finish as soon as they could, is only tested.
 
-**Requests,** once they're parsed (`talk.handle_connection`, `commands.run` and `State`'s methods):
-- Only ACCEPT books, and it books the offer that's open under that number on that connection, with the terms in force. It's confirmed only once the store has said that it's saved.
-- An open offer always reaches the store, once the request has its turn. Booking a JOB's offer there changes no other booking that hasn't ended. Unless it can't be saved, it's refused only if it has begun, a quota is reached or it doesn't fit.
-- A booking is replaced only by accepting an offer from a MOVE that named it, or from that move's later rounds. One change then adds the new booking and removes the old, or does neither, and no other booking or its terms change.
-- Unless it can't be saved, a move's offer is refused only if the booking is missing or has ended, the booking has begun, the offer's start has passed, or it doesn't fit once the booking's room is freed. The first of those reasons is the one that the store gives, and no quota applies.
-- A move's offers are worked out with just that booking's room freed. MOVE starts from the booking's saved terms, and shows only a booking of the caller's own that hasn't begun. SOONER and a refused MOVE leave the open offers as they were.
-- Only EXTEND extends. The caller's booking that it names grows by exactly the time that it gives, or nothing changes, and no other booking or its terms change. A booking without terms gains none. It's confirmed only once the store has said that it's saved, and it leaves the open offers as they were.
-- Unless it can't be saved, an EXTEND that has its turn is refused only if the booking is missing or has ended, it would end after the year 9999, or its machine lacks room for the extra time. The first of those reasons is the one that the store gives, and no quota applies.
-- SOONER checks at most 100 bookings, which are the caller's own, have terms and haven't begun. That they're the first to start, and what it reports of them, is only tested.
-- An offer's number never comes to mean another offer. It books nothing once its round has been replaced, abandoned, accepted from or found to have lapsed. A lapse is looked for before each request, but timing the silence is only tested.
-- After a change that may or may not have been saved, that connection runs no more requests.
-- Only CANCEL cancels, and it removes just the booking that it names. No request but that, ACCEPT and EXTEND changes what's saved.
-- Each request's change is made for whoever signed in, and BOOKINGS looks up just that caller's bookings that haven't ended. That a token signs in the right person, and that the store then knows them by the same name, is only tested.
+**Requests,** once they're parsed and have their turn (`talk.handle_connection`, `commands.run` and `State`'s methods):
+- Only ACCEPT books, only EXTEND extends and only CANCEL cancels. No other request changes what's saved, and each change is made for whoever signed in.
+- ACCEPT books the offer that's open under that number on that connection, with the terms that it was made for. Booking a JOB's offer changes no other booking that hasn't ended.
+- On one connection, an offer's number never comes to mean another offer. It books nothing once the offers have been replaced, abandoned or found to have lapsed, or one of them has been booked. A lapse is looked for before each request.
+- MOVE starts from the booking's saved terms, and shows only a booking of your own that hasn't begun. Its offers are worked out with just that booking's room freed.
+- A booking is replaced only when you accept an offer for moving it. The new booking is added and the old removed, or neither, and no other booking or its terms change.
+- EXTEND adds the time that you give to the booking that you name, or changes nothing. A booking without terms gains none.
+- CANCEL removes the booking that you name. Neither it nor EXTEND changes another booking that hasn't ended.
+- An ACCEPT or an EXTEND is confirmed only once it's saved. After a change that may or may not have been saved, that connection runs no more requests.
+- SOONER, EXTEND and a refused MOVE leave your open offers as they were.
+- BOOKINGS looks up just your bookings that haven't ended. SOONER checks at most 100, which are your own, have terms and haven't begun.
 
-The store also checks at run time that a booking and its terms are altered only by its owner's extension, who may add or remove one and when, and that the cluster stays as it was set. Room is checked as each booking is made, moved or extended, and at startup.
+**Refusals.** An EXTEND, or an ACCEPT of an open offer, always reaches the store. Unless it can't be saved, the store refuses it only for these reasons, and gives the first that applies:
+- A JOB's offer: its start has passed, a quota is reached, or it doesn't fit.
+- A move's offer: the booking is missing or has ended, the booking has begun, the offer's start has passed, or it doesn't fit once the booking's room is freed.
+- An extension: the booking is missing or has ended, it would end after the year 9999, or its machine lacks room for the extra time.
 
-The rest is only tested. That includes the order of offers, which GAP is shown, the text of requests and replies, how REFINE and MOVE merge terms, the order of MOVE's own refusals, that a move is dropped once its booking has gone or begun, that older data opens, reading a machine's capacity from its file, that an owner's CANCEL goes through, that an ended booking does make way at a quota, that a cluster with enough room is accepted at startup, callers who race, the limit on each researcher's connections, that their requests take turns, and that promises, terms, moves and extensions survive crashes and disk faults.
+**Each request's change is proved right, but not that it's made just once.** So it's only tested that one EXTEND doesn't add its time twice, and that one ACCEPT doesn't book a JOB's offer twice. It's also only tested that you're told the store's answer, so that a saved change doesn't get a refusal.
+
+While the server runs, the store also checks who may add, alter or remove a booking and when, that terms follow their booking, and that the machines stay as they were set. Room is checked as each booking is made, moved or extended, and at startup.
+
+**The rest is only tested.** That includes:
+- that bookings, terms, moves and extensions survive crashes and disk faults, and that older data opens
+- that a token signs in the right person, and that the store knows them by the same name
+- callers who race, the limit on each researcher's connections, and that their requests take turns
+- the text of requests and replies, how REFINE and MOVE merge terms, and timing a silence
+- the order of offers, which GAP is shown, which bookings SOONER picks and what it reports of them
+- the order of MOVE's own refusals, and that a move is dropped once its booking has gone or begun
+- that an owner's CANCEL goes through, and that an ended booking makes way at a quota
+- reading the machines from their file, and that the server starts if they have enough room
 
 ## The code
 - **talk**, **protocol**, **replies** and **notation** handle a connection's text. **commands** carries out each request, and **negotiation** keeps a caller's open offers.
