@@ -1100,6 +1100,44 @@ test "an extension that can't be saved leaves the booking as it was" {
   })
 }
 
+// Ann has oak until 04:00 as booking 1, and elm until 01:00 as booking 2, and has connected afresh.
+fn book_oak_and_elm() {
+  log_in("ann")
+  expect book("ann", "sizes=64:4h") == "OK booking=1"
+  expect book("ann", "sizes=16:1h") == "OK booking=2"
+  close("ann")
+  log_in("ann")
+}
+
+// When each booking in a listing ends.
+fn finishes(listing: Str) -> List<Text> {
+  expect last_line(listing).starts_with("OK bookings=")
+  plans_in(listing, "BOOKING")
+    .values()
+    .map(plan => plan.cut(' ').0.replace("finish=2030-03-01T", ""))
+}
+
+test "a listing is the last word on a change that was sent behind another" {
+  with_server(() => {
+    book_oak_and_elm()
+    expect last_line(send("ann", "JOB {usual_terms} sizes=64:2h")) == "OK offers=1"
+    set_disk_fault(:slow(3s))
+    second = each("EXTEND 1 30m", "CANCEL 1", "ACCEPT 1")
+    if each(false, true) {
+      _ = write_bytes("ann", "EXTEND 2 30m\n{second}\n", 1s)
+    } else {
+      for line in ["EXTEND 2 30m", second] { _ = write_bytes("ann", "{line}\n", 500ms) }
+    }
+
+    if each(false, true) { close("ann") }
+    log_in("ann-later")
+    listed = send("ann-later", "BOOKINGS")
+    expect finishes(listed).has("01:30Z")
+    wait(20s)
+    expect send("ann-later", "BOOKINGS") == listed
+  })
+}
+
 // What a researcher has been told. Each offer and booking is its text, without its heading.
 data Researcher {
   name: Text,

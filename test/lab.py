@@ -33,6 +33,10 @@ def start_server(machines, memory=None, max_files=None):
     return server
 
 
+def connect():
+    return socket.create_connection(("127.0.0.1", PORT), timeout=60)
+
+
 class Busy(Exception):
     """The server turned a connection away."""
 
@@ -40,7 +44,8 @@ class Busy(Exception):
 class Caller:
     def __init__(self, name):
         self.name = name
-        self.stream = socket.create_connection(("127.0.0.1", PORT), timeout=60).makefile("rw")
+        self.socket = connect()
+        self.stream = self.socket.makefile("rw")
         greeting, _ = self.ask(f"LOGIN {TOKENS[name]}")
         if greeting.startswith("ERR busy "):
             raise Busy(f"{name} was turned away")
@@ -52,6 +57,10 @@ class Caller:
 
     def send(self, request):
         print(request, file=self.stream, flush=True)
+
+    def close(self):
+        self.stream.close()
+        self.socket.close()
 
     def read_reply(self):
         """Returns the reply's last line, and its offers or bookings by number."""
