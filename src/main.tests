@@ -1138,6 +1138,97 @@ test "a listing is the last word on a change that was sent behind another" {
   })
 }
 
+type Step = extend | list | other | send_lines | send_and_leave | pause
+type Steps = List<Step> where it.size <= 20
+
+// One of Ann's connections. Each EXTEND adds a different power of two minutes to her booking, so a
+// listing shows just which of them have been made.
+data Pipeline {
+  name: Text,
+  unsent: List<(Step, Int)> = [],  // Each request is paired with the minutes that it adds.
+  sent: List<(Step, Int)> = [],    // Each is paired with those of all the requests before it.
+  received: Text = "",
+}
+
+fn Pipeline.send_lines(edit self, edit asked: Int) {
+  var lines = ""
+  for (step, minutes) in @unsent {
+    lines += match step {
+      :extend => "EXTEND 1 {minutes}m\n"
+      :list => "BOOKINGS\n"
+      else => "{sim.one_of(["SOONER", "CANCEL 9", "BOKINGS"])}\n"
+    }
+
+    @sent.push((step, asked))
+    asked += minutes
+  }
+
+  @unsent.clear()
+  @received += write_bytes(@name, lines, 10ms).bytes().utf8_lossy()
+}
+
+// Every request has its reply, in order, and each listing has all that was to come of those before.
+fn Pipeline.check_replies(self, made: Int) {
+  var replies: List<Text> = [""]
+  for line in @received.lines() {
+    replies[replies.size - 1] += "{line}\n"
+    if line.starts_with("OK ") or line.starts_with("ERR ") { replies.push("") }
+  }
+
+  expect replies.size == @sent.size + 1
+  for i, (step, earlier) in @sent {
+    if step is :extend { expect last_line(replies[i]) == "OK extended=1" }
+    if step is :list {
+      expect (minutes_added(replies[i]) & earlier) == (made & earlier)
+    }
+  }
+}
+
+fn minutes_added(listing: Str) -> Int {
+  expect last_line(listing) == "OK bookings=1"
+  (_, end) = cut_last_end(plans_in(listing, "BOOKING").values()[0])
+  (end - (time.parse("2027-03-01T10:00:00Z") else panic("that isn't a time"))).seconds() / 60
+}
+
+test "however requests overlap, each listing is the last word on all before it" (steps: Steps) {
+  with_server(() => {
+    book_oak_for_ann()
+    var pipelines = List.filled_by(3, i => Pipeline { name: "ann-{i}" }), asked = 0
+    for pipeline in pipelines { log_in(pipeline.name) }
+
+    set_disk_fault(:slow(600ms), optional: true)
+    for i, step in steps {
+      edit pipeline = pipelines[Sim.below(3)]
+      match step {
+        :extend | :list | :other => {
+          pipeline.unsent.push((step, if step is :extend { 1 << i } else { 0 }))
+          if Sim.below(2) == 0 { pipeline.send_lines(edit asked) }
+        }
+        :send_lines => pipeline.send_lines(edit asked)
+        :send_and_leave => {
+          pipeline.send_lines(edit asked)
+          close(pipeline.name)
+          pipeline = Pipeline { name: pipeline.name }
+          log_in(pipeline.name)
+        }
+        :pause => wait(400ms)
+      }
+    }
+
+    for edit pipeline in pipelines {
+      pipeline.unsent.push((:list, 0))
+      pipeline.send_lines(edit asked)
+    }
+
+    wait(20s)
+    made = minutes_added(send("ann", "BOOKINGS"))
+    for edit pipeline in pipelines {
+      pipeline.send_lines(edit asked)
+      pipeline.check_replies(made)
+    }
+  })
+}
+
 // What a researcher has been told. Each offer and booking is its text, without its heading.
 data Researcher {
   name: Text,
