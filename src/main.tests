@@ -4,7 +4,7 @@ import tasks
 import time
 import server/scenarios {
   checkpoint, close, move_clock, power_loss, set_disk_fault, start, wait, send_sigterm, write_bytes,
-  write_file, run_command,
+  write_bytes_until, write_file, run_command,
 }
 
 with scenarios
@@ -75,6 +75,51 @@ test "a line that's too long closes the connection" {
     log_in("ann")
     reply = write_bytes("ann", "{"x".repeat(5_000)}\n", 1s)
     expect reply.bytes() == "ERR long that line is too long\n" and reply.is_closed()
+  })
+}
+
+test "a line may have 4,096 bytes, wherever it's split, even behind a slow request" {
+  with_server(() => {
+    book_oak_for_ann()
+    set_disk_fault(:slow(each(1ms, 2s)))
+    size = each(4_096, 4_097)
+    line = "BOOKINGS".pad_end(size) + each("\n", "\r\n")
+    at = each(1, 4_096, line.size - 1)
+    first = write_bytes("ann", "EXTEND 1 1m\n{line[..at]}", 1s)
+    var replies = first.bytes().utf8_lossy()
+    if not first.is_closed() {
+      rest = write_bytes_until("ann", line[at..], 5s, reply => reply.is_closed())
+      replies += rest.bytes().utf8_lossy()
+    }
+
+    expect replies.contains("OK extended=1\n")
+    expect last_line(replies).starts_with(if size == 4_096 { "OK bookings=1" } else { "ERR long " })
+  })
+}
+
+test "a line has a minute to arrive, and a silent caller has 17" {
+  with_server(() => {
+    log_in("ann")
+    wait(16m, jumps: 2)
+    if each(false, true) {
+      for part in ["BOOK", "INGS"] { expect not write_bytes("ann", part, 29s).is_closed() }
+    } else {
+      expect not write_bytes("ann", "", 58s).is_closed()
+    }
+
+    reply = write_bytes("ann", "", 4s)
+    expect reply.bytes().is_empty() and reply.is_closed()
+  })
+}
+
+test "a shutdown answers the requests that have arrived" {
+  with_server(() => {
+    book_oak_for_ann()
+    set_disk_fault(:slow(500ms))
+    for _ in 0..2 { _ = write_bytes("ann", "EXTEND 1 1m\n", 100ms) }
+
+    send_sigterm()
+    expect write_bytes("ann", "", 1s).bytes().utf8_lossy().count("OK extended=1") == 2
   })
 }
 

@@ -1,18 +1,19 @@
 // Handles one connection: it signs the caller in, and then answers each line.
 import error
 import net
+import tasks
 import server/auth
 import server/auth_throttle
 import server/config
 import server/listener
 import server/slots
+import ./backlog
 import ./commands { Lab }
+import ./inbox { Inbox, max_line_size, max_line_time }
 import ./negotiation { Negotiation }
 import ./protocol
 import ./refusal { Refusal }
 import ./replies
-
-const max_line_size = 4_096
 
 // How long a silent caller stays connected after their offers have lapsed.
 const patience = 15m
@@ -24,10 +25,11 @@ const connections_each = slots.Limit { name: "connections", max_per_key: 64 }
 const max_wait_for_turn = 30s
 
 pub const options: listener.Options = listener.Options {
-  request_read_timeout: 60s,
+  request_read_timeout: max_line_time,
   shutdown_timeout: 4s,
   files_per_connection: 0,
-  memory_per_connection: 200 << 10,  // This holds the largest round of offers.
+  // This holds the largest round of offers, and the lines that are waiting behind it.
+  memory_per_connection: (200 << 10) + backlog.max_size,
 }
 
 pub fn handle_connection(edit connection: listener.Connection, lab: Lab, tokens: config.Tokens) {
@@ -39,7 +41,7 @@ pub fn handle_connection(edit connection: listener.Connection, lab: Lab, tokens:
   claim before commands.run(_, _, _, request) {
     last protocol.parse(text) returned parsed
       and parsed == request
-      and last next_line returned sent
+      and last Inbox.next_line returned sent
       and sent == text
   }
 
@@ -48,7 +50,7 @@ pub fn handle_connection(edit connection: listener.Connection, lab: Lab, tokens:
 
   // The offers have had their chance to lapse since that line arrived.
   claim before commands.run(_, _, _, _) {
-    after next_line returned _ { Negotiation.note_silence(lapse: lab.lapse) called }
+    after Inbox.next_line returned _ { Negotiation.note_silence(lapse: lab.lapse) called }
   }
 
   claim before commands.run(_, _, given, _) {
@@ -58,7 +60,8 @@ pub fn handle_connection(edit connection: listener.Connection, lab: Lab, tokens:
   // After a change that may or may not have been saved, nothing more is run.
   claim before commands.run(_, _, _, _) { not commands.run failed error.Error }
 
-  first_line = next_line(edit connection)
+  connection.mark_idle()  // A shutdown doesn't wait for a caller who hasn't sent anything.
+  first_line = connection.read_line(max_line_size).utf8_lossy()
   caller = identify(connection.socket, first_line, tokens) catch refusal {
     // The caller may be speaking another protocol, so its later lines mustn't be read.
     return connection.send(replies.refused(refusal))
@@ -69,29 +72,42 @@ pub fn handle_connection(edit connection: listener.Connection, lab: Lab, tokens:
 }
 
 fn converse(edit connection: listener.Connection, lab: Lab, caller: auth.VerifiedUser) {
+  inbox = Inbox()
   connection.send("OK hello {caller.user}\n")
   connection.idle_timeout = lab.lapse + patience
+  socket = copy connection.socket
   var negotiation = Negotiation()
   loop {
     silent_since = Clock.monotonic()
-    line = next_line(edit connection)
+    line = inbox.next_line(edit connection)
     negotiation.note_silence(Clock.monotonic() - silent_since, lab.lapse)
     if protocol.is_quit(line) { return connection.send("OK bye\n") }
-    reply = run_in_turn(lab, caller, edit negotiation, protocol.parse(line)) catch e {
-      match e {
-        Refusal(refusal) => replies.refused(refusal)
-        error.Error(failure) => {
-          // Closing withdraws the offers, so that a job which was saved after all isn't booked
-          // twice.
-          Log.line("can't save a change: {failure}")
-          return connection.send(replies.refused(:down))
-        }
-      }
+    tasks.cancel_when(
+      () => answer(edit connection, inbox, lab, caller, edit negotiation, line),
+      () => inbox.read_ahead(socket),
+    ) catch error.Error(failure) {
+      // Closing withdraws the offers, so that a job which was saved after all isn't booked twice.
+      Log.line("can't save a change: {failure}")
+      return connection.send(replies.refused(:down))
     }
-
-    connection.send(reply)
-    connection.flush()  // A confirmation mustn't wait for the requests that are behind it.
   }
+}
+
+fn answer(
+  edit connection: listener.Connection,
+  inbox: Inbox,
+  lab: Lab,
+  caller: auth.VerifiedUser,
+  edit negotiation: Negotiation,
+  line: Str,
+) {
+  reply = run_in_turn(lab, caller, edit negotiation, protocol.parse(line)) catch Refusal(refusal) {
+    replies.refused(refusal)
+  }
+
+  inbox.note_answered()
+  connection.send(reply)
+  connection.flush()  // A confirmation mustn't wait for the requests that are behind it.
 }
 
 // A researcher's requests run one at a time, whichever connections they came on. So a caller who
@@ -108,11 +124,6 @@ fn run_in_turn(
     max_wait_for_turn,
     () => commands.run(lab, caller, edit negotiation, request),
   ) else fail Refusal.busy
-}
-
-fn next_line(edit connection: listener.Connection) -> Text {
-  connection.mark_idle()  // A shutdown doesn't wait for a connection that is between requests.
-  connection.read_line(max_line_size).utf8_lossy()
 }
 
 fn identify(socket: net.Conn, line: Str, tokens: config.Tokens) -> auth.VerifiedUser {
