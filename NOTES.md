@@ -3,6 +3,9 @@
 ## Open questions
 1. **What should EXTEND do when the extra time is already booked?** The ticket doesn't say, and granting it would break rule 1 or 2. It's refused whole, with a new word, `ERR room`, since `ERR taken` speaks of an offer.
 2. **Should extending a booking end a move of it that's under way?** The ticket says that EXTEND leaves offers open, so the move goes on with the terms that it had. Accepting one of its offers books just what was shown, without the extra time. A new MOVE includes it.
+3. **When has a line "reached the server"?** The server only learns of a line by reading it, so rule 12 can't cover two cases:
+   - The line's connection is still in line to be let in, after BOOKINGS has waited 250 ms for a crowd or because the server is overloaded.
+   - Two connections each have a BOOKINGS with a change behind it, and the server can't tell which came first. That takes lines that arrive at the same instant, or over 64 KB of unanswered lines on one connection. The connection that it began reading first then goes first, since otherwise both would wait for `ERR busy`.
 
 ## Rules that must always hold
 1. The start that I was promised never moves unless I move it, whoever books after me, and even if the server restarts.
@@ -16,6 +19,7 @@
 9. Every rule for offers and bookings holds for moves too.
 10. When I extend my booking, it grows by exactly the time that I asked for, or not at all.
 11. A confirmed extension survives a restart or a crash.
+12. Once BOOKINGS has answered, no request of mine that reached the server before it ever turns out differently from what it showed, even after a restart.
 
 ## Other rules
 - Time goes in whole minutes, and replies give it in UTC. A booking may start in the minute that another ends.
@@ -42,5 +46,7 @@
 - A researcher may have 1,000 bookings that haven't ended, and the server 10,000. Those that have ended, by the server's clock, aren't listed and can't be canceled. They stay saved until a quota needs their place, and then the earliest to finish goes first.
 - A researcher may have 64 connections at once, and the next gets `ERR busy`. One whose network has gone counts until it's closed for silence.
 - A researcher's requests run one at a time, across all their connections. One that has waited 30 seconds for its turn gets `ERR busy`, and does nothing.
+- BOOKINGS also waits, within those 30 seconds, for each ACCEPT, EXTEND and CANCEL that came before it on its researcher's other connections. So a connection that has stopped reading its replies holds up their listings if it has a change waiting, or more lines than the server has read.
+- After anyone connects, the next BOOKINGS waits about 5 ms for the connections behind that one to sign in, and up to 250 ms if they keep coming.
 - The cluster file is read at startup. If it lacks room for a piece that hasn't ended, the server exits with code 2.
 - A first line that isn't a good LOGIN closes the connection, as does a line of over 4,096 bytes, or one that takes over a minute to arrive.

@@ -1,4 +1,4 @@
-// What has been read from one connection, and not yet answered.
+// What has been read from one connection and not yet answered, and what a BOOKINGS has to wait for.
 must only panic explicitly
 
 // Reading ahead stops once a backlog takes up this much memory.
@@ -7,34 +7,102 @@ pub const max_size = 64 << 10
 // What a batch takes up besides its lines.
 const batch_overhead = 128
 
+// Puts the reads of all connections in order. It's the number that there have been so far.
+pub type Tick = Int
+
 // Whole lines that were read together, each with its newline.
-type Batch { lines: List<u8>, answered: Size = 0 } where answered <= lines.size
+pub data Lines {
+  bytes: List<u8>,
+  changes_end: Size,  // No line from here on asks for a change.
+  has_listing: Bool,
+  read_time: MonotonicTime,
+}
+
+// The lines arrived after `quiet_at`, and by `read_at`. Where they have to be put before or after
+// another connection's, they count as having come at `burst_at`.
+type Batch { lines: Lines, quiet_at: Tick, burst_at: Tick, read_at: Tick, answered: Size = 0 }
+  where answered <= lines.bytes.size
 
 // The first line that hasn't been answered, without its newline.
-fn Batch.next_line(self) -> [u8] { @lines[@answered..].cut('\n').0 }
+fn Batch.next_line(self) -> [u8] { @lines.bytes[@answered..].cut('\n').0 }
 
-pub type Backlog { batches: Deque<Batch> = Deque(), pub readonly partial_line: List<u8> = [] }
+fn Batch.has_change(self) -> Bool { @answered < @lines.changes_end }
+
+pub type Backlog {
+  batches: Deque<Batch> = Deque(),
+  pub readonly partial_line: List<u8> = [],
+  pub readonly quiet_at: Tick = 0,  // When the socket was last found to hold nothing more.
+  burst_at: Tick? = none,           // The first read since then.
+  is_listing: Bool = false,         // Whether the line that's being answered is a BOOKINGS.
+}
 
 pub fn Backlog.new() -> Backlog { Backlog {} }
 
-pub fn Backlog.add(edit self, bytes: [u8]) {
-  (ended, some(rest)) = bytes.cut_last('\n') else return @partial_line.extend(bytes)
-  @batches.push_back(Batch { lines: concat([@partial_line, ended, "\n"]) })
-  @partial_line = rest
+// Returns the lines that these bytes complete, for `add`, and keeps the rest.
+pub fn Backlog.complete_lines(edit self, bytes: [u8]) -> List<u8>? {
+  (ended, some(rest)) = bytes.cut_last('\n') else {
+    @partial_line.extend(bytes)
+    return none
+  }
+
+  concat([replace(edit @partial_line, rest), ended, "\n"])
+}
+
+pub fn Backlog.add(edit self, take lines: Lines, now: Tick) {
+  burst_at = @burst_at else now
+  @burst_at = burst_at
+  @batches.push_back(Batch { lines, quiet_at: @quiet_at, burst_at, read_at: now })
+}
+
+// Call this when all that has arrived has been added.
+pub fn Backlog.note_quiet(edit self, now: Tick) {
+  @quiet_at = now
+  @burst_at = none
 }
 
 // The line to answer next. It stays in the backlog until `note_answered`.
 pub fn Backlog.next_line(self) -> List<u8>? { (try @batches.first()).next_line() }
 
+// When the line that's being answered was read.
+pub fn Backlog.read_time(self) -> MonotonicTime {
+  (@batches.first() else panic("a line is in the backlog while it's answered")).lines.read_time
+}
+
+pub fn Backlog.note_listing(edit self) { @is_listing = true }
+
 pub fn Backlog.note_answered(edit self) {
-  var batch = @batches.pop_front() else panic("the line that was answered is in the backlog")
+  var batch = @batches.pop_front() else panic("a line is in the backlog while it's answered")
   batch.answered += batch.next_line().size + 1
-  if batch.answered < batch.lines.size { @batches.push_front(batch) }
+  if batch.answered < batch.lines.bytes.size { @batches.push_front(batch) }
+  @is_listing = false
 }
 
 pub fn Backlog.is_full(self) -> Bool {
   var size = @partial_line.size
-  for batch in @batches { size += batch.lines.size + batch_overhead }
+  for batch in @batches { size += batch.lines.bytes.size + batch_overhead }
 
   size >= max_size
+}
+
+// Whether this connection is at a BOOKINGS that has to wait for another of its researcher's.
+pub fn Backlog.waits_for(self, other: Backlog) -> Bool {
+  listing = @listing() else return false
+  other.may_change_before(listing.read_at) and not @goes_ahead_of(other)
+}
+
+// The batch of the BOOKINGS that's being answered.
+fn Backlog.listing(self) -> read Batch? {
+  if @is_listing { @batches.first() } else { none }
+}
+
+// Whether a change that may have arrived before that tick is still to be answered.
+fn Backlog.may_change_before(self, tick: Tick) -> Bool {
+  @quiet_at < tick or @batches.any(batch => batch.has_change() and batch.quiet_at < tick)
+}
+
+// Listings with changes behind them could wait for each other forever, so the earlier goes first.
+fn Backlog.goes_ahead_of(self, other: Backlog) -> Bool {
+  mine = @listing() else return false
+  theirs = other.listing() else return false
+  mine.burst_at < theirs.burst_at and (@is_full() or @batches.any(batch => batch.has_change()))
 }

@@ -1,3 +1,8 @@
+fn Backlog.receive(edit self, bytes: [u8], now: Tick = 1, changes_end: Size = 0) {
+  whole = @complete_lines(bytes) else return
+  @add(Lines { bytes: whole, changes_end, has_listing: false, read_time: Clock.monotonic() }, now)
+}
+
 test "a backlog gives back the lines that were sent, however they were split" (
   reads: List<List<u8>>,
 ) {
@@ -5,7 +10,7 @@ test "a backlog gives back the lines that were sent, however they were split" (
   for read in reads {
     bytes = read.map(byte => if byte % 4 == 0 { u8('\n') } else { byte })
     sent.extend(bytes)
-    backlog.add(bytes)
+    backlog.receive(bytes)
   }
 
   while backlog.next_line() is some(line) {
@@ -23,8 +28,46 @@ test "a backlog fills up, whether its bytes come together or one at a time" {
   (bytes, reads) = each(("x".repeat(4_096), 16), ("\n".repeat(4_096), 16), ("\n", 509))
   for _ in 0..reads {
     expect not backlog.is_full()
-    backlog.add(bytes)
+    backlog.receive(bytes)
   }
 
   expect backlog.is_full()
+}
+
+// A connection whose socket was empty at `quiet_at`, and then gave these requests at `read_at`.
+// It's at the first of them, and has been found empty again at tick 9.
+fn connection(requests: [Str], quiet_at: Tick, read_at: Tick) -> Backlog {
+  var backlog = Backlog()
+  backlog.note_quiet(quiet_at)
+  for request in requests {
+    backlog.receive("{request}\n", read_at, if request == "change" { 7 } else { 0 })
+  }
+
+  backlog.note_quiet(9)
+  if requests.first() == "list" { backlog.note_listing() }
+  backlog
+}
+
+// Whether a listing that was read at tick 5 waits for the other connection.
+fn waits(own: Str, other: Str, quiet_at: Tick, read_at: Tick) -> Bool {
+  theirs = connection(other.words().list(), quiet_at, read_at)
+  connection(own.words().list(), 0, 5).waits_for(theirs)
+}
+
+test waits {
+  "list", "sooner change", 0, 4        => true
+  "list", "sooner list", 0, 4          => false
+  "list", "change", 4, 6               => true
+  "list", "change", 5, 6               => false
+  "list", "list change", 0, 6          => true
+  "list change", "list change", 0, 4   => true
+  "list change", "list change", 0, 6   => false
+  "list change", "sooner change", 0, 6 => true
+}
+
+test "a listing waits for a connection until all that had reached it has been read" {
+  var other = Backlog()
+  quiet_at = each(4, 5)
+  other.note_quiet(quiet_at)
+  expect connection(["list"], 0, 5).waits_for(other) == (quiet_at == 4)
 }

@@ -68,6 +68,9 @@ pub fn run(
   claim before rules.verified_user(who) { who.user == caller.user }
   claim never uses rules.no_caller
 
+  // Every request that makes a change is one that a listing waits for.
+  claim before saved_state.Database.change { request.is_change() }
+
   // Only the caller's bookings are listed, as they stand now.
   claim before State.bookings_of(_, owner, minute) {
     owner == caller.user and any Clock.now returned now { minute == clock_minute(now) }

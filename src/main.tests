@@ -1183,6 +1183,46 @@ test "a listing is the last word on a change that was sent behind another" {
   })
 }
 
+test "a caller who stops reading holds up only their own listings, and only if a change is waiting" {
+  with_server(() => {
+    book_oak_and_elm()
+    for connection in ["ann-later", "bob"] { log_in(connection) }
+
+    // The replies to these are more than the network holds, and come after she has stopped reading.
+    set_disk_fault(:slow(1s))
+    last = each("EXTEND 1 30m", "SOONER")
+    _ = write_bytes("ann", "EXTEND 2 30m\n{"BOOKINGS\n".repeat(600)}{last}\n", 10ms)
+    wait(2s)
+    expect write_bytes("bob", "BOOKINGS\n", 100ms).bytes() == "OK bookings=0\n"
+    if last == "SOONER" {
+      expect finishes(send("ann-later", "BOOKINGS")) == ["04:00Z", "01:30Z"]
+      return
+    }
+
+    expect write_bytes("ann-later", "BOOKINGS\n", 29s).bytes().is_empty()
+    expect write_bytes("ann-later", "", 2s).bytes().starts_with("ERR busy ")
+    _ = write_bytes_until("ann", "", 10s, reply => reply.bytes().ends_with("OK extended=1\n"))
+    expect finishes(send("ann-later", "BOOKINGS")) == ["04:30Z", "01:30Z"]
+  })
+}
+
+test "connections that each send listings and changes at the same instant all get their replies" {
+  with_server(() => {
+    book_oak_for_ann()
+    names: List<Text> = ["ann-0", "ann-1", "ann-2"]
+    for name in names { log_in(name) }
+
+    lines = "BOOKINGS\nEXTEND 1 1m\n".repeat(2)
+    for replies in simulate(only: [], () => tasks.map(names, name => {
+      write_bytes_until(name, lines, 10s, reply => reply.bytes().utf8_lossy().count("OK ") == 4)
+    })) {
+      endings =
+        replies.bytes().utf8_lossy().lines().filter(line => line.starts_with("OK ")).join(" ")
+      expect endings == "OK bookings=1 OK extended=1 OK bookings=1 OK extended=1"
+    }
+  })
+}
+
 type Step = extend | list | other | send_lines | send_and_leave | pause
 type Steps = List<Step> where it.size <= 20
 

@@ -15,6 +15,8 @@ pub type Request =
   | extend(Int, RunningTime)
   | cancel(Int)
 
+pub fn Request.is_change(self) -> Bool { self is :accept(_) | :extend(_, _) | :cancel(_) }
+
 // Returns the token, if this line is a LOGIN.
 pub fn parse_login(line: Str) -> Text? {
   [verb, token] = line.words().list() else return none

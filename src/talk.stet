@@ -11,6 +11,7 @@ import ./backlog
 import ./commands { Lab }
 import ./inbox { Inbox, max_line_size, max_line_time }
 import ./negotiation { Negotiation }
+import ./newcomers
 import ./protocol
 import ./refusal { Refusal }
 import ./replies
@@ -57,9 +58,16 @@ pub fn handle_connection(edit connection: listener.Connection, lab: Lab, tokens:
     last Negotiation.note_silence(noted, _, _) returned _ and identical(given, noted)
   }
 
+  // A listing is only given once the changes that came before it have been waited for.
+  claim before commands.run(_, _, _, request) {
+    request is not :bookings
+      or after Inbox.next_line returned _ { Inbox.wait_for_earlier_changes returned true }
+  }
+
   // After a change that may or may not have been saved, nothing more is run.
   claim before commands.run(_, _, _, _) { not commands.run failed error.Error }
 
+  newcomers.note_arrival()
   connection.mark_idle()  // A shutdown doesn't wait for a caller who hasn't sent anything.
   first_line = connection.read_line(max_line_size).utf8_lossy()
   caller = identify(connection.socket, first_line, tokens) catch refusal {
@@ -72,7 +80,7 @@ pub fn handle_connection(edit connection: listener.Connection, lab: Lab, tokens:
 }
 
 fn converse(edit connection: listener.Connection, lab: Lab, caller: auth.VerifiedUser) {
-  inbox = Inbox()
+  inbox = Inbox(caller.user)
   connection.send("OK hello {caller.user}\n")
   connection.idle_timeout = lab.lapse + patience
   socket = copy connection.socket
@@ -101,7 +109,10 @@ fn answer(
   edit negotiation: Negotiation,
   line: Str,
 ) {
-  reply = run_in_turn(lab, caller, edit negotiation, protocol.parse(line)) catch Refusal(refusal) {
+  reply = {
+    request = protocol.parse(line)
+    run_in_turn(inbox, lab, caller, edit negotiation, request)
+  } catch Refusal(refusal) {
     replies.refused(refusal)
   }
 
@@ -110,18 +121,23 @@ fn answer(
   connection.flush()  // A confirmation mustn't wait for the requests that are behind it.
 }
 
-// A researcher's requests run one at a time, whichever connections they came on. So a caller who
-// connects again after getting no reply sees what became of their request.
+// A researcher's requests run one at a time, whichever connections they came on, and a listing
+// comes after the changes that arrived before it. So a caller who connects again after getting no
+// reply sees what became of their requests.
 fn run_in_turn(
+  inbox: Inbox,
   lab: Lab,
   caller: auth.VerifiedUser,
   edit negotiation: Negotiation,
   request: protocol.Request,
 ) -> Text {
+  deadline = Clock.monotonic() + max_wait_for_turn
+  if request is :bookings and not inbox.wait_for_earlier_changes(deadline) { fail Refusal.busy }
+
   slots.run_when_free(
     caller.user,
     () => 1,
-    max_wait_for_turn,
+    deadline - Clock.monotonic(),
     () => commands.run(lab, caller, edit negotiation, request),
   ) else fail Refusal.busy
 }

@@ -3,10 +3,13 @@
 
 These cases need real sockets, or work that takes real time.
 """
+import os
+import signal
 import socket
 import time
+from concurrent.futures import ThreadPoolExecutor
 
-from lab import Caller, start_server
+from lab import TOKENS, Caller, connect, start_server
 
 MACHINES = [
     {"name": "oak", "processors": 64, "memory_gb": 512},
@@ -44,6 +47,34 @@ def leave_a_change_behind_sooner(checker):
     assert finishes(checker.ask("BOOKINGS")) == listed
 
 
+def send_while_the_server_is_stopped(server, checker):
+    """It finds the change and the listing at once, and has yet to accept the change's connection."""
+    server.send_signal(signal.SIGSTOP)
+    os.waitpid(server.pid, os.WUNTRACED)
+    with connect() as newcomer:
+        newcomer.sendall(f"LOGIN {TOKENS['user0']}\nEXTEND 2 1m\n".encode())
+        checker.send("BOOKINGS")
+        server.send_signal(signal.SIGCONT)
+        listed = finishes(checker.read_reply())
+        time.sleep(0.5)
+        assert finishes(checker.ask("BOOKINGS")) == listed
+
+
+def send_more_than_is_read_ahead(pool):
+    """Each connection has a change behind its listings, and none may wait for another forever."""
+    callers = [Caller("user1") for _ in range(3)]
+    listings = 20_000
+
+    def read_all(caller):
+        assert all(caller.read_reply()[0] == "OK bookings=0" for _ in range(listings))
+        assert caller.read_reply()[0].startswith("ERR missing ")
+
+    readers = pool.map(read_all, callers)
+    for caller in callers:
+        caller.socket.sendall(b"BOOKINGS\n" * listings + b"CANCEL 1\n")
+    list(readers)
+
+
 def main():
     server = start_server(MACHINES)
     try:
@@ -51,6 +82,9 @@ def main():
         book(checker, "64:4h", "2030-03-01")
         book(checker, "16:1h", "2030-03-01")
         stop_sending_and_read()
+        send_while_the_server_is_stopped(server, checker)
+        with ThreadPoolExecutor() as pool:
+            send_more_than_is_read_ahead(pool)
         for _ in range(998):
             book(checker, "64:1h", "2030-04-01")
         leave_a_change_behind_sooner(checker)
