@@ -1066,20 +1066,6 @@ test "an extension may take the room of its owner's open offer, which is then re
   })
 }
 
-test "a move outlasts an extension of its booking, and books just what it showed" {
-  with_server(() => {
-    book_oak_for_ann()
-    offered = send("ann", "MOVE 1 after=2027-03-01T12:00Z")
-    expect send("ann", "EXTEND 99 1h") == missing
-    expect last_line(send("ann", "EXTEND 1 30m")) == "OK extended=1"
-    moved = accept_first("ann", if each(false, true) { send("ann", "REFINE") } else { offered })
-    expect pieces(moved) == ["oak start=01T12:00Z end=01T13:00Z"]
-    expect last_line(moved) == "OK booking=2 replaces=1"
-    expect send("ann", "MOVE 2").contains(" sizes=64:1h ")
-    expect send("ann", "EXTEND 1 30m") == missing
-  })
-}
-
 test "a booking can be extended to the last minute of the year 9999" {
   with_server(() => {
     book_oak_for_ann()
@@ -1311,6 +1297,93 @@ test "however requests overlap, each listing is the last word on all before it" 
       pipeline.send_lines(edit asked)
       pipeline.check_replies(made)
     }
+  })
+}
+
+const changed =
+  "ERR changed that booking has been extended since its move began, so send MOVE again"
+
+test "extending a booking ends its move, and a new move has the extra time" {
+  with_server(() => {
+    book_oak_and_elm()
+    log_in("ann-second")
+    expect undated(send("ann", "MOVE 1"))[3].starts_with("OFFER 1 finish=04:00Z ")
+    expect last_line(send(each("ann", "ann-second"), "EXTEND 1 2h")) == "OK extended=1"
+    expect send("ann", "ACCEPT 1") == changed
+    expect finishes(send("ann", "BOOKINGS")) == ["06:00Z", "01:00Z"]
+    expect send("ann", "REFINE").starts_with("ERR job ")
+    expect send("ann", "ACCEPT 1").starts_with("ERR lapsed ")
+
+    expect undated(send("ann", "MOVE 1"))[2..5] == [
+      "TERMS memory=100G sizes=64:6h restart=never pieces=16 after=00:00Z by=any",
+      "OFFER 2 finish=06:00Z processors=64 memory=100G processor-hours=384.00",
+      "  PIECE machine=oak start=00:00Z end=06:00Z",
+    ]
+    expect last_line(send("ann", "EXTEND 2 30m")) == "OK extended=2"
+    expect send("ann", "EXTEND 1 0m").starts_with("ERR length ")
+    expect send("ann", "EXTEND 1 2920000d").starts_with("ERR length ")
+    expect send("ann", "EXTEND 99 1h") == missing
+    expect last_line(send("ann", "ACCEPT 2")) == "OK booking=3 replaces=1"
+    expect send("ann", "EXTEND 1 30m") == missing
+  })
+}
+
+test "a move can't be refined once its booking is extended, even after a lapse" {
+  with_server(() => {
+    book_oak_and_elm()
+    _ = send("ann", "MOVE 1")
+    expect last_line(send("ann", "EXTEND 1 2h")) == "OK extended=1"
+    if each(false, true) {
+      wait(5m)
+      expect send("ann", "ACCEPT 1").starts_with("ERR lapsed ")
+    }
+
+    refusal = each(changed, missing, begun)
+    if refusal == missing { expect send("ann", "CANCEL 1") == "OK canceled" }
+    if refusal == begun { set_clock("2030-03-01T00:00:00Z") }
+    expect send("ann", "REFINE pieces=0").starts_with("ERR pieces ")
+    expect send("ann", "REFINE after=2030-03-02T00:00Z") == refusal
+    expect send("ann", "REFINE").starts_with("ERR job ")
+  })
+}
+
+test "the offer of a move that's over is refused as changed, and not as late or taken" {
+  with_server(() => {
+    book_oak_and_elm()
+    _ = send("ann", "MOVE 1 after=any")
+    expect last_line(send("ann", "EXTEND 1 2h")) == "OK extended=1"
+    if each(false, true) {
+      move_clock(5m)
+    } else {
+      ask_for_oak("bob")
+      expect last_line(send("bob", "ACCEPT 1")) == "OK booking=3"
+    }
+
+    expect send("ann", "ACCEPT 1") == changed
+  })
+}
+
+test "extending a booking without terms ends its move too" {
+  with_server_on(before_terms, () => {
+    log_in("ann")
+    _ = send("ann", "MOVE 2 memory=100G sizes=64:4h")
+    expect last_line(send("ann", "EXTEND 2 1h")) == "OK extended=2"
+    expect send("ann", each("ACCEPT 1", "REFINE")) == changed
+  })
+}
+
+test "when an extension races a move of its booking, just one succeeds" {
+  with_server(() => {
+    book_oak_and_elm()
+    log_in("ann-second")
+    _ = send("ann", "MOVE 1")
+    var requests = [("ann", "ACCEPT 1"), ("ann-second", "EXTEND 1 2h")]
+    if each(false, true) { requests.reverse() }
+    replies = simulate(only: [], () => tasks.map(requests, ((name, line)) => send(name, line)))
+    endings = replies.map(reply => last_line(reply)).sorted()
+    listed = finishes(send("ann", "BOOKINGS"))
+    expect (endings == [changed, "OK extended=1"] and listed == ["06:00Z", "01:00Z"])
+      or (endings == [missing, "OK booking=3 replaces=1"] and listed == ["01:00Z", "04:00Z"])
   })
 }
 
