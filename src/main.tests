@@ -1387,6 +1387,42 @@ test "when an extension races a move of its booking, just one succeeds" {
   })
 }
 
+type Haggle = move | refine | accept | extend | fall_silent
+type Haggles = List<Haggle> where it.size <= 24
+
+test "however a researcher moves and extends a booking, it keeps all the time that was confirmed" (
+  steps: Haggles,
+) {
+  with_server(() => {
+    names: List<Text> = ["ann-0", "ann-1"]
+    for name in names { log_in(name) }
+
+    expect book("ann-0", "sizes=64:1h") == "OK booking=1"
+    var id = 1, hours = 1, offered = names.map(name => send(name, "MOVE 1"))
+    for step in steps {
+      at = Sim.below(2)
+      match step {
+        :move => offered[at] = send(names[at], "MOVE {id}")
+        :refine => offered[at] = send(names[at], "REFINE")
+        :accept => if offered[at].contains("\nOFFER ") {
+          if accept_first(names[at], offered[at]).starts_with("BOOKING ") { id += 1 }
+        }
+        :extend => {
+          expect last_line(send(names[at], "EXTEND {id} 1h")) == "OK extended={id}"
+          hours += 1
+        }
+        :fall_silent => wait(2m, jumps: 2)
+      }
+
+      for name in names {
+        listed = send(name, "BOOKINGS")
+        expect listed.starts_with("BOOKING {id} ") and last_line(listed) == "OK bookings=1"
+        expect listed.contains(" processor-hours={64 * hours}.00\n")
+      }
+    }
+  })
+}
+
 // What a researcher has been told. Each offer and booking is its text, without its heading.
 data Researcher {
   name: Text,
@@ -1394,6 +1430,7 @@ data Researcher {
   last_number: Int = 0,
   promised: Map<Int, Text> = Map(),
   moving: Int? = none,  // The booking that the open offers are for moving.
+  has_extended_it: Bool = false,
 }
 
 // The plans that a reply lists under this heading, by their numbers.
@@ -1434,6 +1471,7 @@ fn Researcher.ask_to_move(edit self, id: Int) {
   expect plans_in(reply, "CURRENT") == Map.of_pairs([(id, current)])
   @note_round(reply)
   @moving = id
+  @has_extended_it = false
 }
 
 fn Researcher.accept(edit self, number: Int) {
@@ -1445,6 +1483,8 @@ fn Researcher.accept(edit self, number: Int) {
 
   if @moving is some(id) and not @promised.has(id) {
     expect reply == missing
+  } else if @moving is not none and @has_extended_it {
+    expect reply == changed
   } else if not last_line(reply).starts_with("ERR taken ") {
     if @moving is some(id) { @promised.swap_remove(id) }
     booked = plans_in(reply, "BOOKING")
@@ -1469,6 +1509,7 @@ fn Researcher.extend(edit self, id: Int) {
   (kept, end) = cut_last_end(current)
   expect cut_last_end(longer) == (kept, end + 1m * minutes)
   @promised[id] = longer
+  if @moving == id { @has_extended_it = true }
 }
 
 // The text of a plan's pieces up to the last one's end, and that end.
