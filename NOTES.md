@@ -1,9 +1,7 @@
 # Notes
 
 ## Open questions
-1. **What should EXTEND do when the extra time is already booked?** The ticket doesn't say, and granting it would break rule 1 or 2. It's refused whole, with a new word, `ERR room`, since `ERR taken` speaks of an offer.
-2. **Should extending a booking end a move of it that's under way?** The ticket says that EXTEND leaves offers open, so the move goes on with the terms that it had. Accepting one of its offers books just what was shown, without the extra time. A new MOVE includes it.
-3. **When has a line "reached the server"?** The server only learns of a line by reading it, so rule 12 can't cover two cases:
+1. **When has a line "reached the server"?** The server only learns of a line by reading it, so rule 12 can't cover two cases:
    - The line's connection is still in line to be let in, after BOOKINGS has waited 250 ms for a crowd or because the server is overloaded.
    - Two connections each have a BOOKINGS with a change behind it, and the server can't tell which came first. That takes lines that arrive at the same instant, or over 64 KB of unanswered lines on one connection. The connection that it began reading first then goes first, since otherwise both would wait for `ERR busy`.
 
@@ -20,6 +18,7 @@
 10. When I extend my booking, it grows by exactly the time that I asked for, or not at all.
 11. A confirmed extension survives a restart or a crash.
 12. Once BOOKINGS has answered, no request of mine that reached the server before it ever turns out differently from what it showed, even after a restart.
+13. A move that began before my extension never replaces the extended booking, even if I race myself.
 
 ## Other rules
 - Time goes in whole minutes, and replies give it in UTC. A booking may start in the minute that another ends.
@@ -36,10 +35,10 @@
 - A move's offers are what JOB would get if the booking were canceled, so they may be later than it. Until one is accepted, every other request finds the booking's room taken.
 - REFINE goes on with a move, even after a lapse. JOB, ABANDON or another MOVE ends it, unless that's refused.
 - MOVE's refusals come in this order: `number`, a mistyped term, `missing`, `begun`, `incomplete`. A booking has begun from the minute that its first piece starts.
-- If a booking goes, ends or begins during its move, a well-formed REFINE or an ACCEPT of an open offer gets `ERR missing` or `ERR begun`, ahead of `ERR late` and `ERR taken`. The job and its offers are then dropped.
+- If a booking goes, ends, begins or is extended during its move, a well-formed REFINE or an ACCEPT of an open offer gets the first of `ERR missing`, `ERR begun` and `ERR changed` that applies, ahead of `ERR late` and `ERR taken`. The job and its offers are then dropped.
 - An extension needs room on the last piece's machine for every minute that it adds. The owner's other bookings count against that, and open offers don't.
 - EXTEND's refusals come in this order: `number`, `length` for a time that `sizes` wouldn't take, `missing`, `length` for an end after 9999-12-31T23:59Z, `room`.
-- EXTEND leaves the offers open, unless it gets `ERR down`, which closes the connection as it does for any change.
+- EXTEND leaves all offers open but those for moving the booking that it extends. A refused one ends nothing, unless it gets `ERR down`, which closes the connection as it does for any change.
 - A move or an extension needs no free place under either quota, so no ended booking makes way for it.
 - SOONER checks the 100 of my bookings that start first, among those that have terms and haven't begun, and the lower number wins a tie. Each is judged alone, by the calendar and the clock as they were when the request began to run.
 - SOONER takes as long as a MOVE for each booking that it checks, and its caller's other requests wait for it.

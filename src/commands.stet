@@ -11,7 +11,7 @@ import ./plan { Plan }
 import ./protocol { Request }
 import ./refusal { Refusal }
 import ./replies
-import ./state { BookingId, database, State }
+import ./state { BookingId, database, Original, State }
 import ./units { clock_minute, Minute, RunningTime }
 
 // The most bookings that one SOONER checks.
@@ -43,11 +43,11 @@ pub fn run(
   }
 
   // The same goes for a move, and the booking that it replaces is the one that the offer was for.
-  claim before State.move(_, _, id, plan, job, _) {
+  claim before State.move(_, _, original, plan, job, _) {
     request is :accept(number)
       and (old negotiation).open_offer(number) == plan
       and (old negotiation).job == job
-      and (old negotiation).replaces == id
+      and (old negotiation).replaces == original
   }
 
   // Bookings that have ended get their chance to make way for a new one, but not for a move.
@@ -80,21 +80,28 @@ pub fn run(
   claim before make_offers(_, _, _, job, _) {
     match request {
       :job(described) => job == described
-      :move(named, terms) => any State.job_to_move(_, owner, id, given, _) returned found {
-        owner == caller.user and Int(id) == named and given == terms and found == job
+      :move(named, terms) => any State.begin_move(_, owner, id, given, _) returned found {
+        owner == caller.user and Int(id) == named and given == terms and found.1 == job
       }
       :refine(terms) => (old negotiation).job is some(earlier) and earlier.refined(terms) == job
       else => (old negotiation).job == job
     }
   }
 
-  // Offers are for moving a booking only if MOVE named it, and no JOB has come since.
-  claim negotiation.job is none
-    or negotiation.replaces == match request {
-      :job(_) if succeeds => none
-      :move(named, _) if succeeds => BookingId(named)
-      else => (old negotiation).replaces
+  // Offers are for moving a booking only if MOVE named it, and no JOB has come since. The booking
+  // is remembered as MOVE found it, along with the terms.
+  claim negotiation.job is none or match request {
+    :job(_) if succeeds => negotiation.replaces is none
+    :move(named, _) if succeeds => any State.begin_move returned found {
+      negotiation.replaces == found.0 and negotiation.job == found.1 and Int(found.0.id) == named
     }
+    else => negotiation.replaces == (old negotiation).replaces
+  }
+
+  // A move ends when it's refused because its booking was extended.
+  claim if fails Refusal(refusal) and refusal is :changed and request is :refine(_) | :accept(_) {
+    negotiation.job is none and negotiation.has_withdrawn(old negotiation)
+  }
 
   // SOONER and EXTEND leave the offers open, and so does a MOVE that's refused.
   claim if request is :sooner | :extend(_, _) or (fails and request is :move(_, _)) {
@@ -115,7 +122,9 @@ pub fn run(
 
   claim before replies.booked(id, plan, replaces) {
     saved_state.Database<State>.change<BookingId> returned id and match replaces {
-      some(old_id) => State.move(id: old_id, plan: plan) returned _
+      some(old_id) => any State.move(_, _, original, moved, _, _) returned _ {
+        original.id == old_id and moved == plan
+      }
       none => State.book(plan: plan) returned _
     }
   }
@@ -153,9 +162,9 @@ pub fn run(
   match request {
     :job(job) => bargain(lab, caller, edit negotiation, job, none)
     :move(number, terms) => {
-      id = BookingId(number)
-      job = database.state().job_to_move(caller.user, id, terms, clock_minute(Clock.now()))
-      bargain(lab, caller, edit negotiation, job, id)
+      now = clock_minute(Clock.now())
+      (original, job) = database.state().begin_move(caller.user, BookingId(number), terms, now)
+      bargain(lab, caller, edit negotiation, job, original)
     }
     :refine(terms) => {
       job = negotiation.job else fail Refusal.job
@@ -200,7 +209,7 @@ fn bargain(
   caller: VerifiedUser,
   edit negotiation: Negotiation,
   job: Job,
-  replaces: BookingId?,
+  replaces: Original?,
 ) -> Text {
   listing = make_offers(lab, caller, edit negotiation, job, replaces)
   "{listing}OK offers={negotiation.offers.size}\n"
@@ -212,24 +221,26 @@ fn make_offers(
   caller: VerifiedUser,
   edit negotiation: Negotiation,
   job: Job,
-  replaces: BookingId?,
+  replaces: Original?,
 ) -> Text {
   // The offers are this job's quote, among the saved bookings apart from any that it replaces.
   claim before offers.quote(cluster, booked, quoted, _, _) {
     cluster == lab.cluster and quoted == job and match replaces {
-      some(id) => State.plans_without(owner: caller.user, id: id) returned booked
+      some(original) => State.plans_without(owner: caller.user, id: original.id) returned booked
       none => State.plans returned booked and State.plans_without never called
     }
   }
 
-  // The booking that's shown beside them is that one, and it's the caller's and hasn't begun.
+  // The booking that's shown beside them is that one, and it's the caller's and hasn't begun or
+  // been extended.
   claim before replies.moving(id, current, shown) {
-    replaces == id
+    replaces is some(original)
+      and original.id == id
+      and original.plan == current
       and shown == job
-      and any State.movable(_, owner, asked, minute) returned found {
+      and any State.check_move(_, owner, checked, minute) returned _ {
         owner == caller.user
-          and asked == id
-          and found == current
+          and checked == original
           and any Clock.now returned now { minute == clock_minute(now) }
       }
   }
@@ -238,6 +249,7 @@ fn make_offers(
     any Clock.now returned now { start == lab.earliest_start(now) }
   }
 
+  claim if succeeds and replaces is not none { replies.moving called }
   claim if succeeds { negotiation.job == job and negotiation.replaces == replaces }
   claim if succeeds {
     any offers.quote returned made { negotiation.offers == made.offers }
@@ -245,9 +257,9 @@ fn make_offers(
 
   now = Clock.now()
   saved = database.state()
-  (heading, booked) = if replaces is some(id) {
-    current = saved.movable(caller.user, id, clock_minute(now))
-    (replies.moving(id, current, job), saved.plans_without(caller.user, id))
+  (heading, booked) = if replaces is some(original) {
+    saved.check_move(caller.user, original, clock_minute(now))
+    (replies.moving(original.id, original.plan, job), saved.plans_without(caller.user, original.id))
   } else {
     ("", saved.plans())
   }
@@ -301,7 +313,7 @@ fn accept(lab: Lab, caller: VerifiedUser, edit negotiation: Negotiation, plan: P
     claim before State.move(_, _, _, _, _, minute) { minute == clock_minute((old tx).now) }
 
     now = clock_minute(tx.now)
-    if replaces is some(old_id) { return state.move(tx.user_id, old_id, plan, job, now) }
+    if replaces is some(original) { return state.move(tx.user_id, original, plan, job, now) }
     state.free_a_place(tx.user_id, now)
     state.book(tx.user_id, plan, job, now)
   }) catch Refusal(refusal) {
@@ -312,7 +324,7 @@ fn accept(lab: Lab, caller: VerifiedUser, edit negotiation: Negotiation, plan: P
   }
 
   negotiation.end()
-  replies.booked(id, plan, replaces)
+  replies.booked(id, plan, replaces?.id)
 }
 
 fn extend(caller: VerifiedUser, id: BookingId, extra: RunningTime) -> Text {

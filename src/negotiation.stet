@@ -3,14 +3,14 @@ import ./job { Job }
 import ./offers { Quote }
 import ./plan { Plan }
 import ./refusal { Refusal }
-import ./state { BookingId }
+import ./state { Original }
 
 // Offers are numbered from `first_number`. A number is never used twice, so that a caller who
 // answers an earlier round can't get an offer that they didn't mean.
 // It can't be copied, so spent offers can't be brought back from a copy.
 pub unique type Negotiation {
   pub readonly job: Job? = none,
-  pub readonly replaces: BookingId? = none,  // The booking that's being moved, if this is a move.
+  pub readonly replaces: Original? = none,  // The booking that's being moved, if this is a move.
   pub readonly offers: List<Plan> = [],
   pub readonly first_number: Size = 1,
 }
@@ -43,7 +43,7 @@ pub fn Negotiation.offer(self, number: Int) -> Plan {
 }
 
 // Starts a new round, whose offers replace any that were open.
-pub fn Negotiation.propose(edit self, job: Job, replaces: BookingId?, quote: Quote) {
+pub fn Negotiation.propose(edit self, job: Job, replaces: Original?, quote: Quote) {
   claim @job == job and @replaces == replaces
   claim @offers == quote.offers and @first_number == old @first_number + old @offers.size
 
@@ -72,9 +72,10 @@ pub fn Negotiation.end(edit self) {
   @replaces = none
 }
 
-// Call this when going on with the job was refused. A move is over once its booking can't be moved.
+// Call this when going on with the job was refused. A move is over once its booking has gone, begun
+// or been extended.
 pub fn Negotiation.note_refusal(edit self, refusal: Refusal) {
-  if refusal is :missing | :begun { @end() }
+  if refusal is :missing | :begun | :changed { @end() }
 }
 
 fn Negotiation.withdraw_offers(edit self) {

@@ -18,6 +18,7 @@ pub table Refusal | advice: Str {
   taken           | "that offer's room has been booked"
   late            | "that offer's start has passed"
   begun           | "that booking has begun, so it can't be moved"
+  changed         | "that booking has been extended since its move began, so send MOVE again"
   room            | "that booking's machine has no room for all of the extra time"
   quota           | "you have as many bookings as one researcher may"
   full            | "the server has as many bookings as it can keep"

@@ -30,6 +30,9 @@ pub type State {
 
 const only_row = 0
 
+// A booking as it stood when a move of it began. The move's terms are for this much time.
+pub data Original { id: BookingId, plan: Plan }
+
 // A machine that's missing, or too small for its bookings.
 pub data Overbooked { machine: Text }
 
@@ -316,7 +319,7 @@ pub fn State.book(edit self, owner: Str, plan: Plan, job: Job, now: Minute) -> B
 }
 
 // The booking that this owner may move.
-pub fn State.movable(self, owner: Str, id: BookingId, now: Minute) -> Plan {
+fn State.movable(self, owner: Str, id: BookingId, now: Minute) -> Plan {
   claim match @bookings.row((owner, id)) {
     none => fails :missing
     some(plan) if plan.finish() <= now => fails :missing
@@ -330,15 +333,40 @@ pub fn State.movable(self, owner: Str, id: BookingId, now: Minute) -> Plan {
   plan
 }
 
-// The job that a move bargains over: the booking's own, if it has one, with the terms that are
-// given.
-pub fn State.job_to_move(self, owner: Str, id: BookingId, given: [Term], now: Minute) -> Job {
-  claim if @terms.row((owner, id)) is some(job) and State.movable returned _ {
-    succeeds and result == job.refined(given)
+// Returns the booking, and the job that its move bargains over: the booking's own, if it has one,
+// with the terms that are given.
+pub fn State.begin_move(
+  self,
+  owner: Str,
+  id: BookingId,
+  given: [Term],
+  now: Minute,
+) -> (Original, Job) {
+  claim if succeeds {
+    result.0.id == id and @bookings.row((owner, id)) == result.0.plan
   }
 
-  _ = @movable(owner, id, now)
-  if @terms.get((owner, id)) is some(job) { job.refined(given) } else { Job.from_terms(given) }
+  claim if @terms.row((owner, id)) is some(job) and State.movable returned _ {
+    succeeds and result.1 == job.refined(given)
+  }
+
+  original = Original { id, plan: @movable(owner, id, now) }
+  job = @terms.get((owner, id)) else return (original, Job.from_terms(given))
+  (original, job.refined(given))
+}
+
+// Fails if the move is over. Only an extension alters a booking, and it can't be undone, so one
+// that's the same as it was hasn't been extended.
+pub fn State.check_move(self, owner: Str, original: Original, now: Minute) {
+  claim match @bookings.row((owner, original.id)) {
+    none => fails :missing
+    some(plan) if plan.finish() <= now => fails :missing
+    some(plan) if plan.start() <= now => fails :begun
+    some(plan) if plan != original.plan => fails :changed
+    some(_) => succeeds
+  }
+
+  if @movable(owner, original.id, now) != original.plan { fail Refusal.changed }
 }
 
 // What would be booked if this booking were canceled.
@@ -369,16 +397,22 @@ fn State.without(self, owner: Str, id: BookingId) -> State {
   rest
 }
 
-// Books the plan in place of booking `id`. That leaves as many as before, so no quota applies.
+// Books the plan in place of the original. That leaves as many as before, so no quota applies.
 pub fn State.move(
   edit self,
   owner: Str,
-  id: BookingId,
+  original: Original,
   plan: Plan,
   job: Job,
   now: Minute,
 ) -> BookingId {
   require owner != ""
+
+  // No time that the booking has gained since the move began is given up.
+  claim if succeeds {
+    (old @bookings).row((owner, original.id)) is some(replaced)
+      and every piece in replaced.pieces { piece.is_within(original.plan.pieces) }
+  }
 
   // The owner is left with exactly one of the two bookings, and no other changes.
   claim if fails { identical(self, old self) }
@@ -386,15 +420,15 @@ pub fn State.move(
     (old @bookings).row((owner, result)) is none
       and @bookings.row((owner, result)) == plan
       and @terms.row((owner, result)) == job
-      and @bookings.row((owner, id)) is none
-      and @terms.row((owner, id)) is none
+      and @bookings.row((owner, original.id)) is none
+      and @terms.row((owner, original.id)) is none
       and @bookings.count_in(:all) == (old @bookings).count_in(:all)
       and old @last_id < Int(result) <= @last_id
   }
 
   claim if succeeds {
     every key: Key {
-      key == (owner, id)
+      key == (owner, original.id)
         or key == (owner, result)
         or (@bookings.row(key) == (old @bookings).row(key)
           and @terms.row(key) == (old @terms).row(key))
@@ -404,22 +438,23 @@ pub fn State.move(
   claim @overfills_nothing_since(old self)
 
   // It's refused only for a reason that's true, and the first of these is given.
-  claim match (old @bookings).row((owner, id)) {
+  claim match (old @bookings).row((owner, original.id)) {
     none => fails :missing
     some(current) if current.finish() <= now => fails :missing
     some(current) if current.start() <= now => fails :begun
+    some(current) if current != original.plan => fails :changed
     some(_) if plan.start() <= now => fails :late
-    some(_) if (old self).without(owner, id).has_room_for(plan) => succeeds
+    some(_) if (old self).without(owner, original.id).has_room_for(plan) => succeeds
     some(_) => fails :taken
   }
 
-  _ = @movable(owner, id, now)
+  @check_move(owner, original, now)
   if plan.start() <= now { fail Refusal.late }
-  if not @without(owner, id).can_take(plan) { fail Refusal.taken }
+  if not @without(owner, original.id).can_take(plan) { fail Refusal.taken }
 
   // Adding comes first, so that the new booking can never be given the old one's number.
   new_id = @add(owner, plan, job)
-  @remove((owner, id))
+  @remove((owner, original.id))
   new_id
 }
 

@@ -262,10 +262,15 @@ fn before_a_move() -> State {
   state
 }
 
+fn State.original(self, owner: Str, id: Int) -> Original {
+  plan = @bookings.get((owner, BookingId(id))) else panic("there's no such booking")
+  Original { id: BookingId(id), plan }
+}
+
 test "a move may use the booking's own room, and replaces it and its terms" {
   var state = before_a_move()
   (plan, job) = (plan_on("oak", 8, 15, 50), Job { ..small_job, after: 15 })
-  expect state.move("ann", BookingId(1), plan, job, 9) == BookingId(3)
+  expect state.move("ann", state.original("ann", 1), plan, job, 9) == BookingId(3)
   expect state.plans() == [plan, plan_on("oak", 8, 50, 60)]
   expect state.terms.all().to_list()
     == [(("ann", BookingId(3)), job), (("bob", BookingId(2)), small_job)]
@@ -276,7 +281,7 @@ fn refusal_of_move(owner: Str, start: Minute, now: Minute) -> Refusal? {
   var state = before_a_move()
   _ = state.move(
     owner,
-    BookingId(1),
+    state.original("ann", 1),
     plan_on("oak", 8, start, start + 30),
     small_job,
     now,
@@ -302,7 +307,7 @@ test refusal_of_move {
 test "a move needs no place under either quota" {
   researchers = each(1, 10)
   var state = with_full_quotas(researchers)
-  _ = state.move("user0", BookingId(0), plan_on("oak", 1, 10, 20), small_job, 0)
+  _ = state.move("user0", state.original("user0", 0), plan_on("oak", 1, 10, 20), small_job, 0)
   expect state.plans().size == researchers * 1_000
 }
 
@@ -312,12 +317,12 @@ test "a booking is moved exactly when the plan could be booked after canceling i
     _ = state.book("ann", any_plan(), small_job, 0) catch _ {}
   }
 
-  for (id, _) in state.bookings_of("ann", 0) {
+  for (id, current) in state.bookings_of("ann", 0) {
     plan = any_plan()
     var expected = copy state
     expected.cancel("ann", id, 0)
     _ = expected.book("ann", plan, small_job, 0) catch _ { expected = copy state }
-    _ = state.move("ann", id, plan, small_job, 0) catch _ {}
+    _ = state.move("ann", Original { id, plan: current }, plan, small_job, 0) catch _ {}
     expect state.bookings_of("ann", 0) == expected.bookings_of("ann", 0)
   }
 }
