@@ -3,8 +3,8 @@ import sim
 import tasks
 import time
 import server/scenarios {
-  checkpoint, close, move_clock, power_loss, set_disk_fault, start, wait, send_sigterm, write_bytes,
-  write_bytes_until, write_file, run_command,
+  checkpoint, close, kill, move_clock, power_loss, set_disk_fault, start, wait, send_sigterm,
+  write_bytes, write_bytes_until, write_file, run_command,
 }
 
 with scenarios
@@ -1420,6 +1420,50 @@ test "however a researcher moves and extends a booking, it keeps all the time th
         expect listed.contains(" processor-hours={64 * hours}.00\n")
       }
     }
+  })
+}
+
+const busy = "ERR busy try again later"
+
+// Ann's EXTEND meets a sync that fails, and she connects again.
+fn leave_an_extension_in_doubt() {
+  book_oak_and_elm()
+  set_disk_fault(:error)
+  reply = write_bytes("ann", "EXTEND 1 30m\n", 10s)
+  expect reply.bytes().starts_with("ERR down ") and reply.is_closed()
+  log_in("ann")
+}
+
+test "while a change is in doubt, its owner gets no listing until a restart, but others do" {
+  with_server(() => {
+    leave_an_extension_in_doubt()
+    log_in("bob")
+    for _ in 0..3 {
+      expect send("ann", "BOOKINGS") == busy
+      expect send("bob", "BOOKINGS") == "OK bookings=0"
+      wait(20s)
+    }
+
+    kill()
+    set_disk_fault(:ok)
+    start([])
+    log_in("ann-later")
+    listed = send("ann-later", "BOOKINGS")
+    expect finishes(listed).size == 2
+    restart_for(["ann"])
+    expect send("ann", "BOOKINGS") == listed
+  })
+}
+
+test "once the disk recovers, a change that was in doubt is listed as it will stay" {
+  with_server(() => {
+    leave_an_extension_in_doubt()
+    set_disk_fault(:ok)
+    wait(5s)
+    listed = send("ann", "BOOKINGS")
+    expect finishes(listed).size == 2
+    restart_for(["ann"])
+    expect send("ann", "BOOKINGS") == listed
   })
 }
 
