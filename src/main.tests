@@ -1467,6 +1467,75 @@ test "once the disk recovers, a change that was in doubt is listed as it will st
   })
 }
 
+type Mishap = change | fail_a_sync | fill_the_disk | mend_the_disk | list | restart
+type Mishaps = List<Mishap> where it.size <= 12
+
+// Asks for a change that the store would allow, on a new connection. Returns whether it was saved.
+fn try_a_change(name: Str, own_booking: Int) -> Bool {
+  connection = "{name}-change"
+  log_in(connection)
+  reply = if Sim.below(2) == 0 {
+    last_line(send(connection, "EXTEND {own_booking} 1m"))
+  } else {
+    last_line(accept_first(connection, send(connection, "JOB memory=1G sizes=1:1m")))
+  }
+
+  close(connection)
+  expect reply.starts_with("OK ") or reply.starts_with("ERR down ")
+  reply.starts_with("OK ")
+}
+
+test "whatever the disk does, a listing is refused just while its researcher has a change in doubt" (
+  steps: Mishaps,
+) {
+  with_server(() => {
+    names: List<Text> = ["ann", "bob"]
+    for i, name in names {
+      log_in(name)
+      expect book(name, "sizes=1:1h") == "OK booking={i + 1}"
+    }
+
+    // The store refuses changes after a failed sync, so only the one that met it is in doubt.
+    var in_doubt: Int? = none, listed: List<Text?> = [none, none]
+    for step in steps + [:list, :restart, :list] {
+      at = Sim.below(2)
+      match step {
+        :change | :fail_a_sync | :fill_the_disk if in_doubt is not none =>
+          expect not try_a_change(names[at], at + 1)
+        :change => {
+          expect try_a_change(names[at], at + 1)
+          listed[at] = none
+        }
+        :fail_a_sync => {
+          set_disk_fault(:error)
+          expect not try_a_change(names[at], at + 1)
+          in_doubt = at
+          listed[at] = none
+        }
+        :fill_the_disk => {
+          set_disk_fault(:full)
+          expect not try_a_change(names[at], at + 1)
+          expect last_line(send(names[at], "BOOKINGS")).starts_with("OK bookings=")
+          set_disk_fault(:ok)
+          wait(5s)
+        }
+        :mend_the_disk | :restart => {
+          set_disk_fault(:ok)
+          if step is :restart { restart_for(names) } else { wait(5s) }
+          in_doubt = none
+        }
+        :list => for i, name in names {
+          reply = send(name, "BOOKINGS")
+          expect (reply == busy) == (in_doubt == i)
+          if reply == busy { continue }
+          expect reply == (listed[i] else reply)
+          listed[i] = reply
+        }
+      }
+    }
+  })
+}
+
 // What a researcher has been told. Each offer and booking is its text, without its heading.
 data Researcher {
   name: Text,
