@@ -46,6 +46,7 @@
 - A researcher may have 64 connections at once, and the next gets `ERR busy`. One whose network has gone counts until it's closed for silence.
 - A researcher's requests run one at a time, across all their connections. One that has waited 30 seconds for its turn gets `ERR busy`, and does nothing.
 - BOOKINGS also waits, within those 30 seconds, for each ACCEPT, EXTEND and CANCEL that came before it on its researcher's other connections. So a connection that has stopped reading its replies holds up their listings if it has a change waiting, or more lines than the server has read.
+- While a change of mine may or may not have been saved, my BOOKINGS gets `ERR busy` at once, until the store has recovered or the server restarts. My other requests are answered as usual, so MOVE and SOONER go by the bookings without that change.
 - After anyone connects, the next BOOKINGS waits about 5 ms for the connections behind that one to sign in, and up to 250 ms if they keep coming.
 - The cluster file is read at startup. If it lacks room for a piece that hasn't ended, the server exits with code 2.
 - A first line that isn't a good LOGIN closes the connection, as does a line of over 4,096 bytes, or one that takes over a minute to arrive.

@@ -12,6 +12,7 @@ import server/rules
 import server/saved_state
 import ./cluster { Cluster }
 import ./commands { Lab }
+import ./doubts
 import ./state { database, Overbooked }
 import ./talk
 import ./units { clock_minute }
@@ -23,7 +24,12 @@ claim never uses state.State.move except [commands.run]
 claim never uses state.State.extend except [commands.run]
 claim never uses state.State.cancel except [commands.run]
 claim never uses commands.run except [talk.handle_connection]
-claim never uses saved_state.Database.change except [commands.run, set_cluster]
+
+claim never uses saved_state.Database.change except [
+  commands.run,
+  set_cluster,
+  doubts.try_to_settle,
+]
 
 type Lapse = Duration where 1s <= it <= 24h, "must be from 1s to 24h"
 

@@ -1467,6 +1467,43 @@ test "once the disk recovers, a change that was in doubt is listed as it will st
   })
 }
 
+test "a doubt that the disk has got over doesn't come back when another's change is in doubt" {
+  with_server(() => {
+    leave_an_extension_in_doubt()
+    set_disk_fault(:ok)
+    wait(5s)
+    ask_for_oak("bob")
+    set_disk_fault(:error)
+    expect send("bob", "ACCEPT 1").starts_with("ERR down ")
+    log_in("bob")
+    expect send("bob", "BOOKINGS") == busy
+    expect finishes(send("ann", "BOOKINGS")) == ["04:00Z", "01:00Z"]
+  })
+}
+
+test "when two changes meet a failing disk at once, each owner's listing is refused or stands" {
+  with_server(() => {
+    book_oak_and_elm()
+    ask_for_oak("bob")
+    for name in ["ann-later", "bob-later"] { log_in(name) }
+
+    set_disk_fault(:error)
+    requests = [("ann", "EXTEND 1 30m"), ("bob", "ACCEPT 1")]
+    replies = simulate(only: [], () => tasks.map(requests, ((name, line)) => {
+      expect send(name, line).starts_with("ERR down ")
+      send("{name}-later", "BOOKINGS")
+    }))
+
+    expect replies.has(busy)
+
+    set_disk_fault(:ok)
+    restart_for(["ann-later", "bob-later"])
+    for i, (name, _) in requests {
+      expect replies[i] == busy or replies[i] == send("{name}-later", "BOOKINGS")
+    }
+  })
+}
+
 type Mishap = change | fail_a_sync | fill_the_disk | mend_the_disk | list | restart
 type Mishaps = List<Mishap> where it.size <= 12
 

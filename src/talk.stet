@@ -9,6 +9,7 @@ import server/listener
 import server/slots
 import ./backlog
 import ./commands { Lab }
+import ./doubts
 import ./inbox { Inbox, max_line_size, max_line_time }
 import ./negotiation { Negotiation }
 import ./newcomers
@@ -58,10 +59,14 @@ pub fn handle_connection(edit connection: listener.Connection, lab: Lab, tokens:
     last Negotiation.note_silence(noted, _, _) returned _ and identical(given, noted)
   }
 
-  // A listing is only given once the changes that came before it have been waited for.
-  claim before commands.run(_, _, _, request) {
+  // A listing is only given once the changes that came before it have been waited for, and none is
+  // in doubt.
+  claim before commands.run(_, caller, _, request) {
     request is not :bookings
-      or after Inbox.next_line returned _ { Inbox.wait_for_earlier_changes returned true }
+      or after Inbox.next_line returned _ {
+        Inbox.wait_for_earlier_changes returned true
+          and doubts.remain_for(owner: caller.user) returned false
+      }
   }
 
   // After a change that may or may not have been saved, nothing more is run.
@@ -134,12 +139,14 @@ fn run_in_turn(
   deadline = Clock.monotonic() + max_wait_for_turn
   if request is :bookings and not inbox.wait_for_earlier_changes(deadline) { fail Refusal.busy }
 
-  slots.run_when_free(
-    caller.user,
-    () => 1,
-    deadline - Clock.monotonic(),
-    () => commands.run(lab, caller, edit negotiation, request),
-  ) else fail Refusal.busy
+  slots.run_when_free(caller.user, () => 1, deadline - Clock.monotonic(), () => {
+    if request is :bookings and doubts.remain_for(caller.user, deadline - Clock.monotonic()) {
+      fail Refusal.busy
+    }
+
+    if not request.is_change() { return commands.run(lab, caller, edit negotiation, request) }
+    doubts.watch(caller.user, () => commands.run(lab, caller, edit negotiation, request))
+  }) else fail Refusal.busy
 }
 
 fn identify(socket: net.Conn, line: Str, tokens: config.Tokens) -> auth.VerifiedUser {
