@@ -24,7 +24,11 @@ type Batch { lines: Lines, quiet_at: Tick, burst_at: Tick, read_at: Tick, answer
   where answered <= lines.bytes.size
 
 // The first line that hasn't been answered, without its newline.
-fn Batch.next_line(self) -> [u8] { @lines.bytes[@answered..].cut('\n').0 }
+fn Batch.next_line(self) -> [u8] {
+  rest = @lines.bytes[@answered..]
+  size = rest.find('\n') else panic("each line has its newline")
+  rest[..size]
+}
 
 fn Batch.has_change(self) -> Bool { @answered < @lines.changes_end }
 
@@ -79,7 +83,10 @@ pub fn Backlog.note_answered(edit self) {
 
 pub fn Backlog.is_full(self) -> Bool {
   var size = @partial_line.size
-  for batch in @batches { size += batch.lines.bytes.size + batch_overhead }
+  for batch in @batches {
+    if size >= max_size { break }
+    size += batch.lines.bytes.size + batch_overhead
+  }
 
   size >= max_size
 }

@@ -40,12 +40,8 @@ pub fn handle_connection(edit connection: listener.Connection, lab: Lab, tokens:
     last identify returned known and known.user == caller.user
   }
 
-  claim before commands.run(_, _, _, request) {
-    last protocol.parse(text) returned parsed
-      and parsed == request
-      and last Inbox.next_line returned sent
-      and sent == text
-  }
+  claim never uses commands.run except [answer]
+  claim before answer(_, _, _, _, _, line) { last Inbox.next_line returned sent and sent == line }
 
   // The offers' numbers never start again.
   claim Negotiation.new.calls.size <= 1
@@ -114,6 +110,11 @@ fn answer(
   edit negotiation: Negotiation,
   line: Str,
 ) {
+  // The request that's run is the one on this line.
+  claim before commands.run(_, _, _, request) {
+    last protocol.parse(text) returned parsed and parsed == request and text == line
+  }
+
   reply = {
     request = protocol.parse(line)
     run_in_turn(inbox, lab, caller, edit negotiation, request)
