@@ -15,6 +15,13 @@ List the machines in cluster.json, and give each researcher a token, as `name:to
 - **No operator can cancel a booking.** Only its owner can, and it stays after their token is withdrawn.
 - **Tokens aren't encrypted.** Whoever can read the traffic can act as any researcher, so use a trusted network or an SSH tunnel.
 - **The server's clock is believed.** While it's ahead, bookings seem to have begun or ended, and they come back when it's put right. But if a quota is full at the time, each new booking removes for good the one that finishes first, if that seems to have ended.
+- **A fast clock lets a shrunken cluster through.** At startup, only bookings that haven't ended by the clock are checked against cluster.json. So with the clock years ahead, the server starts even with oak cut to 32 processors under a 64-processor booking. Once the clock is put right, it lists that booking as promised, with no warning. **Restart the server once the clock is right.** It then refuses a cluster that's too small for its bookings.
+- **Damage to the data folder can lose confirmed changes,** and the server may then start as usual. That happens if the saved data is cut short after a kill, a crash or a power cut, or if the folder is swapped for a copy while the server runs.
+
+To copy or move the data safely:
+1. Stop the server with SIGTERM, and wait for it to exit with code 0. If it was killed or ended any other way, start it on the same folder and stop it again. After a clean stop, data that's been cut short is refused.
+2. Copy or move the whole folder, as with `cp -a`, and check a copy with `diff -r`. Never move, replace or write to the folder while the server runs.
+3. Start the server with `DATA_THERE=1`, and `--data` naming the folder that it should use. A copy lacks whatever is confirmed after it was made, so don't go back to an older one unless you mean to lose that.
 
 To free a departed researcher's bookings, put a new token in TOKENS under exactly their name, and restart the server. Sign in with it, send `BOOKINGS`, and `CANCEL` each one. Then take the token out, and restart again.
 

@@ -559,6 +559,22 @@ test "the server won't start on a cluster that can't keep its promises" {
   })
 }
 
+test "a fast clock lets a shrunken cluster through, until a restart once it's right" {
+  with_server(() => {
+    book_oak_for_ann()
+    set_clock("2031-03-01T09:00:00Z")
+    send_sigterm()
+    write_file("cluster.json", cluster_file([oak.replace("64", "32")]))
+    start([])
+
+    set_clock("2027-03-01T08:57:30Z")
+    log_in("ann-later")
+    expect send("ann-later", "BOOKINGS").contains(" processors=64 ")
+    send_sigterm()
+    expect run_command("--listen 127.0.0.1:8090 --cluster cluster.json").exit_code == 2
+  })
+}
+
 test "the server starts on a full disk, and still lists bookings" {
   with_server(() => {
     ask_for_oak("ann")
