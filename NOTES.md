@@ -3,7 +3,7 @@
 ## Open questions
 1. **When has a line "reached the server"?** The server only learns of a line by reading it, so rule 12 can't cover two cases:
    - The line's connection is still in line to be let in, after BOOKINGS has waited 250 ms for a crowd or because the server is overloaded.
-   - Two connections each have a BOOKINGS with a change behind it, and the server can't tell which came first. That takes lines that arrive at the same instant, or over 64 KB of unanswered lines on one connection. The connection that it began reading first then goes first, since otherwise both would wait for `ERR busy`.
+   - Two connections each have a BOOKINGS with a change behind it, and the server can't tell which came first. That takes lines that arrive between two of its reads, usually well under a millisecond apart, or over 64 KB of unanswered lines on one connection. The connection that it began reading first then goes first. Should one get `ERR busy` instead? That would be safe, but would refuse callers who only send several requests at once.
 
 ## Rules that must always hold
 1. The start that I was promised never moves unless I move it, whoever books after me, and even if the server restarts.

@@ -85,10 +85,10 @@ The offers are those that JOB would get if the booking were canceled, so they ma
 
 There's no bargaining, and nobody is moved to make way. If the machine lacks room for any of the extra time, you get `ERR room` and nothing changes, though a shorter time may fit. The booking's remembered sizes become just the one that's booked, with the time added. Its other terms stay, and `by` doesn't limit an extension.
 
-Your open offers stay open. That includes those of a move that you began earlier, which don't have the extra time, even after a REFINE. Accepting one gives that time up, so send `MOVE` again to keep it.
+Extending a booking ends every move of it that's under way, on any connection, since that move's offers lack the extra time. Its REFINE, or an ACCEPT of one of its open offers, gets `ERR changed`, books nothing, and drops the job and its offers. Send `MOVE` again. All your other offers stay open, and a refused EXTEND ends nothing.
 
 ## The protocol
-A request is one line, in either case. A reply ends with a line that begins `OK`, or `ERR` and a word for the reason (src/refusal.stet lists them).
+A request is one line, in either case. You may send several at once, and they're answered in order, even if you then close your sending side. A reply ends with a line that begins `OK`, or `ERR` and a word for the reason (src/refusal.stet lists them).
 
 | Request | What it does |
 |-|-|
@@ -113,7 +113,13 @@ A request is one line, in either case. A reply ends with a line that begins `OK`
 
 A `GAP` line isn't an offer. It's the longest earlier gap for that size, which you can ask for by refining the running time to its length. A `TOO-BIG` line names a size that no machine could ever hold.
 
-After `ERR down`, or no reply, an ACCEPT, an EXTEND or a CANCEL may or may not have been saved. Connect again and check BOOKINGS, which waits for any change of yours that's still being saved. An EXTEND that's sent twice adds its time twice.
+After `ERR down`, or no reply, an ACCEPT, an EXTEND or a CANCEL may or may not have been saved. An EXTEND that's sent twice adds its time twice, so connect again and check BOOKINGS first.
+
+**BOOKINGS is the last word** on every request that reached the server before it, on any of your connections: the change either shows, or is never made. A line that's still on its way through the network can't be counted. Nor can one whose connection a crowded server has yet to let in. And if you send changes behind a BOOKINGS on two connections at once, the server may have to choose which came first (NOTES.md).
+
+BOOKINGS gets `ERR busy`, and the connection stays open, in two cases. Ask again later, and don't repeat the change until you have a listing.
+- It has waited 30 seconds for your earlier requests.
+- The disk has failed, and the server can't tell whether a change of yours was saved. It lists again once the disk has recovered or the server has restarted.
 
 ## What's proved
 The proofs assume that the store, which saves the bookings, and the server's other libraries work as documented. They don't rule out a panic, which closes that caller's connection. "Begun" and "ended" are by the server's clock.
@@ -138,20 +144,22 @@ The rules on altering a booking and on its terms assume that no saved booking ha
 - Wherever one of the job's sizes could run in one piece, there's an offer that finishes no later and uses no more processor hours. That divided offers are found, and finish as soon as they could, is only tested.
 
 **Requests,** once they're parsed and have their turn (`talk.handle_connection`, `commands.run` and `State`'s methods):
-- Only ACCEPT books, only EXTEND extends and only CANCEL cancels. No other request changes what's saved, and each change is made for whoever signed in.
+- Only ACCEPT books, only EXTEND extends and only CANCEL cancels. No other request changes what's saved, and each of those changes is made for whoever signed in.
 - ACCEPT books the offer that's open under that number on that connection, with the terms that it was made for. Booking a JOB's offer changes no other booking that hasn't ended.
 - On one connection, an offer's number never comes to mean another offer. It books nothing once the offers have been replaced, abandoned or found to have lapsed, or one of them has been booked. A lapse is looked for before each request.
 - MOVE starts from the booking's saved terms, and shows only a booking of your own that hasn't begun. Its offers are worked out with just that booking's room freed.
 - A booking is replaced only when you accept an offer for moving it. The new booking is added and the old removed, or neither, and no other booking or its terms change.
+- A move replaces its booking, or gets new offers, only while the booking is just as MOVE found it. So a move that began before an extension never replaces the extended booking. After `ERR changed`, its job and offers are dropped.
 - EXTEND adds the time that you give to the booking that you name, or changes nothing. A booking without terms gains none.
 - CANCEL removes the booking that you name. Neither it nor EXTEND changes another booking that hasn't ended.
 - An ACCEPT or an EXTEND is confirmed only once it's saved. After a change that may or may not have been saved, that connection runs no more requests.
-- SOONER, EXTEND and a refused MOVE leave your open offers as they were.
-- BOOKINGS looks up just your bookings that haven't ended. SOONER checks at most 100, which are your own, have terms and haven't begun.
+- SOONER, EXTEND and a refused MOVE leave your connection's offers and their numbers as they were, though those for moving an extended booking can no longer be booked.
+- BOOKINGS looks up just your bookings that haven't ended, and only after passing its two checks, for earlier changes and for changes in doubt. That those checks find them all is only tested.
+- SOONER checks at most 100, which are your own, have terms and haven't begun.
 
 **Refusals.** An EXTEND, or an ACCEPT of an open offer, always reaches the store. Unless it can't be saved, the store refuses it only for these reasons, and gives the first that applies:
 - A JOB's offer: its start has passed, a quota is reached, or it doesn't fit.
-- A move's offer: the booking is missing or has ended, the booking has begun, the offer's start has passed, or it doesn't fit once the booking's room is freed.
+- A move's offer: the booking is missing or has ended, the booking has begun, the booking has been extended since MOVE, the offer's start has passed, or it doesn't fit once the booking's room is freed.
 - An extension: the booking is missing or has ended, it would end after the year 9999, or its machine lacks room for the extra time.
 
 **Each request's change is proved right, but not that it's made just once.** So it's only tested that one EXTEND doesn't add its time twice, and that one ACCEPT doesn't book a JOB's offer twice. It's also only tested that you're told the store's answer, so that a saved change doesn't get a refusal.
@@ -161,8 +169,9 @@ While the server runs, the store also checks who may add, alter or remove a book
 **The rest is only tested.** That includes:
 - that bookings, terms, moves and extensions survive crashes and disk faults, and that older data opens
 - that a token signs in the right person, and that the store knows them by the same name
+- that BOOKINGS is the last word on earlier requests, that listings don't wait for each other forever, and that one is refused just while a change is in doubt
 - callers who race, the limit on each researcher's connections, and that their requests take turns
-- the text of requests and replies, how REFINE and MOVE merge terms, and timing a silence
+- the text of requests and replies, how REFINE and MOVE merge terms, cutting a caller's bytes into lines, and timing a silence
 - the order of offers, which GAP is shown, which bookings SOONER picks and what it reports of them
 - the order of MOVE's own refusals, and that a move is dropped once its booking has gone or begun
 - that an owner's CANCEL goes through, and that an ended booking makes way at a quota
@@ -170,5 +179,6 @@ While the server runs, the store also checks who may add, alter or remove a book
 
 ## The code
 - **talk**, **protocol**, **replies** and **notation** handle a connection's text. **commands** carries out each request, and **negotiation** keeps a caller's open offers.
+- **inbox** reads a caller's lines as they arrive, **backlog** and **newcomers** say what a BOOKINGS has to wait for, and **doubts** remembers whose change may or may not have been saved.
 - **timeline** finds each machine's gaps, **placement** and **routes** fit a run into them, and **offers** chooses what to show.
 - **state** holds the saved bookings and their terms, checks each new one for itself, and has the rules that every saved change keeps.
