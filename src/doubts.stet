@@ -35,6 +35,11 @@ pub fn remain_for(owner: Str, timeout: Duration) -> Bool {
   Doubts.has(owner)
 }
 
+// The store only tries to recover when it's given a change, so run this in the background.
+pub fn keep_settling() {
+  while tasks.sleep(1s) is :woke { try_to_settle() }
+}
+
 // The store refuses every change, even an empty one, until its files agree with its state.
 pub fn try_to_settle() {
   latest = Doubts.latest() else return

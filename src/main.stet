@@ -59,6 +59,7 @@ fn serve(address: net.Address, lab: Lab, tokens: config.Tokens) {
     port => Console.line("listening on {address.line_with_port(port)}"),
     connection => talk.handle_connection(edit connection, lab, tokens),
     talk.send_goodbye,
+    background: doubts.keep_settling,
   )
   if not has_listened { tasks.quit(1) }
 }

@@ -1486,11 +1486,11 @@ test "once the disk recovers, a change that was in doubt is listed as it will st
 test "a doubt that the disk has got over doesn't come back when another's change is in doubt" {
   with_server(() => {
     leave_an_extension_in_doubt()
+    log_in("bob")
     set_disk_fault(:ok)
-    wait(5s)
-    ask_for_oak("bob")
+    if each(false, true) { wait(5s) } else { expect book("bob", "sizes=1:1h") == "OK booking=3" }
     set_disk_fault(:error)
-    expect send("bob", "ACCEPT 1").starts_with("ERR down ")
+    expect book("bob", "sizes=1:1h").starts_with("ERR down ")
     log_in("bob")
     expect send("bob", "BOOKINGS") == busy
     expect finishes(send("ann", "BOOKINGS")) == ["04:00Z", "01:00Z"]
