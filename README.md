@@ -17,6 +17,9 @@ List the machines in cluster.json, and give each researcher a token, as `name:to
 - **The server's clock is believed.** While it's ahead, bookings seem to have begun or ended, and they come back when it's put right. But if a quota is full at the time, each new booking removes for good the one that finishes first, if that seems to have ended.
 - **A fast clock lets a shrunken cluster through.** At startup, only bookings that haven't ended by the clock are checked against cluster.json. So with the clock years ahead, the server starts even with oak cut to 32 processors under a 64-processor booking. Once the clock is put right, it lists that booking as promised, with no warning. **Restart the server once the clock is right.** It then refuses a cluster that's too small for its bookings.
 - **Damage to the data folder can lose confirmed changes,** and the server may then start as usual. That happens if the saved data is cut short after a kill, a crash or a power cut, or if the folder is swapped for a copy while the server runs.
+- **BOOKINGS can miss an earlier change in two cases,** because the server only learns of a line by reading it. The change is then made after a listing that lacks it.
+  - The change's connection is still in line to be let in. That happens if the server is overloaded, or once BOOKINGS has waited 250 ms for a crowd.
+  - Two of a researcher's connections each have a BOOKINGS with a change behind it, and the server can't tell which came first. That takes lines that arrive between two of its reads, usually well under a millisecond apart, or over 64 KB of unanswered lines on one connection. In such a tie, the connection that was read first goes first, and nobody gets `ERR busy` for it.
 
 To copy or move the data safely:
 1. Stop the server with SIGTERM, and wait for it to exit with code 0. If it was killed or ended any other way, start it on the same folder and stop it again. After a clean stop, data that's been cut short is refused.
@@ -115,7 +118,7 @@ A `GAP` line isn't an offer. It's the longest earlier gap for that size, which y
 
 After `ERR down`, or no reply, an ACCEPT, an EXTEND or a CANCEL may or may not have been saved. An EXTEND that's sent twice adds its time twice, so connect again and check BOOKINGS first.
 
-**BOOKINGS is the last word** on every request that reached the server before it, on any of your connections: the change either shows, or is never made. A line that's still on its way through the network can't be counted. Nor can one whose connection a crowded server has yet to let in. And if you send changes behind a BOOKINGS on two connections at once, the server may have to choose which came first (NOTES.md).
+**BOOKINGS is the last word** on every request that reached the server before it, on any of your connections: the change either shows, or is never made. A line that's still on its way through the network can't be counted, and the limits give two more cases that it can miss.
 
 BOOKINGS gets `ERR busy`, and the connection stays open, in two cases. Ask again later, and don't repeat the change until you have a listing.
 - It has waited 30 seconds for your earlier requests.
