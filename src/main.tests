@@ -46,6 +46,11 @@ fn send(connection: Str, line: Str) -> Text {
   write_bytes(connection, "{line}\n", 10s).bytes().utf8_lossy().trim_end()
 }
 
+// Sends each line on its connection at the same time, in many orders, and returns the replies.
+fn race(requests: [(Str, Str)]) -> List<Text> {
+  simulate(only: [], () => tasks.map(requests, ((connection, line)) => send(connection, line)))
+}
+
 // Opens a connection. Its name is the researcher's, or that with a suffix, as in "ann-later".
 fn log_in(connection: Str) {
   (name, _) = connection.cut('-')
@@ -234,7 +239,7 @@ test "when three callers accept the same room at once, one gets it" {
   with_server(() => {
     names = ["ann", "bob", "cy"]
     for name in names { ask_for_oak(name) }
-    replies = simulate(only: [], () => tasks.map(names, name => last_line(send(name, "ACCEPT 1"))))
+    replies = race(names.map(name => (name, "ACCEPT 1"))).map(reply => last_line(reply))
     expect replies.count(reply => reply == "OK booking=1") == 1
     expect replies.count(reply => reply.starts_with("ERR taken ")) == 2
   })
@@ -262,8 +267,7 @@ test "a caller who gives up on a slow ACCEPT finds the booking when they check" 
 
 test "whatever became of an unanswered request, the next listing is the last word on it" {
   with_server(() => {
-    ask_for_oak("ann")
-    expect last_line(send("ann", "ACCEPT 1")) == "OK booking=1"
+    book_oak_for_ann()
     expect last_line(send("ann", all_of_oak)) == "OK offers=1"
     log_in("ann-later")
     ask_for_oak("bob")
@@ -405,8 +409,7 @@ test "a researcher whose name is nearly another's has bookings of their own" {
     name = each("Ann", "anna", "ann.lee")
     send_sigterm()
     start(["{tokens},{name}:other-0123456789abcdef"])
-    ask_for_oak("ann")
-    expect last_line(send("ann", "ACCEPT 1")) == "OK booking=1"
+    book_oak_for_ann()
 
     expect send("other", "LOGIN other-0123456789abcdef") == "OK hello {name}"
     expect last_line(send("other", all_of_oak)) == "OK offers=1"
@@ -419,8 +422,7 @@ test "a researcher whose name is nearly another's has bookings of their own" {
 
 test "a departed researcher's bookings stay, until a new token under their name cancels them" {
   with_server(() => {
-    ask_for_oak("ann")
-    expect last_line(send("ann", "ACCEPT 1")) == "OK booking=1"
+    book_oak_for_ann()
     send_sigterm()
     start(["TOKENS=bob:bob-0123456789abcdef"])
     log_in("bob")
@@ -471,8 +473,7 @@ test "a sign-in lasts as long as its connection" {
 
 test "a running job keeps its room, and is forgotten once it has ended" {
   with_server(() => {
-    ask_for_oak("ann")
-    expect last_line(send("ann", "ACCEPT 1")) == "OK booking=1"
+    book_oak_for_ann()
     set_clock("2027-03-01T09:30:00Z")
     ask_for_oak("bob")
     expect pieces(send("bob", "ACCEPT 1")) == ["oak start=01T10:00Z end=01T11:00Z"]
@@ -542,8 +543,7 @@ test "a promise outlasts a booking that's made while the clock is far ahead" {
 
 test "the server won't start on a cluster that can't keep its promises" {
   with_server(() => {
-    ask_for_oak("ann")
-    expect last_line(send("ann", "ACCEPT 1")) == "OK booking=1"
+    book_oak_for_ann()
     send_sigterm()
 
     write_file("cluster.json", cluster_file([
@@ -577,8 +577,7 @@ test "a fast clock lets a shrunken cluster through, until a restart once it's ri
 
 test "the server starts on a full disk, and still lists bookings" {
   with_server(() => {
-    ask_for_oak("ann")
-    expect last_line(send("ann", "ACCEPT 1")) == "OK booking=1"
+    book_oak_for_ann()
     send_sigterm()
     set_disk_fault(:full)
     start([])
@@ -840,7 +839,7 @@ test "when a researcher's moves and a CANCEL race for one booking, just one of t
       expect last_line(send(connection, "MOVE 1 after=2027-03-0{2 + i}T09:00Z")) == "OK offers=1"
     }
 
-    replies = simulate(only: [], () => tasks.map(requests, ((name, line)) => send(name, line)))
+    replies = race(requests)
     [winner] = replies.filter(reply => reply != missing) else panic("just one gets it: {replies}")
     expect last_line(winner) is "OK booking=2 replaces=1" | "OK canceled"
     expect plans_in(send("ann", "BOOKINGS"), "BOOKING") == plans_in(winner, "BOOKING")
@@ -853,7 +852,7 @@ test "when a move and another's job race for the same room, the loser keeps what
     _ = send("ann", "MOVE 1 after=2027-03-01T10:00Z")
     ask_for_oak("bob")
     requests = [("ann", "ACCEPT 2"), ("bob", "ACCEPT 1")]
-    replies = simulate(only: [], () => tasks.map(requests, ((name, line)) => send(name, line)))
+    replies = race(requests)
     expect replies.count(reply => last_line(reply).starts_with("ERR taken ")) == 1
     has_moved = last_line(replies[0]) == "OK booking=2 replaces=1"
     expect booking_numbers("ann") == [if has_moved { 2 } else { 1 }]
@@ -1098,7 +1097,7 @@ test "when an extension and another's job race for the same room, one gets it" {
     book_oak_for_ann()
     ask_for_oak("bob")
     requests = [("ann", "EXTEND 1 30m"), ("bob", "ACCEPT 1")]
-    replies = simulate(only: [], () => tasks.map(requests, ((name, line)) => send(name, line)))
+    replies = race(requests)
     if replies[0] == no_room {
       expect last_line(replies[1]) == "OK booking=2"
       expect pieces(send("ann", "BOOKINGS")) == ["oak start=01T09:00Z end=01T10:00Z"]
@@ -1115,7 +1114,7 @@ test "extensions of one booking that are sent at once all count" {
     requests = [("ann-0", "EXTEND 1 1m"), ("ann-1", "EXTEND 1 2m"), ("ann-2", "EXTEND 1 4m")]
     for (connection, _) in requests { log_in(connection) }
 
-    replies = simulate(only: [], () => tasks.map(requests, ((name, line)) => send(name, line)))
+    replies = race(requests)
     expect replies.all(reply => last_line(reply) == "OK extended=1")
     expect pieces(send("ann", "BOOKINGS")) == ["oak start=01T09:00Z end=01T10:07Z"]
     expect send("ann", "MOVE 1").contains(" sizes=64:1h7m ")
@@ -1228,26 +1227,32 @@ test "connections that each send listings and changes at the same instant all ge
 type Step = extend | list | other | send_lines | send_and_leave | pause
 type Steps = List<Step> where it.size <= 20
 
-// One of Ann's connections. Each EXTEND adds a different power of two minutes to her booking, so a
-// listing shows just which of them have been made.
+// Each EXTEND adds a different power of two minutes to Ann's booking, so a listing shows just which
+// of them have been made.
+data UnsentRequest { step: Step, adds_minutes: Int = 0 }
+
+// `asked_before` is the minutes that all the earlier requests asked for, on every connection.
+data SentRequest { step: Step, asked_before: Int }
+
+// One of Ann's connections.
 data Pipeline {
   name: Text,
-  unsent: List<(Step, Int)> = [],  // Each request is paired with the minutes that it adds.
-  sent: List<(Step, Int)> = [],    // Each is paired with those of all the requests before it.
+  unsent: List<UnsentRequest> = [],
+  sent: List<SentRequest> = [],
   received: Text = "",
 }
 
 fn Pipeline.send_lines(edit self, edit asked: Int) {
   var lines = ""
-  for (step, minutes) in @unsent {
+  for UnsentRequest { step, adds_minutes } in @unsent {
     lines += match step {
-      :extend => "EXTEND 1 {minutes}m\n"
+      :extend => "EXTEND 1 {adds_minutes}m\n"
       :list => "BOOKINGS\n"
       else => "{sim.one_of(["SOONER", "CANCEL 9", "BOKINGS"])}\n"
     }
 
-    @sent.push((step, asked))
-    asked += minutes
+    @sent.push(SentRequest { step, asked_before: asked })
+    asked += adds_minutes
   }
 
   @unsent.clear()
@@ -1263,10 +1268,10 @@ fn Pipeline.check_replies(self, made: Int) {
   }
 
   expect replies.size == @sent.size + 1
-  for i, (step, earlier) in @sent {
+  for i, SentRequest { step, asked_before } in @sent {
     if step is :extend { expect last_line(replies[i]) == "OK extended=1" }
     if step is :list {
-      expect (minutes_added(replies[i]) & earlier) == (made & earlier)
+      expect (minutes_added(replies[i]) & asked_before) == (made & asked_before)
     }
   }
 }
@@ -1288,7 +1293,8 @@ test "however requests overlap, each listing is the last word on all before it" 
       edit pipeline = pipelines[Sim.below(3)]
       match step {
         :extend | :list | :other => {
-          pipeline.unsent.push((step, if step is :extend { 1 << i } else { 0 }))
+          adds_minutes = if step is :extend { 1 << i } else { 0 }
+          pipeline.unsent.push(UnsentRequest { step, adds_minutes })
           if Sim.below(2) == 0 { pipeline.send_lines(edit asked) }
         }
         :send_lines => pipeline.send_lines(edit asked)
@@ -1303,7 +1309,7 @@ test "however requests overlap, each listing is the last word on all before it" 
     }
 
     for edit pipeline in pipelines {
-      pipeline.unsent.push((:list, 0))
+      pipeline.unsent.push(UnsentRequest { step: :list })
       pipeline.send_lines(edit asked)
     }
 
@@ -1395,7 +1401,7 @@ test "when an extension races a move of its booking, just one succeeds" {
     _ = send("ann", "MOVE 1")
     var requests = [("ann", "ACCEPT 1"), ("ann-second", "EXTEND 1 2h")]
     if each(false, true) { requests.reverse() }
-    replies = simulate(only: [], () => tasks.map(requests, ((name, line)) => send(name, line)))
+    replies = race(requests)
     endings = replies.map(reply => last_line(reply)).sorted()
     listed = finishes(send("ann", "BOOKINGS"))
     expect (endings == [changed, "OK extended=1"] and listed == ["06:00Z", "01:00Z"])
@@ -1690,7 +1696,7 @@ fn Researcher.cancel(edit self, id: Int) {
   expect send(@name, "CANCEL {id}").starts_with(if is_own { "OK canceled" } else { "ERR missing " })
 }
 
-type Move =
+type Action =
   | ask
   | ask_to_move
   | move_at_once
@@ -1702,21 +1708,23 @@ type Move =
   | fall_silent
   | lose_power
 
-type Moves = List<Move> where it.size <= 24
+type Actions = List<Action> where it.size <= 24
 
-test "whatever two researchers do, each has just what they were shown and promised" (moves: Moves) {
+test "whatever two researchers do, each has just what they were shown and promised" (
+  actions: Actions,
+) {
   with_server(() => {
     var both = [Researcher { name: "ann" }, Researcher { name: "bob" }]
     for one in both { log_in(one.name) }
 
-    for move in moves {
+    for action in actions {
       // They both have offers to begin with, so that they compete for the same room.
       for edit one in both {
-        if one.open.is_empty() and move is :accept { one.start_afresh(any_job()) }
+        if one.open.is_empty() and action is :accept { one.start_afresh(any_job()) }
       }
 
       edit one = both[Sim.below(2)]
-      match move {
+      match action {
         :ask => one.start_afresh(any_job())
         :ask_to_move => one.ask_to_move(1 + Sim.below(3))
         :move_at_once => if not one.promised.is_empty() {
@@ -1733,11 +1741,8 @@ test "whatever two researchers do, each has just what they were shown and promis
           for edit silent in both { silent.open.clear() }
         }
         :lose_power => {
-          power_loss()
-          start([])
+          restart_for(both.map(cut_off => cut_off.name))
           for edit cut_off in both {
-            close(cut_off.name)
-            log_in(cut_off.name)
             cut_off = Researcher { name: cut_off.name, promised: cut_off.promised }
           }
         }
