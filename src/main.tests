@@ -156,11 +156,24 @@ const all_of_oak = "JOB memory=1G sizes=64:1h"
 
 fn last_line(reply: Str) -> Text { reply.lines().last() else "" }
 
-// The machines and times in a reply.
+// The day that a scene begins on, and one that's too far off for the time of day to matter.
+const today = "2027-03-01"
+const far_day = "2030-03-01"
+
+// A reply's lines, without the date of any time that's on this day.
+fn undated(reply: Str, day: Str = far_day) -> List<Text> {
+  reply.replace("{day}T", "").lines().map(line => "{line}")
+}
+
+// The machines and times in a reply, without today's date.
 fn pieces(reply: Str) -> List<Text> {
-  reply.lines()
-    .filter(line => line.starts_with("  PIECE"))
-    .map(line => line.replace("  PIECE machine=", "").replace("2027-03-", ""))
+  undated(reply, today).filter_map(line => "{try line.strip_prefix("  PIECE machine=")}")
+}
+
+// When each booking in a listing ends, without the far day's date.
+fn finishes(listing: Str) -> List<Text> {
+  expect last_line(listing).starts_with("OK bookings=")
+  undated(listing).filter_map(line => "{(try line.cut_text(" finish=").1).cut(' ').0}")
 }
 
 // Signs the researcher in, and gets them an offer of the whole of oak for an hour.
@@ -320,8 +333,8 @@ test "whatever fails, a promise is kept and its room isn't offered again" {
     log_in("ann-later")
     saved = pieces(send("ann-later", "BOOKINGS"))
     offered = pieces(send("ann-later", all_of_oak))
-    first_hour: List<Text> = ["oak start=01T09:00Z end=01T10:00Z"]
-    was_saved = saved == first_hour and offered == ["oak start=01T10:00Z end=01T11:00Z"]
+    first_hour: List<Text> = ["oak start=09:00Z end=10:00Z"]
+    was_saved = saved == first_hour and offered == ["oak start=10:00Z end=11:00Z"]
     was_dropped = saved.is_empty() and offered == first_hour
     expect was_saved or (was_dropped and not reply.contains("BOOKING 1"))
   })
@@ -330,13 +343,12 @@ test "whatever fails, a promise is kept and its room isn't offered again" {
 test "refining changes just the terms that it names" {
   with_server(() => {
     ask_for_oak("bob")
-    expect pieces(send("bob", "REFINE after=2027-03-01T12:00Z"))
-      == ["oak start=01T12:00Z end=01T13:00Z"]
+    expect pieces(send("bob", "REFINE after=2027-03-01T12:00Z")) == ["oak start=12:00Z end=13:00Z"]
     expect last_line(send("bob", "ACCEPT 2")) == "OK booking=1"
 
     log_in("ann")
-    whole: Text = "oak start=01T13:00Z end=01T17:00Z"
-    divided: List<Text> = ["oak start=01T09:00Z end=01T12:00Z", "oak start=01T13:00Z end=01T14:20Z"]
+    whole: Text = "oak start=13:00Z end=17:00Z"
+    divided: List<Text> = ["oak start=09:00Z end=12:00Z", "oak start=13:00Z end=14:20Z"]
     expect pieces(send("ann", "JOB memory=1G sizes=64:4h")) == [whole]
     expect send("ann", "REFINE by=2027-03-01T15:00Z").lines() == [
       "GAP processors=64 length=2h58m machine=oak start=2027-03-01T09:02Z end=2027-03-01T12:00Z",
@@ -345,7 +357,7 @@ test "refining changes just the terms that it names" {
     expect pieces(send("ann", "REFINE restart=10m")) == divided
     expect pieces(send("ann", "REFINE by=any")) == divided + [whole]
     expect pieces(send("ann", "ACCEPT 3")) == divided
-    expect pieces(send("bob", "BOOKINGS")) == ["oak start=01T12:00Z end=01T13:00Z"]
+    expect pieces(send("bob", "BOOKINGS")) == ["oak start=12:00Z end=13:00Z"]
   })
 }
 
@@ -353,7 +365,7 @@ test "a job can be refined after its offers lapse, but not once it's accepted or
   with_server(() => {
     ask_for_oak("ann")
     wait(5m)
-    expect pieces(send("ann", "REFINE")) == ["oak start=01T09:05Z end=01T10:05Z"]
+    expect pieces(send("ann", "REFINE")) == ["oak start=09:05Z end=10:05Z"]
     expect last_line(send("ann", each("ACCEPT 2", "ABANDON"))).starts_with("OK ")
     expect send("ann", "REFINE").starts_with("ERR job ")
   })
@@ -367,7 +379,7 @@ test "a caller who is beaten to the room gets new offers, and no booking" {
     reply = send("ann", "ACCEPT 1")
     expect reply.starts_with("OFFER 2 ") and last_line(reply).starts_with("ERR taken ")
     expect send("ann", "BOOKINGS") == "OK bookings=0"
-    expect pieces(send("ann", "ACCEPT 2")) == ["oak start=01T10:00Z end=01T11:00Z"]
+    expect pieces(send("ann", "ACCEPT 2")) == ["oak start=10:00Z end=11:00Z"]
   })
 }
 
@@ -379,12 +391,12 @@ test "a run that's shortened to an earlier gap fits it, even after some thought"
 
     log_in("ann")
     reply = send("ann", "JOB memory=1G sizes=64:4h")
-    expect pieces(reply) == ["oak start=04T12:00Z end=04T16:00Z"]
+    expect pieces(reply) == ["oak start=2027-03-04T12:00Z end=2027-03-04T16:00Z"]
     expect reply.lines()[2]
       == "GAP processors=64 length=2h58m machine=oak start=2027-03-01T09:02Z end=2027-03-01T12:00Z"
 
     wait(119s)
-    expect pieces(send("ann", "REFINE sizes=64:2h58m")) == ["oak start=01T09:02Z end=01T12:00Z"]
+    expect pieces(send("ann", "REFINE sizes=64:2h58m")) == ["oak start=09:02Z end=12:00Z"]
   })
 }
 
@@ -398,8 +410,8 @@ test "only its owner can cancel a booking, which frees its room and moves nobody
     expect send("bob", "CANCEL 1").starts_with("ERR missing ")
     expect send("ann", "CANCEL 1") == "OK canceled"
     expect send("ann", "CANCEL 1").starts_with("ERR missing ")
-    expect pieces(send("bob", "BOOKINGS")) == ["oak start=01T10:00Z end=01T11:00Z"]
-    expect pieces(send("ann", all_of_oak)) == ["oak start=01T09:00Z end=01T10:00Z"]
+    expect pieces(send("bob", "BOOKINGS")) == ["oak start=10:00Z end=11:00Z"]
+    expect pieces(send("ann", all_of_oak)) == ["oak start=09:00Z end=10:00Z"]
     expect last_line(send("ann", "ACCEPT 2")) == "OK booking=3"
   })
 }
@@ -426,14 +438,14 @@ test "a departed researcher's bookings stay, until a new token under their name 
     send_sigterm()
     start(["TOKENS=bob:bob-0123456789abcdef"])
     log_in("bob")
-    expect pieces(send("bob", all_of_oak)) == ["oak start=01T10:00Z end=01T11:00Z"]
+    expect pieces(send("bob", all_of_oak)) == ["oak start=10:00Z end=11:00Z"]
 
     send_sigterm()
     start(["TOKENS=ann:operator-0123456789abcdef"])
     expect send("operator", "LOGIN operator-0123456789abcdef") == "OK hello ann"
     expect plans_in(send("operator", "BOOKINGS"), "BOOKING").keys() == [1]
     expect send("operator", "CANCEL 1") == "OK canceled"
-    expect pieces(send("operator", all_of_oak)) == ["oak start=01T09:00Z end=01T10:00Z"]
+    expect pieces(send("operator", all_of_oak)) == ["oak start=09:00Z end=10:00Z"]
   })
 }
 
@@ -476,7 +488,7 @@ test "a running job keeps its room, and is forgotten once it has ended" {
     book_oak_for_ann()
     set_clock("2027-03-01T09:30:00Z")
     ask_for_oak("bob")
-    expect pieces(send("bob", "ACCEPT 1")) == ["oak start=01T10:00Z end=01T11:00Z"]
+    expect pieces(send("bob", "ACCEPT 1")) == ["oak start=10:00Z end=11:00Z"]
     expect last_line(send("ann", "BOOKINGS")) == "OK bookings=1"
 
     set_clock("2027-03-01T10:00:00Z")
@@ -537,7 +549,7 @@ test "a promise outlasts a booking that's made while the clock is far ahead" {
 
     set_clock("2027-03-01T08:57:30Z")
     expect pieces(send("ann", "BOOKINGS")).first() == promised[0]
-    expect pieces(send(name, all_of_oak)) == ["oak start=01T10:00Z end=01T11:00Z"]
+    expect pieces(send(name, all_of_oak)) == ["oak start=10:00Z end=11:00Z"]
   })
 }
 
@@ -596,10 +608,6 @@ fn accept_first(connection: Str, reply: Str) -> Text {
 
 fn book(connection: Str, terms: Str) -> Text {
   last_line(accept_first(connection, send(connection, "JOB {usual_terms} {terms}")))
-}
-
-fn undated(reply: Str) -> List<Text> {
-  reply.replace("2030-03-01T", "").lines().map(line => "{line}")
 }
 
 fn booking_numbers(connection: Str) -> List<Int> {
@@ -784,7 +792,7 @@ test "a divided booking can't be moved between its pieces" {
     log_in("ann")
     _ = send("ann", "JOB memory=1G sizes=64:2h restart=0m")
     expect pieces(send("ann", "ACCEPT 1"))
-      == ["oak start=01T09:00Z end=01T10:00Z", "oak start=01T11:00Z end=01T12:00Z"]
+      == ["oak start=09:00Z end=10:00Z", "oak start=11:00Z end=12:00Z"]
     expect send("ann", "MOVE 2 after=2027-03-02T09:00Z").contains(" restart=0m ")
 
     set_clock("2027-03-01T10:30:00Z")
@@ -871,7 +879,7 @@ test "whatever fails, a move leaves exactly one of the two bookings, with its ow
     [id] = booking_numbers("ann-later") else panic("there's exactly one booking")
     expect id == 2 or (id == 1 and not reply.contains("BOOKING 2"))
     shown = send("ann-later", "MOVE {id}")
-    expect pieces(shown)[0] == "oak start=01T09:00Z end=01T{9 + id}:00Z"
+    expect pieces(shown)[0] == "oak start=09:00Z end={9 + id}:00Z"
     expect shown.contains(" sizes=64:{id}h ")
   })
 }
@@ -1019,9 +1027,9 @@ test "a running booking can be extended until it ends" {
   with_server(() => {
     book_oak_for_ann()
     set_clock("2027-03-01T09:59:00Z")
-    expect pieces(send("ann", "EXTEND 1 15m")) == ["oak start=01T09:00Z end=01T10:15Z"]
+    expect pieces(send("ann", "EXTEND 1 15m")) == ["oak start=09:00Z end=10:15Z"]
     set_clock("2027-03-01T10:14:00Z")
-    expect pieces(send("ann", "BOOKINGS")) == ["oak start=01T09:00Z end=01T10:15Z"]
+    expect pieces(send("ann", "BOOKINGS")) == ["oak start=09:00Z end=10:15Z"]
     set_clock("2027-03-01T10:15:00Z")
     expect send("ann", "EXTEND 1 15m") == missing
   })
@@ -1046,15 +1054,15 @@ test "an extension stops short of the next booking, even its owner's, and moves 
 
     // This needs just one processor, but too much memory for elm.
     offered = send(next, "JOB memory=200G sizes=1:1h after=2027-03-01T10:30Z")
-    expect pieces(accept_first(next, offered)) == ["oak start=01T10:30Z end=01T11:30Z"]
+    expect pieces(accept_first(next, offered)) == ["oak start=10:30Z end=11:30Z"]
     listed = [send("ann", "BOOKINGS"), send(next, "BOOKINGS")]
     expect send("ann", "EXTEND 1 {each("31m", "1d")}") == no_room
     expect [send("ann", "BOOKINGS"), send(next, "BOOKINGS")] == listed
     expect send("ann", "MOVE 1").contains(" sizes=64:1h ")
 
-    expect pieces(send("ann", "EXTEND 1 30m")) == ["oak start=01T09:00Z end=01T10:30Z"]
+    expect pieces(send("ann", "EXTEND 1 30m")) == ["oak start=09:00Z end=10:30Z"]
     expect send("ann", "EXTEND 1 1m") == no_room
-    expect pieces(send(next, "BOOKINGS")).last() == "oak start=01T10:30Z end=01T11:30Z"
+    expect pieces(send(next, "BOOKINGS")).last() == "oak start=10:30Z end=11:30Z"
   })
 }
 
@@ -1073,11 +1081,11 @@ test "an extension shares its machine while there's memory for both" {
 test "an extension may take the room of its owner's open offer, which is then refused as taken" {
   with_server(() => {
     book_oak_for_ann()
-    expect pieces(send("ann", all_of_oak)) == ["oak start=01T10:00Z end=01T11:00Z"]
+    expect pieces(send("ann", all_of_oak)) == ["oak start=10:00Z end=11:00Z"]
     expect last_line(send("ann", "EXTEND 1 5m")) == "OK extended=1"
     reply = send("ann", "ACCEPT 2")
     expect last_line(reply).starts_with("ERR taken ")
-    expect pieces(reply) == ["oak start=01T10:05Z end=01T11:05Z"]
+    expect pieces(reply) == ["oak start=10:05Z end=11:05Z"]
   })
 }
 
@@ -1086,7 +1094,7 @@ test "a booking can be extended to the last minute of the year 9999" {
     book_oak_for_ann()
     expect send("ann", "EXTEND 1 2912018d14h").starts_with("ERR length ")
     expect pieces(send("ann", "EXTEND 1 2912018d13h59m"))
-      == ["oak start=01T09:00Z end=9999-12-31T23:59Z"]
+      == ["oak start=09:00Z end=9999-12-31T23:59Z"]
     expect send("ann", "EXTEND 1 1m").starts_with("ERR length ")
     expect send("ann", "MOVE 1").contains(" sizes=64:2912018d14h59m ")
   })
@@ -1100,10 +1108,10 @@ test "when an extension and another's job race for the same room, one gets it" {
     replies = race(requests)
     if replies[0] == no_room {
       expect last_line(replies[1]) == "OK booking=2"
-      expect pieces(send("ann", "BOOKINGS")) == ["oak start=01T09:00Z end=01T10:00Z"]
+      expect pieces(send("ann", "BOOKINGS")) == ["oak start=09:00Z end=10:00Z"]
     } else {
       expect last_line(replies[1]).starts_with("ERR taken ") and booking_numbers("bob").is_empty()
-      expect pieces(send("ann", "BOOKINGS")) == ["oak start=01T09:00Z end=01T10:30Z"]
+      expect pieces(send("ann", "BOOKINGS")) == ["oak start=09:00Z end=10:30Z"]
     }
   })
 }
@@ -1116,7 +1124,7 @@ test "extensions of one booking that are sent at once all count" {
 
     replies = race(requests)
     expect replies.all(reply => last_line(reply) == "OK extended=1")
-    expect pieces(send("ann", "BOOKINGS")) == ["oak start=01T09:00Z end=01T10:07Z"]
+    expect pieces(send("ann", "BOOKINGS")) == ["oak start=09:00Z end=10:07Z"]
     expect send("ann", "MOVE 1").contains(" sizes=64:1h7m ")
   })
 }
@@ -1130,7 +1138,7 @@ test "whatever fails, a booking and its terms grow together or not at all, and s
     log_in("ann-later")
     shown = send("ann-later", "MOVE 1")
     hours = if reply.contains("BOOKING 1") or shown.contains(" sizes=64:2h ") { 2 } else { 1 }
-    expect pieces(shown)[0] == "oak start=01T09:00Z end=01T{9 + hours}:00Z"
+    expect pieces(shown)[0] == "oak start=09:00Z end={9 + hours}:00Z"
     expect shown.contains(" sizes=64:{hours}h ")
   })
 }
@@ -1142,7 +1150,7 @@ test "an extension that can't be saved leaves the booking as it was" {
     reply = write_bytes("ann", "EXTEND 1 1h\n", 10s)
     expect reply.bytes().starts_with("ERR down ") and reply.is_closed()
     log_in("ann-later")
-    expect pieces(send("ann-later", "BOOKINGS")) == ["oak start=01T09:00Z end=01T10:00Z"]
+    expect pieces(send("ann-later", "BOOKINGS")) == ["oak start=09:00Z end=10:00Z"]
   })
 }
 
@@ -1153,14 +1161,6 @@ fn book_oak_and_elm() {
   expect book("ann", "sizes=16:1h") == "OK booking=2"
   close("ann")
   log_in("ann")
-}
-
-// When each booking in a listing ends.
-fn finishes(listing: Str) -> List<Text> {
-  expect last_line(listing).starts_with("OK bookings=")
-  plans_in(listing, "BOOKING")
-    .values()
-    .map(plan => plan.cut(' ').0.replace("finish=2030-03-01T", ""))
 }
 
 test "a listing is the last word on a change that was sent behind another" {
