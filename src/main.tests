@@ -3,59 +3,17 @@ import sim
 import tasks
 import time
 import server/scenarios {
-  checkpoint, close, kill, move_clock, power_loss, set_disk_fault, start, wait, send_sigterm,
-  write_bytes, write_bytes_until, write_file, run_command,
+  checkpoint, close, kill, move_clock, power_loss, run_command, send_sigterm, set_disk_fault, start,
+  wait, write_bytes, write_bytes_until, write_file,
+}
+import ./scenes/helpers {
+  accept_first, all_of_oak, any_job, ask_for_oak, begun, book, book_oak_and_elm, book_oak_for_ann,
+  book_with_gaps, booking_numbers, busy, changed, cluster_file, cut_last_end, finishes, last_line,
+  log_in, missing, no_room, oak, pieces, plans_in, race, restart_for, send, set_clock, tokens,
+  undated, usual_terms, with_server, with_server_on,
 }
 
 with scenarios
-
-const tokens = "TOKENS=ann:ann-0123456789abcdef,bob:bob-0123456789abcdef,cy:cy-0123456789abcdef"
-
-const oak = `{"name":"oak","processors":64,"memory_gb":512}`
-const elm = `{"name":"elm","processors":16,"memory_gb":128}`
-
-fn cluster_file(machines: [Str]) -> Text { `{"machines":[` + machines.join(",") + "]}" }
-
-fn with_server(scenario: fn()) { with_server_on([], scenario) }
-
-// The server finds these files in its data folder.
-fn with_server_on(saved: [(Str, [u8])], scenario: fn()) {
-  cluster = cluster_file([oak, elm])
-  paths = saved.map(((name, _)) => "data/{name}")
-  var files: List<(Str, [u8])> = [("cluster.json", cluster.bytes)]
-  for i, (_, contents) in saved { files.push((paths[i], contents)) }
-
-  scenarios.run(
-    main,
-    settings: [tokens, "--listen", "127.0.0.1:8090", "--cluster", "cluster.json"],
-    files: files,
-    () => {
-      set_clock("2027-03-01T08:57:10Z")  // The first offers then start at 09:00.
-      scenario()
-    },
-  )
-}
-
-fn set_clock(timestamp: Str) {
-  target = time.parse(timestamp) else panic("that isn't a timestamp")
-  move_clock(target - Moment.from_ms(checkpoint().at))
-}
-
-// Sends a line on the named connection, which stays open. The reply is empty if there wasn't one.
-fn send(connection: Str, line: Str) -> Text {
-  write_bytes(connection, "{line}\n", 10s).bytes().utf8_lossy().trim_end()
-}
-
-// Sends each line on its connection at the same time, in many orders, and returns the replies.
-fn race(requests: [(Str, Str)]) -> List<Text> {
-  simulate(only: [], () => tasks.map(requests, ((connection, line)) => send(connection, line)))
-}
-
-// Opens a connection. Its name is the researcher's, or that with a suffix, as in "ann-later".
-fn log_in(connection: Str) {
-  (name, _) = connection.cut('-')
-  expect send(connection, "LOGIN {name}-0123456789abcdef") == "OK hello {name}"
-}
 
 test "a researcher signs in, survives a typing mistake, and leaves" {
   with_server(() => {
@@ -150,36 +108,6 @@ test "a job is answered with an offer for each size that fits" {
       "OK offers=2",
     ]
   })
-}
-
-const all_of_oak = "JOB memory=1G sizes=64:1h"
-
-fn last_line(reply: Str) -> Text { reply.lines().last() else "" }
-
-// The day that a scene begins on, and one that's too far off for the time of day to matter.
-const today = "2027-03-01"
-const far_day = "2030-03-01"
-
-// A reply's lines, without the date of any time that's on this day.
-fn undated(reply: Str, day: Str = far_day) -> List<Text> {
-  reply.replace("{day}T", "").lines().map(line => "{line}")
-}
-
-// The machines and times in a reply, without today's date.
-fn pieces(reply: Str) -> List<Text> {
-  undated(reply, today).filter_map(line => "{try line.strip_prefix("  PIECE machine=")}")
-}
-
-// When each booking in a listing ends, without the far day's date.
-fn finishes(listing: Str) -> List<Text> {
-  expect last_line(listing).starts_with("OK bookings=")
-  undated(listing).filter_map(line => "{(try line.cut_text(" finish=").1).cut(' ').0}")
-}
-
-// Signs the researcher in, and gets them an offer of the whole of oak for an hour.
-fn ask_for_oak(name: Str) {
-  log_in(name)
-  expect last_line(send(name, all_of_oak)) == "OK offers=1"
 }
 
 test "an accepted offer is booked as shown, once, and survives a power failure" {
@@ -599,30 +527,6 @@ test "the server starts on a full disk, and still lists bookings" {
   })
 }
 
-const usual_terms = "memory=100G after=2030-03-01T00:00Z"
-
-// Accepts the reply's first offer.
-fn accept_first(connection: Str, reply: Str) -> Text {
-  send(connection, "ACCEPT {plans_in(reply, "OFFER").keys()[0]}")
-}
-
-fn book(connection: Str, terms: Str) -> Text {
-  last_line(accept_first(connection, send(connection, "JOB {usual_terms} {terms}")))
-}
-
-fn booking_numbers(connection: Str) -> List<Int> {
-  plans_in(send(connection, "BOOKINGS"), "BOOKING").keys()
-}
-
-fn restart_for(connections: [Str]) {
-  power_loss()
-  start([])
-  for connection in connections {
-    close(connection)
-    log_in(connection)
-  }
-}
-
 // Each of the next five functions goes on from the one before, on 2030-03-01.
 fn offer_a_move_into_freed_room() {
   for name in ["ann", "bob"] { log_in(name) }
@@ -697,8 +601,6 @@ fn lose_the_room_and_abandon() {
   expect send("ann", "MOVE 4").contains(" sizes=64:4h ")
 }
 
-const missing = "ERR missing you have nothing with that number"
-
 fn move_on_two_connections() {
   log_in("ann-second")
   for connection in ["ann", "ann-second"] {
@@ -745,14 +647,6 @@ test "a booking is bargained over again, and stands until an offer for moving it
     move_on_two_connections()
     make_mistakes_and_start_afresh()
   })
-}
-
-const begun = "ERR begun that booking has begun, so it can't be moved"
-
-// Ann's booking 1 is the whole of oak from 09:00 to 10:00.
-fn book_oak_for_ann() {
-  ask_for_oak("ann")
-  expect last_line(send("ann", "ACCEPT 1")) == "OK booking=1"
 }
 
 test "a move is over once its booking begins, ends or goes" {
@@ -1044,8 +938,6 @@ test "a booking without terms can be extended, and still has none" {
   })
 }
 
-const no_room = "ERR room that booking's machine has no room for all of the extra time"
-
 test "an extension stops short of the next booking, even its owner's, and moves nobody" {
   with_server(() => {
     book_oak_for_ann()
@@ -1152,15 +1044,6 @@ test "an extension that can't be saved leaves the booking as it was" {
     log_in("ann-later")
     expect pieces(send("ann-later", "BOOKINGS")) == ["oak start=09:00Z end=10:00Z"]
   })
-}
-
-// Ann has oak until 04:00 as booking 1, and elm until 01:00 as booking 2, and has connected afresh.
-fn book_oak_and_elm() {
-  log_in("ann")
-  expect book("ann", "sizes=64:4h") == "OK booking=1"
-  expect book("ann", "sizes=16:1h") == "OK booking=2"
-  close("ann")
-  log_in("ann")
 }
 
 test "a listing is the last word on a change that was sent behind another" {
@@ -1322,9 +1205,6 @@ test "however requests overlap, each listing is the last word on all before it" 
   })
 }
 
-const changed =
-  "ERR changed that booking has been extended since its move began, so send MOVE again"
-
 test "extending a booking ends its move, and a new move has the extra time" {
   with_server(() => {
     book_oak_and_elm()
@@ -1444,8 +1324,6 @@ test "however a researcher moves and extends a booking, it keeps all the time th
     }
   })
 }
-
-const busy = "ERR busy try again later"
 
 // Ann's EXTEND meets a sync that fails, and she connects again.
 fn leave_an_extension_in_doubt() {
@@ -1605,19 +1483,6 @@ data Researcher {
   has_extended_it: Bool = false,
 }
 
-// The plans that a reply lists under this heading, by their numbers.
-fn plans_in(reply: Str, heading: Str) -> Map<Int, Text> {
-  var plans = Map<Int, Text>()
-  one_to_a_line = reply.replace("\n  PIECE", " PIECE")
-  for line in one_to_a_line.lines() {
-    numbered = line.strip_prefix("{heading} ") else continue
-    (number, some(plan)) = numbered.cut(' ') else panic("a plan follows its number")
-    plans[number.to_int() else panic("a number follows the heading")] = plan
-  }
-
-  plans
-}
-
 // The reply's offers, if any, replace those that were open, and have new numbers.
 fn Researcher.note_round(edit self, reply: Str) {
   @open = plans_in(reply, "OFFER")
@@ -1684,13 +1549,6 @@ fn Researcher.extend(edit self, id: Int) {
   if @moving == id { @has_extended_it = true }
 }
 
-// The text of a plan's pieces up to the last one's end, and that end.
-fn cut_last_end(plan: Str) -> (Text, Moment) {
-  (_, some(all_pieces)) = plan.cut_text(" PIECE") else panic("a plan has a piece")
-  (kept, some(end)) = all_pieces.cut_last('=') else panic("a piece has an end")
-  (kept, time.parse(end.replace("Z", ":00Z")) else panic("that isn't a time"))
-}
-
 fn Researcher.cancel(edit self, id: Int) {
   is_own = @promised.swap_remove(id) is not none
   expect send(@name, "CANCEL {id}").starts_with(if is_own { "OK canceled" } else { "ERR missing " })
@@ -1753,26 +1611,6 @@ test "whatever two researchers do, each has just what they were shown and promis
       }
     }
   })
-}
-
-fn any_job() -> Text {
-  hours = 1 + Sim.below(3)
-  "JOB memory=1G sizes=64:{hours}h,16:{3 * hours}h restart=5m after=2027-03-01T{10 + Sim.below(3)}:00Z"
-}
-
-// Ann makes eight bookings of any shape, and cancels three to leave gaps. Returns the others.
-fn book_with_gaps() -> List<Int> {
-  log_in("ann")
-  for _ in 0..8 {
-    offered = plans_in(send("ann", any_job()), "OFFER")
-    expect last_line(send("ann", "ACCEPT {sim.one_of(offered.keys())}")).starts_with("OK ")
-  }
-
-  for _ in 0..3 {
-    expect send("ann", "CANCEL {sim.one_of(booking_numbers("ann"))}") == "OK canceled"
-  }
-
-  booking_numbers("ann")
 }
 
 test "a move is offered exactly what its terms would be once the booking is canceled" (pick: u8) {
