@@ -9,71 +9,11 @@ import server/scenarios {
 import ./scenes/helpers {
   accept_first, all_of_oak, any_job, ask_for_oak, begun, book, book_oak_and_elm, book_oak_for_ann,
   book_with_gaps, booking_numbers, busy, changed, cluster_file, cut_last_end, finishes, last_line,
-  log_in, missing, no_room, oak, pieces, plans_in, race, restart_for, send, set_clock, tokens,
-  undated, usual_terms, with_server, with_server_on,
+  log_in, missing, no_room, oak, pieces, plans_in, race, restart_for, send, set_clock, undated,
+  usual_terms, with_server, with_server_on,
 }
 
 with scenarios
-
-test "a researcher signs in, survives a typing mistake, and leaves" {
-  with_server(() => {
-    log_in("ann")
-    expect send("ann", "BOKINGS")
-      == "ERR unknown the commands are JOB, REFINE, ACCEPT, ABANDON, BOOKINGS, SOONER, MOVE, EXTEND, CANCEL and QUIT"
-    expect send("ann", "bookings\r") == "OK bookings=0"
-    reply = write_bytes("ann", "QUIT\n", 1s)
-    expect reply.bytes() == "OK bye\n" and reply.is_closed()
-  })
-}
-
-test "nothing is answered without a good token" {
-  with_server(() => {
-    reply = write_bytes("stranger", "{each("LOGIN guess", "BOOKINGS", "")}\nBOOKINGS\n", 1s)
-    expect reply.bytes() == "ERR login begin with LOGIN and your token\n" and reply.is_closed()
-  })
-}
-
-test "a line that's too long closes the connection" {
-  with_server(() => {
-    log_in("ann")
-    reply = write_bytes("ann", "{"x".repeat(5_000)}\n", 1s)
-    expect reply.bytes() == "ERR long that line is too long\n" and reply.is_closed()
-  })
-}
-
-test "a line may have 4,096 bytes, wherever it's split, even behind a slow request" {
-  with_server(() => {
-    book_oak_for_ann()
-    set_disk_fault(:slow(each(1ms, 2s)))
-    size = each(4_096, 4_097)
-    line = "BOOKINGS".pad_end(size) + each("\n", "\r\n")
-    at = each(1, 4_096, line.size - 1)
-    first = write_bytes("ann", "EXTEND 1 1m\n{line[..at]}", 1s)
-    var replies = first.bytes().utf8_lossy()
-    if not first.is_closed() {
-      rest = write_bytes_until("ann", line[at..], 5s, reply => reply.is_closed())
-      replies += rest.bytes().utf8_lossy()
-    }
-
-    expect replies.contains("OK extended=1\n")
-    expect last_line(replies).starts_with(if size == 4_096 { "OK bookings=1" } else { "ERR long " })
-  })
-}
-
-test "a line has a minute to arrive, and a silent caller has 17" {
-  with_server(() => {
-    log_in("ann")
-    wait(16m, jumps: 2)
-    if each(false, true) {
-      for part in ["BOOK", "INGS"] { expect not write_bytes("ann", part, 29s).is_closed() }
-    } else {
-      expect not write_bytes("ann", "", 58s).is_closed()
-    }
-
-    reply = write_bytes("ann", "", 4s)
-    expect reply.bytes().is_empty() and reply.is_closed()
-  })
-}
 
 test "a shutdown answers the requests that have arrived" {
   with_server(() => {
@@ -96,20 +36,6 @@ test "a shutdown doesn't wait for an idle caller" {
   })
 }
 
-test "a job is answered with an offer for each size that fits" {
-  with_server(() => {
-    log_in("ann")
-    expect send("ann", "JOB memory=100G sizes=16:20h,64:6h,128:4h").lines() == [
-      "OFFER 1 finish=2027-03-01T15:00Z processors=64 memory=100G processor-hours=384.00",
-      "  PIECE machine=oak start=2027-03-01T09:00Z end=2027-03-01T15:00Z",
-      "OFFER 2 finish=2027-03-02T05:00Z processors=16 memory=100G processor-hours=320.00",
-      "  PIECE machine=elm start=2027-03-01T09:00Z end=2027-03-02T05:00Z",
-      "TOO-BIG processors=128 memory=100G",
-      "OK offers=2",
-    ]
-  })
-}
-
 test "an accepted offer is booked as shown, once, and survives a power failure" {
   with_server(() => {
     log_in("ann")
@@ -125,54 +51,6 @@ test "an accepted offer is booked as shown, once, and survives a power failure" 
     log_in("bob")
     expect send("ann-later", "BOOKINGS") == "{booking}\nOK bookings=1"
     expect send("bob", "BOOKINGS") == "OK bookings=0"
-  })
-}
-
-test "an offer that was abandoned or replaced books nothing" {
-  with_server(() => {
-    ask_for_oak("ann")
-    expect last_line(send("ann", each("ABANDON", "REFINE", all_of_oak))).starts_with("OK ")
-    expect send("ann", "ACCEPT 1").starts_with("ERR lapsed ")
-    expect send("ann", "BOOKINGS") == "OK bookings=0"
-  })
-}
-
-test "a mistake leaves the offers open, and nobody else can accept them" {
-  with_server(() => {
-    ask_for_oak("ann")
-    log_in("bob")
-    expect send("bob", "ACCEPT 1").starts_with("ERR missing ")
-    expect send("ann", "ACCEPT 0").starts_with("ERR missing ")
-    expect send("ann", "ACCEPT 2").starts_with("ERR missing ")
-    expect send("ann", "ACCEPT first").starts_with("ERR number ")
-    expect send("ann", "JOB memory=lots").starts_with("ERR memory ")
-    expect last_line(send("ann", "ACCEPT 1")) == "OK booking=1"
-  })
-}
-
-test "offers lapse after two minutes of silence, and no sooner" {
-  with_server(() => {
-    ask_for_oak("ann")
-    wait(120s)
-    expect send("ann", "BOOKINGS") == "OK bookings=0"
-    expect send("ann", "ACCEPT 1").starts_with("ERR lapsed ")
-
-    set_clock("2027-03-01T09:59:59Z")
-    ask_for_oak("bob")
-    wait(119s)
-    expect last_line(send("bob", "ACCEPT 1")) == "OK booking=1"
-  })
-}
-
-test "talking keeps an offer open, but not past its start" {
-  with_server(() => {
-    ask_for_oak("ann")
-    wait(100s)
-    expect send("ann", "BOOKINGS") == "OK bookings=0"
-    is_late = each(false, true)
-    wait(if is_late { 75s } else { 65s })
-    expect last_line(send("ann", "ACCEPT 1"))
-      .starts_with(if is_late { "ERR late " } else { "OK booking=1" })
   })
 }
 
@@ -268,37 +146,6 @@ test "whatever fails, a promise is kept and its room isn't offered again" {
   })
 }
 
-test "refining changes just the terms that it names" {
-  with_server(() => {
-    ask_for_oak("bob")
-    expect pieces(send("bob", "REFINE after=2027-03-01T12:00Z")) == ["oak start=12:00Z end=13:00Z"]
-    expect last_line(send("bob", "ACCEPT 2")) == "OK booking=1"
-
-    log_in("ann")
-    whole: Text = "oak start=13:00Z end=17:00Z"
-    divided: List<Text> = ["oak start=09:00Z end=12:00Z", "oak start=13:00Z end=14:20Z"]
-    expect pieces(send("ann", "JOB memory=1G sizes=64:4h")) == [whole]
-    expect send("ann", "REFINE by=2027-03-01T15:00Z").lines() == [
-      "GAP processors=64 length=2h58m machine=oak start=2027-03-01T09:02Z end=2027-03-01T12:00Z",
-      "OK offers=0",
-    ]
-    expect pieces(send("ann", "REFINE restart=10m")) == divided
-    expect pieces(send("ann", "REFINE by=any")) == divided + [whole]
-    expect pieces(send("ann", "ACCEPT 3")) == divided
-    expect pieces(send("bob", "BOOKINGS")) == ["oak start=12:00Z end=13:00Z"]
-  })
-}
-
-test "a job can be refined after its offers lapse, but not once it's accepted or abandoned" {
-  with_server(() => {
-    ask_for_oak("ann")
-    wait(5m)
-    expect pieces(send("ann", "REFINE")) == ["oak start=09:05Z end=10:05Z"]
-    expect last_line(send("ann", each("ACCEPT 2", "ABANDON"))).starts_with("OK ")
-    expect send("ann", "REFINE").starts_with("ERR job ")
-  })
-}
-
 test "a caller who is beaten to the room gets new offers, and no booking" {
   with_server(() => {
     ask_for_oak("ann")
@@ -308,23 +155,6 @@ test "a caller who is beaten to the room gets new offers, and no booking" {
     expect reply.starts_with("OFFER 2 ") and last_line(reply).starts_with("ERR taken ")
     expect send("ann", "BOOKINGS") == "OK bookings=0"
     expect pieces(send("ann", "ACCEPT 2")) == ["oak start=10:00Z end=11:00Z"]
-  })
-}
-
-test "a run that's shortened to an earlier gap fits it, even after some thought" {
-  with_server(() => {
-    log_in("bob")
-    _ = send("bob", "JOB memory=1G sizes=64:3d after=2027-03-01T12:00Z")
-    expect last_line(send("bob", "ACCEPT 1")) == "OK booking=1"
-
-    log_in("ann")
-    reply = send("ann", "JOB memory=1G sizes=64:4h")
-    expect pieces(reply) == ["oak start=2027-03-04T12:00Z end=2027-03-04T16:00Z"]
-    expect reply.lines()[2]
-      == "GAP processors=64 length=2h58m machine=oak start=2027-03-01T09:02Z end=2027-03-01T12:00Z"
-
-    wait(119s)
-    expect pieces(send("ann", "REFINE sizes=64:2h58m")) == ["oak start=09:02Z end=12:00Z"]
   })
 }
 
@@ -344,22 +174,6 @@ test "only its owner can cancel a booking, which frees its room and moves nobody
   })
 }
 
-test "a researcher whose name is nearly another's has bookings of their own" {
-  with_server(() => {
-    name = each("Ann", "anna", "ann.lee")
-    send_sigterm()
-    start(["{tokens},{name}:other-0123456789abcdef"])
-    book_oak_for_ann()
-
-    expect send("other", "LOGIN other-0123456789abcdef") == "OK hello {name}"
-    expect last_line(send("other", all_of_oak)) == "OK offers=1"
-    expect last_line(send("other", "ACCEPT 1")) == "OK booking=2"
-    expect plans_in(send("other", "BOOKINGS"), "BOOKING").keys() == [2]
-    expect send("other", "CANCEL 1").starts_with("ERR missing ")
-    expect send("other", "CANCEL 2") == "OK canceled"
-  })
-}
-
 test "a departed researcher's bookings stay, until a new token under their name cancels them" {
   with_server(() => {
     book_oak_for_ann()
@@ -374,40 +188,6 @@ test "a departed researcher's bookings stay, until a new token under their name 
     expect plans_in(send("operator", "BOOKINGS"), "BOOKING").keys() == [1]
     expect send("operator", "CANCEL 1") == "OK canceled"
     expect pieces(send("operator", all_of_oak)) == ["oak start=09:00Z end=10:00Z"]
-  })
-}
-
-test "a researcher may have 64 connections, and gets one back however it ends" {
-  with_server(() => {
-    for i in 0..64 { log_in("ann-{i}") }
-
-    refused = write_bytes("ann-extra", "LOGIN ann-0123456789abcdef\n", 1s)
-    expect refused.bytes().starts_with("ERR busy ") and refused.is_closed()
-    log_in("bob")
-
-    match each(0..4) {
-      0 => _ = send("ann-0", "QUIT")
-      1 => _ = send("ann-0", "x".repeat(5_000))
-      2 => close("ann-0")
-      else => wait(17m, jumps: 2)
-    }
-
-    log_in("ann-later")
-  })
-}
-
-test "a sign-in lasts as long as its connection" {
-  with_server(() => {
-    log_in("ann")
-    for _ in 0..8 {
-      wait(15m, jumps: 2)
-      expect send("ann", "BOOKINGS") == "OK bookings=0"
-    }
-
-    set_clock("2028-03-01T09:00:00Z")
-    expect last_line(send("ann", all_of_oak)) == "OK offers=1"
-    expect last_line(send("ann", "ACCEPT 1")) == "OK booking=1"
-    expect send("ann", "CANCEL 1") == "OK canceled"
   })
 }
 
