@@ -47,6 +47,15 @@ test "a departed researcher's bookings stay, until a new token under their name 
   })
 }
 
+test "the server won't start with a lapse period that's too short or too long" {
+  with_server(() => {
+    send_sigterm()
+    lapse = each("0s", "25h")
+    refused = run_command("--listen 127.0.0.1:8090 --cluster cluster.json --lapse {lapse}")
+    expect refused.exit_code == 2 and refused.stderr.contains("must be from 1s to 24h")
+  })
+}
+
 test "the server won't start on a cluster that can't keep its promises" {
   with_server(() => {
     book_oak_for_ann()

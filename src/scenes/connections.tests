@@ -3,7 +3,8 @@ import server/scenarios {
   close, send_sigterm, set_disk_fault, start, wait, write_bytes, write_bytes_until,
 }
 import ./helpers {
-  all_of_oak, book_oak_for_ann, last_line, log_in, plans_in, send, set_clock, tokens, with_server,
+  all_of_oak, book_oak_far_ahead, book_oak_for_ann, booking_numbers, last_line, log_in, plans_in,
+  send, set_clock, tokens, with_server,
 }
 
 with scenarios
@@ -16,6 +17,21 @@ test "a researcher signs in, survives a typing mistake, and leaves" {
     expect send("ann", "bookings\r") == "OK bookings=0"
     reply = write_bytes("ann", "QUIT\n", 1s)
     expect reply.bytes() == "OK bye\n" and reply.is_closed()
+  })
+}
+
+test "a line that's nearly a request leaves the caller signed in, with their offers open" {
+  with_server(() => {
+    book_oak_far_ahead()
+    expect plans_in(send("ann", "MOVE 1"), "OFFER").keys() == [1]
+    for line in ["LOGIN bob-0123456789abcdef", "", "QUIT now", "BOOKINGS 1", "ABANDON 1"] {
+      reply = write_bytes("ann", "{line}\n", 1s)
+      expect reply.bytes().starts_with("ERR unknown ") and not reply.is_closed()
+    }
+
+    expect last_line(send("ann", "ACCEPT 1")) == "OK booking=2 replaces=1"
+    expect send("ann", "ABANDON") == "OK abandoned"
+    expect booking_numbers("ann") == [2]
   })
 }
 

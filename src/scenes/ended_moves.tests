@@ -2,8 +2,8 @@
 import sim
 import server/scenarios { move_clock, wait }
 import ./helpers {
-  accept_first, ask_for_oak, begun, book, book_oak_and_elm, changed, finishes, last_line, log_in,
-  missing, race, send, set_clock, undated, with_server,
+  accept_first, ask_for_oak, begun, book, book_oak_and_elm, book_oak_far_ahead, changed, finishes,
+  last_line, log_in, missing, no_room, plans_in, race, send, set_clock, undated, with_server,
 }
 
 with scenarios
@@ -30,6 +30,18 @@ test "extending a booking ends its move, and a new move has the extra time" {
     expect send("ann", "EXTEND 99 1h") == missing
     expect last_line(send("ann", "ACCEPT 2")) == "OK booking=3 replaces=1"
     expect send("ann", "EXTEND 1 30m") == missing
+  })
+}
+
+test "an extension that finds no room doesn't end a move" {
+  with_server(() => {
+    book_oak_far_ahead()
+    log_in("bob")
+    expect book("bob", "sizes=64:1h") == "OK booking=2"
+    expect plans_in(send("ann", "MOVE 1 after=2030-03-02T00:00Z"), "OFFER").keys() == [1]
+    expect send("ann", "EXTEND 1 1m") == no_room
+    expect undated(send("ann", "ACCEPT 1"), "2030-03-02")[1..]
+      == ["  PIECE machine=oak start=00:00Z end=04:00Z", "OK booking=3 replaces=1"]
   })
 }
 

@@ -10,28 +10,23 @@ import ../main
 pub const tokens = "TOKENS=ann:ann-0123456789abcdef,bob:bob-0123456789abcdef,cy:cy-0123456789abcdef"
 
 pub const oak = `{"name":"oak","processors":64,"memory_gb":512}`
-pub const elm = `{"name":"elm","processors":16,"memory_gb":128}`
+const elm = `{"name":"elm","processors":16,"memory_gb":128}`
 
 pub fn cluster_file(machines: [Str]) -> Text { `{"machines":[` + machines.join(",") + "]}" }
 
-pub fn with_server(scenario: fn()) { with_server_on([], scenario) }
-
-// The server finds these files in its data folder.
-pub fn with_server_on(saved: [(Str, [u8])], scenario: fn()) {
+// The server gets these extra flags, and finds the saved files in its data folder.
+pub fn with_server(flags: [Str] = [], saved: [(Str, [u8])] = [], scenario: fn()) {
   cluster = cluster_file([oak, elm])
   paths = saved.map(((name, _)) => "data/{name}")
   var files: List<(Str, [u8])> = [("cluster.json", cluster.bytes)]
   for i, (_, contents) in saved { files.push((paths[i], contents)) }
 
-  scenarios.run(
-    main.main,
-    settings: [tokens, "--listen", "127.0.0.1:8090", "--cluster", "cluster.json"],
-    files: files,
-    () => {
-      set_clock("2027-03-01T08:57:10Z")  // The first offers then start at 09:00.
-      scenario()
-    },
-  )
+  var settings: List<Str> = [tokens, "--listen", "127.0.0.1:8090", "--cluster", "cluster.json"]
+  settings.extend(flags)
+  scenarios.run(main.main, settings: settings, files: files, () => {
+    set_clock("2027-03-01T08:57:10Z")  // The first offers then start at 09:00.
+    scenario()
+  })
 }
 
 pub fn set_clock(timestamp: Str) {
@@ -43,10 +38,7 @@ pub fn set_clock(timestamp: Str) {
 pub fn restart_for(connections: [Str]) {
   power_loss()
   start([])
-  for connection in connections {
-    close(connection)
-    log_in(connection)
-  }
+  for connection in connections { reconnect(connection) }
 }
 
 // ---- Reading replies ----
@@ -61,7 +53,7 @@ pub const no_room = "ERR room that booking's machine has no room for all of the 
 pub const busy = "ERR busy try again later"
 
 // The day that a scene begins on, and one that's too far off for the time of day to matter.
-pub const today = "2027-03-01"
+const today = "2027-03-01"
 const far_day = "2030-03-01"
 
 pub fn last_line(reply: Str) -> Text { reply.lines().last() else "" }
@@ -120,6 +112,11 @@ pub fn log_in(connection: Str) {
   expect send(connection, "LOGIN {name}-0123456789abcdef") == "OK hello {name}"
 }
 
+fn reconnect(connection: Str) {
+  close(connection)
+  log_in(connection)
+}
+
 // Accepts the reply's first offer.
 pub fn accept_first(connection: Str, reply: Str) -> Text {
   send(connection, "ACCEPT {plans_in(reply, "OFFER").keys()[0]}")
@@ -152,13 +149,18 @@ pub fn book(connection: Str, terms: Str) -> Text {
   last_line(accept_first(connection, send(connection, "JOB {usual_terms} {terms}")))
 }
 
-// Ann has oak until 04:00 as booking 1, and elm until 01:00 as booking 2, and has connected afresh.
-pub fn book_oak_and_elm() {
+// Ann has oak until 04:00 on the far day as booking 1, and has connected afresh.
+pub fn book_oak_far_ahead() {
   log_in("ann")
   expect book("ann", "sizes=64:4h") == "OK booking=1"
+  reconnect("ann")
+}
+
+// The same, and she has elm until 01:00 as booking 2.
+pub fn book_oak_and_elm() {
+  book_oak_far_ahead()
   expect book("ann", "sizes=16:1h") == "OK booking=2"
-  close("ann")
-  log_in("ann")
+  reconnect("ann")
 }
 
 pub fn any_job() -> Text {

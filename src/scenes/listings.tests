@@ -4,8 +4,8 @@ import tasks
 import time
 import server/scenarios { close, set_disk_fault, wait, write_bytes, write_bytes_until }
 import ./helpers {
-  all_of_oak, ask_for_oak, book_oak_and_elm, book_oak_for_ann, cut_last_end, finishes, last_line,
-  log_in, plans_in, send, usual_terms, with_server,
+  all_of_oak, ask_for_oak, book_oak_and_elm, book_oak_far_ahead, book_oak_for_ann, cut_last_end,
+  finishes, last_line, log_in, plans_in, send, usual_terms, with_server,
 }
 
 with scenarios
@@ -59,6 +59,32 @@ test "a listing is the last word on a change that was sent behind another" {
     expect finishes(listed).has("01:30Z")
     wait(20s)
     expect send("ann-later", "BOOKINGS") == listed
+  })
+}
+
+// Fails unless the listing comes within a second.
+fn finishes_at_once(connection: Str) -> List<Text> {
+  finishes(write_bytes(connection, "BOOKINGS\n", 1s).bytes().utf8_lossy())
+}
+
+test "a change behind a QUIT is never made, and holds up no listing" {
+  with_server(() => {
+    book_oak_far_ahead()
+    reply = write_bytes("ann", "QUIT\nEXTEND 1 30m\n", 1s)
+    expect reply.bytes() == "OK bye\n" and reply.is_closed()
+    log_in("ann-later")
+    expect finishes_at_once("ann-later") == ["04:00Z"]
+  })
+}
+
+test "part of a line holds up no listing, and is run once the rest arrives" {
+  with_server(() => {
+    book_oak_far_ahead()
+    expect write_bytes("ann", "EXTEND 1 3", 100ms).bytes().is_empty()
+    log_in("ann-second")
+    expect finishes_at_once("ann-second") == ["04:00Z"]
+    expect last_line(send("ann", "0m")) == "OK extended=1"
+    expect finishes_at_once("ann-second") == ["04:30Z"]
   })
 }
 

@@ -1,7 +1,8 @@
 // JOB, REFINE and ABANDON, and how long offers stay open.
 import server/scenarios { wait }
 import ./helpers {
-  all_of_oak, ask_for_oak, last_line, log_in, pieces, send, set_clock, with_server,
+  accept_first, all_of_oak, ask_for_oak, book_oak_far_ahead, booking_numbers, last_line, log_in,
+  pieces, plans_in, send, set_clock, undated, usual_terms, with_server,
 }
 
 with scenarios
@@ -113,5 +114,42 @@ test "talking keeps an offer open, but not past its start" {
     wait(if is_late { 75s } else { 65s })
     expect last_line(send("ann", "ACCEPT 1"))
       .starts_with(if is_late { "ERR late " } else { "OK booking=1" })
+  })
+}
+
+test "talking on another connection doesn't keep an offer open" {
+  with_server(flags: ["--lapse", "2s"], () => {
+    book_oak_far_ahead()
+    log_in("ann-second")
+    expect plans_in(send("ann", "JOB {usual_terms} sizes=16:1h"), "OFFER").keys() == [1]
+    for _ in 0..3 {
+      wait(1s)
+      expect booking_numbers("ann-second") == [1]
+    }
+
+    expect send("ann", "ACCEPT 1").starts_with("ERR lapsed ")
+    expect undated(send("ann", "REFINE")) == [
+      "OFFER 2 finish=01:00Z processors=16 memory=100G processor-hours=16.00",
+      "  PIECE machine=elm start=00:00Z end=01:00Z",
+      "OK offers=1",
+    ]
+    expect last_line(send("ann", "ACCEPT 2")) == "OK booking=2"
+  })
+}
+
+test "an offer starts a lapse period away, and a gap two" {
+  with_server(flags: ["--lapse", "10m"], () => {
+    log_in("bob")
+    bobs = send("bob", "{all_of_oak} after=2027-03-01T12:00Z")
+    expect pieces(accept_first("bob", bobs)) == ["oak start=12:00Z end=13:00Z"]
+
+    log_in("ann")
+    reply = send("ann", "JOB memory=100G sizes=64:4h")
+    expect pieces(reply) == ["oak start=13:00Z end=17:00Z"]
+    expect reply.lines()[2..] == [
+      "GAP processors=64 length=2h42m machine=oak start=2027-03-01T09:18Z end=2027-03-01T12:00Z",
+      "OK offers=1",
+    ]
+    expect pieces(send("ann", "REFINE sizes=64:1h")) == ["oak start=09:08Z end=10:08Z"]
   })
 }

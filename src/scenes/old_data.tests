@@ -2,7 +2,7 @@
 import server/scenarios
 import ./helpers {
   accept_first, all_of_oak, begun, booking_numbers, changed, last_line, log_in, restart_for, send,
-  set_clock, undated, with_server_on,
+  set_clock, undated, with_server,
 }
 
 with scenarios
@@ -12,7 +12,7 @@ with scenarios
 const before_terms = embed "../../test/before-terms/"
 
 test "bookings that were saved without terms are listed, keep their room and can be canceled" {
-  with_server_on(before_terms, () => {
+  with_server(saved: before_terms, () => {
     log_in("ann")
     expect send("ann", "BOOKINGS").lines() == [
       "BOOKING 2 finish=2030-03-01T06:00Z processors=64 memory=100G processor-hours=256.00",
@@ -26,7 +26,7 @@ test "bookings that were saved without terms are listed, keep their room and can
 }
 
 test "a booking without terms is moved by giving them, and then has them" {
-  with_server_on(before_terms, () => {
+  with_server(saved: before_terms, () => {
     log_in("ann")
     expect send("ann", "MOVE 2 {each("", "memory=100G", "sizes=64:4h")}")
       .starts_with("ERR incomplete ")
@@ -42,7 +42,7 @@ test "a booking without terms is moved by giving them, and then has them" {
 }
 
 test "a booking without terms that has begun is refused as begun, and not as incomplete" {
-  with_server_on(before_terms, () => {
+  with_server(saved: before_terms, () => {
     set_clock("2030-03-01T02:00:00Z")
     log_in("ann")
     expect send("ann", "MOVE 2") == begun
@@ -50,7 +50,7 @@ test "a booking without terms that has begun is refused as begun, and not as inc
 }
 
 test "a booking without terms can be extended, and still has none" {
-  with_server_on(before_terms, () => {
+  with_server(saved: before_terms, () => {
     log_in("ann")
     expect undated(send("ann", "EXTEND 2 1h"))[1..]
       == ["  PIECE machine=oak start=02:00Z end=07:00Z", "OK extended=2"]
@@ -59,7 +59,7 @@ test "a booking without terms can be extended, and still has none" {
 }
 
 test "extending a booking without terms ends its move too" {
-  with_server_on(before_terms, () => {
+  with_server(saved: before_terms, () => {
     log_in("ann")
     _ = send("ann", "MOVE 2 memory=100G sizes=64:4h")
     expect last_line(send("ann", "EXTEND 2 1h")) == "OK extended=2"
