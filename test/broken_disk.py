@@ -8,9 +8,7 @@ import shutil
 import subprocess
 import sys
 
-from lab import Caller, start_server
-
-MACHINES = [{"name": "oak", "processors": 64, "memory_gb": 512}]
+from lab import ELM, OAK, Caller, Server
 
 
 def skip(reason):
@@ -24,25 +22,17 @@ def break_disk(server):
     if not shutil.which("strace"):
         skip("strace isn't installed")
     fault = "inject=fsync,fdatasync,ftruncate:error=EIO"
-    command = ["strace", "-f", "-o", os.devnull, "-e", fault, "-p", str(server.pid)]
+    command = ["strace", "-f", "-o", os.devnull, "-e", fault, "-p", str(server.process.pid)]
     tracer = subprocess.Popen(command, stderr=subprocess.PIPE)
     if b" attached" not in tracer.stderr.readline():
         skip("strace can't attach to the server")
     return tracer
 
 
-def restart(server):
-    server.kill()
-    server.wait()
-    return start_server(MACHINES)
-
-
 def main():
-    server = start_server(MACHINES)
-    try:
+    with Server([OAK, ELM]) as server:
         caller = Caller("user0")
-        caller.ask("JOB memory=100G sizes=64:4h after=2030-03-01T00:00Z")
-        assert caller.ask("ACCEPT 1")[0] == "OK booking=1"
+        assert caller.book("JOB memory=100G sizes=64:4h after=2030-03-01T00:00Z") == 1
 
         tracer = break_disk(server)
         assert caller.ask("EXTEND 1 30m")[0].startswith("ERR down ")
@@ -52,14 +42,12 @@ def main():
             assert status.startswith("ERR busy "), status
         assert Caller("user1").ask("BOOKINGS")[0] == "OK bookings=0"
 
-        server = restart(server)
+        server.kill_and_restart()
         tracer.wait()
         listed = Caller("user0").ask("BOOKINGS")
         assert listed[0] == "OK bookings=1"
-        server = restart(server)
+        server.kill_and_restart()
         assert Caller("user0").ask("BOOKINGS") == listed
-    finally:
-        server.kill()
 
 
 main()

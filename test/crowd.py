@@ -9,7 +9,7 @@ import time
 from concurrent.futures import ThreadPoolExecutor
 from datetime import datetime
 
-from lab import TOKENS, Caller, start_server
+from lab import TOKENS, Caller, Server
 
 BOOKINGS_EACH = int(sys.argv[1]) if len(sys.argv) > 1 else 60
 MACHINES = [{"name": f"node{i}", "processors": 16 << i % 3, "memory_gb": 128} for i in range(12)]
@@ -131,8 +131,7 @@ def ask_for_largest_job(caller):
 
 
 def main():
-    server = start_server(MACHINES)
-    try:
+    with Server(MACHINES) as server:
         with ThreadPoolExecutor(len(TOKENS)) as pool:
             callers = [Caller(name) for name in TOKENS]
             promises = list(pool.map(book_jobs, callers))
@@ -143,16 +142,10 @@ def main():
         for machine in MACHINES:
             check_not_overfilled(machine, [plan for each in promises for plan in each.values()])
 
-        server.kill()
-        server.wait()
-        server = start_server(MACHINES)
+        server.kill_and_restart()
         assert [Caller(name).ask("BOOKINGS")[1] for name in TOKENS] == promises
         ask_for_largest_job(Caller("user0"))
-
-        server.terminate()
-        assert server.wait(10) == 0, "the server didn't stop cleanly"
-    finally:
-        server.kill()
+        server.stop()
 
 
 main()

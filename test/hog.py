@@ -5,7 +5,7 @@ Whatever they ask for on those, another researcher is served, and no request run
 """
 from contextlib import suppress
 
-from lab import Busy, Caller, start_server
+from lab import Busy, Caller, Server
 
 MAX_FILES = 512
 DIVISIBLE_JOB = "JOB memory=1M restart=0m after=9000-01-01T00:00Z"
@@ -24,18 +24,12 @@ DIALOGUES = [
 ]
 
 
-def book(caller, job):
-    _, offers = caller.ask(job)
-    status, _ = caller.ask(f"ACCEPT {min(offers)}")
-    assert status.startswith("OK booking="), status
-
-
 def fill_quota(caller):
     """Books the whole machine for every other minute, and then runs of 16 pieces around those."""
     for minute in range(1, 30, 2):
-        book(caller, f"JOB memory=512G sizes=1:1m after=9000-01-01T00:{minute:02}Z")
+        caller.book(f"JOB memory=512G sizes=1:1m after=9000-01-01T00:{minute:02}Z")
     for _ in range(985):
-        book(caller, f"{DIVISIBLE_JOB} sizes=1:16m")
+        caller.book(f"{DIVISIBLE_JOB} sizes=1:16m")
 
 
 def open_all(name):
@@ -48,8 +42,7 @@ def open_all(name):
 
 def main():
     machine = {"name": "oak", "processors": 2_000, "memory_gb": 512}
-    server = start_server([machine], memory="256M", max_files=MAX_FILES)
-    try:
+    with Server([machine], memory="256M", max_files=MAX_FILES):
         fill_quota(Caller("user0"))
         hogs = open_all("user0")
         assert len(hogs) > 50
@@ -58,7 +51,7 @@ def main():
                 for request, _ in dialogue:
                     hog.send(request)
 
-            book(Caller("user1"), "JOB memory=1M sizes=1:1m")
+            Caller("user1").book("JOB memory=1M sizes=1:1m")
             for hog in hogs:
                 for _, expected in dialogue:
                     status, _ = hog.read_reply()
@@ -67,11 +60,9 @@ def main():
         # SOONER does the work of 100 MOVEs, so more of these would wait too long for their turn.
         for hog in hogs[:4]:
             hog.send("SOONER")
-        book(Caller("user1"), "JOB memory=1M sizes=1:1m")
+        Caller("user1").book("JOB memory=1M sizes=1:1m")
         for hog in hogs[:4]:
             assert hog.read_reply()[0] == "OK sooner=0 checked=100"
-    finally:
-        server.kill()
 
 
 main()

@@ -10,27 +10,53 @@ import subprocess
 
 PORT = int(os.environ["PORT"])
 TOKENS = {f"user{i}": os.urandom(16).hex() for i in range(10)}
+OAK = {"name": "oak", "processors": 64, "memory_gb": 512}
+ELM = {"name": "elm", "processors": 16, "memory_gb": 128}
 
 
-def start_server(machines, memory=None, max_files=None):
-    with open("cluster.json", "w") as file:
-        json.dump({"machines": machines}, file)
+class Server:
+    """Runs until the end of its `with` block."""
 
-    env = {**os.environ, "TOKENS": ",".join(f"{name}:{token}" for name, token in TOKENS.items())}
-    if memory:
-        env["STET_MEMORY"] = memory
+    def __init__(self, machines, memory=None, max_files=None):
+        with open("cluster.json", "w") as file:
+            json.dump({"machines": machines}, file)
 
-    def limit_files():
-        resource.setrlimit(resource.RLIMIT_NOFILE, (max_files, max_files))
+        tokens = ",".join(f"{name}:{token}" for name, token in TOKENS.items())
+        self.env = {**os.environ, "TOKENS": tokens}
+        if memory:
+            self.env["STET_MEMORY"] = memory
+        self.max_files = max_files
 
-    server = subprocess.Popen(
-        [os.environ["PROGRAM"], "--listen", f"127.0.0.1:{PORT}", "--cluster", "cluster.json"],
-        env=env,
-        preexec_fn=limit_files if max_files else None,
-        stdout=subprocess.PIPE,
-    )
-    assert server.stdout.readline().startswith(b"listening on "), "the server didn't start"
-    return server
+    def __enter__(self):
+        self.start()
+        return self
+
+    def __exit__(self, *_):
+        self.kill()
+
+    def start(self):
+        def limit_files():
+            resource.setrlimit(resource.RLIMIT_NOFILE, (self.max_files, self.max_files))
+
+        self.process = subprocess.Popen(
+            [os.environ["PROGRAM"], "--listen", f"127.0.0.1:{PORT}", "--cluster", "cluster.json"],
+            env=self.env,
+            preexec_fn=limit_files if self.max_files else None,
+            stdout=subprocess.PIPE,
+        )
+        assert self.process.stdout.readline().startswith(b"listening on "), "the server didn't start"
+
+    def stop(self):
+        self.process.terminate()
+        assert self.process.wait(10) == 0, "the server didn't stop cleanly"
+
+    def kill(self):
+        self.process.kill()
+        self.process.wait()
+
+    def kill_and_restart(self):
+        self.kill()
+        self.start()
 
 
 def connect():
@@ -57,6 +83,13 @@ class Caller:
 
     def send(self, request):
         print(request, file=self.stream, flush=True)
+
+    def book(self, job):
+        """Accepts the job's first offer, and returns the booking's number."""
+        _, offers = self.ask(job)
+        status, _ = self.ask(f"ACCEPT {min(offers)}")
+        assert status.startswith("OK booking="), status
+        return int(status.removeprefix("OK booking="))
 
     def close(self):
         self.stream.close()

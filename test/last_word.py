@@ -9,18 +9,9 @@ import socket
 import time
 from concurrent.futures import ThreadPoolExecutor
 
-from lab import TOKENS, Caller, connect, start_server
+from lab import ELM, OAK, TOKENS, Caller, Server, connect
 
-MACHINES = [
-    {"name": "oak", "processors": 64, "memory_gb": 512},
-    {"name": "elm", "processors": 16, "memory_gb": 128},
-]
-
-
-def book(caller, sizes, after):
-    _, offers = caller.ask(f"JOB memory=100G sizes={sizes} after={after}T00:00Z")
-    status, _ = caller.ask(f"ACCEPT {min(offers)}")
-    assert status.startswith("OK booking="), status
+JOB = "JOB memory=100G after=2030-03-01T00:00Z"
 
 
 def finishes(reply):
@@ -49,12 +40,12 @@ def leave_a_change_behind_sooner(checker):
 
 def send_while_the_server_is_stopped(server, checker):
     """It finds the change and the listing at once, and has yet to accept the change's connection."""
-    server.send_signal(signal.SIGSTOP)
-    os.waitpid(server.pid, os.WUNTRACED)
+    server.process.send_signal(signal.SIGSTOP)
+    os.waitpid(server.process.pid, os.WUNTRACED)
     with connect() as newcomer:
         newcomer.sendall(f"LOGIN {TOKENS['user0']}\nEXTEND 2 1m\n".encode())
         checker.send("BOOKINGS")
-        server.send_signal(signal.SIGCONT)
+        server.process.send_signal(signal.SIGCONT)
         listed = finishes(checker.read_reply())
         time.sleep(0.5)
         assert finishes(checker.ask("BOOKINGS")) == listed
@@ -76,20 +67,17 @@ def send_more_than_is_read_ahead(pool):
 
 
 def main():
-    server = start_server(MACHINES)
-    try:
+    with Server([OAK, ELM]) as server:
         checker = Caller("user0")
-        book(checker, "64:4h", "2030-03-01")
-        book(checker, "16:1h", "2030-03-01")
+        checker.book(f"{JOB} sizes=64:4h")
+        checker.book(f"{JOB} sizes=16:1h")
         stop_sending_and_read()
         send_while_the_server_is_stopped(server, checker)
         with ThreadPoolExecutor() as pool:
             send_more_than_is_read_ahead(pool)
         for _ in range(998):
-            book(checker, "64:1h", "2030-04-01")
+            checker.book("JOB memory=100G after=2030-04-01T00:00Z sizes=64:1h")
         leave_a_change_behind_sooner(checker)
-    finally:
-        server.kill()
 
 
 main()
