@@ -8,7 +8,7 @@ import shutil
 import subprocess
 import sys
 
-from lab import ELM, OAK, Caller, Server
+from lab import ELM, OAK, Caller, Server, check_move
 
 
 def skip(reason):
@@ -40,6 +40,8 @@ def main():
         for _ in range(3):
             status, _ = caller.ask("BOOKINGS")
             assert status.startswith("ERR busy "), status
+        check_move(caller, 1, "2030-03-01T04:00Z", "64:4h")
+        assert caller.ask("SOONER")[0] == "OK sooner=0 checked=1"
         assert Caller("user1").ask("BOOKINGS")[0] == "OK bookings=0"
 
         server.kill_and_restart()

@@ -9,6 +9,7 @@ import socket
 import subprocess
 
 PORT = int(os.environ["PORT"])
+ADDRESS = f"127.0.0.1:{PORT}"
 TOKENS = {f"user{i}": os.urandom(16).hex() for i in range(10)}
 OAK = {"name": "oak", "processors": 64, "memory_gb": 512}
 ELM = {"name": "elm", "processors": 16, "memory_gb": 128}
@@ -25,6 +26,7 @@ class Server:
         self.env = {**os.environ, "TOKENS": tokens}
         if memory:
             self.env["STET_MEMORY"] = memory
+        self.command = [os.environ["PROGRAM"], "--listen", ADDRESS, "--cluster", "cluster.json"]
         self.max_files = max_files
 
     def __enter__(self):
@@ -34,17 +36,18 @@ class Server:
     def __exit__(self, *_):
         self.kill()
 
-    def start(self):
+    def start(self, *flags):
         def limit_files():
             resource.setrlimit(resource.RLIMIT_NOFILE, (self.max_files, self.max_files))
 
         self.process = subprocess.Popen(
-            [os.environ["PROGRAM"], "--listen", f"127.0.0.1:{PORT}", "--cluster", "cluster.json"],
+            [*self.command, *flags],
             env=self.env,
             preexec_fn=limit_files if self.max_files else None,
             stdout=subprocess.PIPE,
         )
-        assert self.process.stdout.readline().startswith(b"listening on "), "the server didn't start"
+        first_line = self.process.stdout.readline()
+        assert first_line.startswith(b"listening on "), "the server didn't start"
 
     def stop(self):
         self.process.terminate()
@@ -95,13 +98,21 @@ class Caller:
         self.stream.close()
         self.socket.close()
 
+    def read_lines(self):
+        """Returns all the lines of the next reply."""
+        lines = []
+        for line in self.stream:
+            lines.append(line.rstrip())
+            if line.startswith(("OK ", "ERR ")):
+                return lines
+        raise AssertionError(f"{self.name} got no reply")
+
     def read_reply(self):
         """Returns the reply's last line, and its offers or bookings by number."""
+        *lines, status = self.read_lines()
         plans = {}
-        for line in self.stream:
+        for line in lines:
             kind, *words = line.split()
-            if kind in ("OK", "ERR"):
-                return line.strip(), plans
             fields = dict(word.split("=") for word in words if "=" in word)
             if kind in ("OFFER", "BOOKING", "SOONER"):
                 plan = plans[int(words[0])] = {**fields, "pieces": []}
@@ -109,4 +120,13 @@ class Caller:
                 plan = {"pieces": []}
             elif kind == "PIECE":
                 plan["pieces"].append(fields)
-        raise AssertionError(f"{self.name} got no reply")
+        return status, plans
+
+
+def check_move(caller, number, finish, sizes):
+    """MOVE shows a booking of one piece with this finish and these sizes, and makes one offer."""
+    caller.send(f"MOVE {number}")
+    current, _, terms, *_, status = caller.read_lines()
+    assert current.startswith(f"CURRENT {number} finish={finish} "), current
+    assert f" sizes={sizes} " in terms, terms
+    assert status == "OK offers=1", status

@@ -20,6 +20,18 @@ def finishes(reply):
     return [plans[number]["finish"].removeprefix("2030-03-01T") for number in (1, 2)]
 
 
+def stop_sending_partway_through_a_change():
+    caller = Caller("user0")
+    caller.socket.sendall(b"BOOKINGS\nEXTEND 1 30m")
+    caller.socket.shutdown(socket.SHUT_WR)
+    assert finishes(caller.read_reply()) == ["04:00Z", "01:00Z"]
+    assert caller.stream.read() == ""
+
+    later = Caller("user0")
+    later.socket.settimeout(1)
+    assert finishes(later.ask("BOOKINGS")) == ["04:00Z", "01:00Z"]
+
+
 def stop_sending_and_read():
     caller = Caller("user0")
     caller.send("EXTEND 2 30m\nEXTEND 1 30m\nBOOKINGS")
@@ -71,6 +83,7 @@ def main():
         checker = Caller("user0")
         checker.book(f"{JOB} sizes=64:4h")
         checker.book(f"{JOB} sizes=16:1h")
+        stop_sending_partway_through_a_change()
         stop_sending_and_read()
         send_while_the_server_is_stopped(server, checker)
         with ThreadPoolExecutor() as pool:
