@@ -26,14 +26,24 @@ test "a researcher sees their own bookings, until they end" {
 
 const anns: Key = ("ann", BookingId(1))
 
-// The rule that a user's change breaks, if it's made at `now` while Ann has oak from 10 to 60.
-fn broken_rule(user: Str, now: Minute, change: fn(edit State)) -> Text? {
-  var before = State { ..empty_lab(), last_id: 1 }
-  before.bookings.insert(anns, plan_on("oak", 4, 10, 60))
-  before.terms.insert(anns, terms_until(60))
-  var after = copy before, tx = saved_state.fake_tx(user, Moment.from_seconds(now * 60))
+// The terms of Ann's booking, if it ended at `end`.
+fn terms_until(end: Minute) -> Job {
+  Job { ..small_job, sizes: [JobSize { processors: 4, running_time: end - 10 }] }
+}
+
+// Ann has oak from 10 to 60.
+fn with_anns_booking() -> State {
+  var state = State { ..empty_lab(), last_id: 1 }
+  state.bookings.insert(anns, plan_on("oak", 4, 10, 60))
+  state.terms.insert(anns, terms_until(60))
+  state
+}
+
+// The rule that a user's change to this state breaks, if it's made at `now`.
+fn State.broken_rule(self, user: Str, now: Minute, change: fn(edit State)) -> Text? {
+  var after = copy self, tx = saved_state.fake_tx(user, Moment.from_seconds(now * 60))
   change(edit after)
-  saved_state.run_rules(before, after, edit tx)
+  saved_state.run_rules(self, after, edit tx)
   tx.broken_rule.map(rule => "{rule}")
 }
 
@@ -41,21 +51,16 @@ const alteration_rule = "a booking is altered only when its owner extends it"
 const terms_rule = "terms come, go and grow with their booking"
 
 test "the store refuses a change that shifts a booking" {
-  expect broken_rule(
+  expect with_anns_booking().broken_rule(
     each("ann", "bob", ""),
     0,
     (edit state) => state.bookings.put(anns, plan_on("oak", 4, 11, 61)),
   ) == alteration_rule
 }
 
-// The terms of Ann's booking, if it ended at `end`.
-fn terms_until(end: Minute) -> Job {
-  Job { ..small_job, sizes: [JobSize { processors: 4, running_time: end - 10 }] }
-}
-
 // The user changes when Ann's booking ends, and gives it the terms for ending at `terms_end`.
 fn rule_against_extending(user: Str, now: Minute, end: Minute, terms_end: Minute?) -> Text? {
-  broken_rule(user, now, (edit state) => {
+  with_anns_booking().broken_rule(user, now, (edit state) => {
     state.bookings.put(anns, plan_on("oak", 4, 10, end))
     match terms_end {
       some(minute) => state.terms.put(anns, terms_until(minute))
@@ -78,21 +83,21 @@ test rule_against_extending {
 }
 
 test "the store lets a booking without terms be extended, but not gain any that way" {
-  var before = State { ..empty_lab(), last_id: 1 }
-  before.bookings.insert(anns, plan_on("oak", 4, 10, 60))
-  var after = copy before, tx = saved_state.fake_tx("ann", Moment.epoch())
-  after.bookings.put(anns, plan_on("oak", 4, 10, 70))
+  var before = with_anns_booking()
+  before.terms.remove(anns)
   gains_terms = each(false, true)
-  if gains_terms { after.terms.insert(anns, terms_until(70)) }
+  broken = before.broken_rule("ann", 0, (edit state) => {
+    state.bookings.put(anns, plan_on("oak", 4, 10, 70))
+    if gains_terms { state.terms.insert(anns, terms_until(70)) }
+  })
 
-  saved_state.run_rules(before, after, edit tx)
-  expect tx.broken_rule.map(rule => "{rule}") == if gains_terms { terms_rule } else { none }
+  expect broken == if gains_terms { terms_rule } else { none }
 }
 
 const removal_rule = "a booking stays until it's given up, or ended and in the way"
 
 fn rule_against_removing(user: Str, now: Minute) -> Text? {
-  broken_rule(user, now, (edit state) => state.remove(anns))
+  with_anns_booking().broken_rule(user, now, (edit state) => state.remove(anns))
 }
 
 test rule_against_removing {
@@ -104,7 +109,7 @@ test rule_against_removing {
 
 // The user removes Ann's booking, and adds this many of their own.
 fn rule_against_replacing(user: Str, now: Minute, added: Int) -> Text? {
-  broken_rule(user, now, (edit state) => {
+  with_anns_booking().broken_rule(user, now, (edit state) => {
     state.remove(anns)
     for i in 0..added {
       state.plant((user, BookingId(2 + i)), plan_on("oak", 4, 11, 61))
@@ -120,19 +125,16 @@ test rule_against_replacing {
 }
 
 test "the store refuses a change that books, and removes two of its caller's promises" {
-  before = with_full_quotas(1)
-  var after = copy before, tx = saved_state.fake_tx("user0", Moment.epoch())
-  for id in 0..2 { after.remove(("user0", BookingId(id))) }
-  for i in 0..each(1, 2) {
-    after.plant(("user0", BookingId(1_001 + i)), plan_on("oak", 1, 1, 2))
-  }
-
-  saved_state.run_rules(before, after, edit tx)
-  expect tx.broken_rule.map(rule => "{rule}") == removal_rule
+  expect with_full_quotas(1).broken_rule("user0", 0, (edit state) => {
+    for id in 0..2 { state.remove(("user0", BookingId(id))) }
+    for i in 0..each(1, 2) {
+      state.plant(("user0", BookingId(1_001 + i)), plan_on("oak", 1, 1, 2))
+    }
+  }) == removal_rule
 }
 
 fn rule_against_adding(user: Str, owner: Str, now: Minute) -> Text? {
-  broken_rule(
+  with_anns_booking().broken_rule(
     user,
     now,
     (edit state) => state.plant((owner, BookingId(2)), plan_on("elm", 4, 10, 60)),
@@ -148,7 +150,7 @@ test rule_against_adding {
 
 test "the store keeps a booking's terms for as long as the booking, and as they were" {
   other: Key = ("ann", BookingId(2))
-  expect broken_rule("ann", 0, (edit state) => match each(0..5) {
+  expect with_anns_booking().broken_rule("ann", 0, (edit state) => match each(0..5) {
     0 => state.terms.put(anns, Job { ..terms_until(60), after: 1 })
     1 => state.terms.remove(anns)
     2 => state.bookings.remove(anns)
@@ -159,8 +161,10 @@ test "the store keeps a booking's terms for as long as the booking, and as they 
 
 test "the store refuses a change to the cluster" {
   rule = "the cluster never changes once it's set"
-  expect broken_rule("", 0, (edit state) => state.setup.remove(only_row)) == rule
-  expect broken_rule("", 0, (edit state) => state.setup.put(only_row, Cluster { machines: [] }))
+  expect with_anns_booking().broken_rule("", 0, (edit state) => state.setup.remove(only_row))
+    == rule
+  expect with_anns_booking()
+      .broken_rule("", 0, (edit state) => state.setup.put(only_row, Cluster { machines: [] }))
     == rule
 }
 
@@ -244,12 +248,10 @@ test "a clock that's ahead costs no promise while a booking that has really ende
 }
 
 test "the store lets an ended booking go once a quota is full" {
-  before = with_full_quotas(1)
   now = each(1, 2)
-  var after = copy before, tx = saved_state.fake_tx("bob", Moment.from_seconds(now * 60))
-  after.remove(("user0", BookingId(0)))
-  saved_state.run_rules(before, after, edit tx)
-  expect (tx.broken_rule is none) == (now == 2)
+  key: Key = ("user0", BookingId(0))
+  broken = with_full_quotas(1).broken_rule("bob", now, (edit state) => state.remove(key))
+  expect (broken is none) == (now == 2)
 }
 
 // Ann has all of oak from 10 to 20 and from 30 to 40, in one booking, and Bob has it from 50 to 60.
