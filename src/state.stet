@@ -8,9 +8,7 @@ import ./refusal { Refusal }
 import ./timeline
 import ./units { clock_minute, last_minute, Minute, RunningTime }
 
-// Quotas on the bookings that haven't ended.
-const max_bookings = 10_000
-const max_bookings_each = 1_000
+part state/quotas, state/load
 
 pub type BookingId = distinct Int
 
@@ -130,51 +128,6 @@ spec fn State.is_move_of(self, key: Key, before: State, now: Int) -> Bool {
     }
 }
 
-fn State.is_at_a_quota(self, owner: Str) -> Bool {
-  @bookings.count_under(owner) >= max_bookings_each or @bookings.size() >= max_bookings
-}
-
-// Whether this booking finishes first among those that fill a quota. This doesn't depend on the
-// clock: if the booking hasn't really ended, then the quota is full of others that haven't.
-spec fn State.is_first_to_go(self, key: Key) -> Bool {
-  plan = @bookings.row(key) else return false
-  is_server_full = @bookings.count_in(:all) >= 10_000
-  is_owner_full = @bookings.count_in(:under(key.0)) >= 1_000
-  (is_server_full and every other: Key { @outlasts(other, plan) })
-    or (is_owner_full and every id: BookingId { @outlasts((key.0, id), plan) })
-}
-
-spec fn State.outlasts(self, key: Key, plan: Plan) -> Bool {
-  @bookings.row(key) is not some(other) or plan.finish() <= other.finish()
-}
-
-// No machine's load has risen past its capacity. It may have been past it already, in a minute
-// before the operator shrank the machine.
-spec fn State.overfills_nothing_since(self, before: State) -> Bool {
-  every machine in @machines() {
-    every resource: Resource {
-      every minute: Minute {
-        @load(machine.name, resource, minute)
-          <= max(machine.capacity(resource), before.load(machine.name, resource, minute))
-      }
-    }
-  }
-}
-
-// From `now` on, every piece is on one of the cluster's machines, and none of those is overfilled.
-spec fn State.fits_cluster_from(self, now: Int) -> Bool {
-  (every (_, plan) in @bookings.entries() {
-    every piece in plan.pieces { piece.end <= now or is_listed(piece.machine, @machines()) }
-  })
-    and every machine in @machines() {
-      every resource: Resource {
-        every minute: Minute {
-          minute < now or @load(machine.name, resource, minute) <= machine.capacity(resource)
-        }
-      }
-    }
-}
-
 // No booking has an id that's still to be given out.
 spec fn State.has_counted_ids(self) -> Bool {
   every key: Key { @bookings.row(key) is none or Int(key.1) <= @last_id }
@@ -251,25 +204,6 @@ pub fn State.plans(self) -> List<Plan> {
   @bookings.all().values()
 }
 
-// How much of a machine's resource is booked in one minute.
-pub spec fn State.load(self, machine: Str, resource: Resource, minute: Int) -> Int {
-  @bookings.entries().sum(((_, plan)) => plan.load(machine, resource, minute))
-}
-
-// Whether each piece is on one of the cluster's machines, and wouldn't overfill it.
-pub spec fn State.has_room_for(self, plan: Plan) -> Bool {
-  every piece in plan.pieces {
-    any machine in @machines() {
-      machine.name == piece.machine and every resource: Resource {
-        every minute in piece.start..piece.end {
-          @load(machine.name, resource, minute) + plan.demand.amount(resource)
-            <= machine.capacity(resource)
-        }
-      }
-    }
-  }
-}
-
 pub fn State.book(edit self, owner: Str, plan: Plan, job: Job, now: Minute) -> BookingId {
   require owner != ""
 
@@ -312,8 +246,7 @@ pub fn State.book(edit self, owner: Str, plan: Plan, job: Job, now: Minute) -> B
   }
 
   if plan.start() <= now { fail Refusal.late }
-  if @bookings.count_under(owner) >= max_bookings_each { fail Refusal.quota }
-  if @bookings.size() >= max_bookings { fail Refusal.full }
+  @check_quotas(owner)
   if not @can_take(plan) { fail Refusal.taken }
   @add(owner, plan, job)
 }
@@ -508,18 +441,6 @@ pub fn State.extend(edit self, owner: Str, id: BookingId, extra: RunningTime, no
   longer
 }
 
-// Whether the machine of the plan's last piece could go on running it for this much longer.
-spec fn State.has_room_after(self, plan: Plan, extra: Int) -> Bool {
-  any machine in @machines() {
-    machine.name == plan.pieces[plan.pieces.size - 1].machine and every resource: Resource {
-      every minute in plan.finish()..plan.finish() + extra {
-        @load(machine.name, resource, minute) + plan.demand.amount(resource)
-          <= machine.capacity(resource)
-      }
-    }
-  }
-}
-
 fn State.can_take(self, plan: Plan) -> Bool {
   claim result == @has_room_for(plan)
   claim if result {
@@ -587,74 +508,4 @@ pub fn State.cancel(edit self, owner: Str, id: BookingId, now: Minute) {
   plan = @bookings.get((owner, id)) else fail Refusal.missing
   if plan.has_ended(now) { fail Refusal.missing }
   @remove((owner, id))
-}
-
-// Forgets one booking that has ended, if a quota leaves no place for the owner's next. They're kept
-// until then, since a clock that's ahead makes promises seem to have ended.
-pub fn State.free_a_place(edit self, owner: Str, now: Minute) {
-  claim every key: Key {
-    @bookings.row(key) == (old @bookings).row(key)
-      or (@bookings.row(key) is none
-        and (old self).is_first_to_go(key)
-        and (old @bookings).row(key) is some(plan)
-        and every piece in plan.pieces { piece.end <= now })
-  }
-
-  claim every key: Key {
-    if @bookings.row(key) == (old @bookings).row(key) {
-      @terms.row(key) == (old @terms).row(key)
-    } else {
-      @terms.row(key) is none
-    }
-  }
-
-  claim @adds_no_load_to(old self)
-
-  if @first_to_go(owner) is some((key, plan)) and plan.has_ended(now) { @remove(key) }
-}
-
-// The booking that finishes first, among those that count toward a quota which stops this owner.
-fn State.first_to_go(self, owner: Str) -> (Key, Plan)? {
-  claim if result is some((key, plan)) { @bookings.row(key) == plan and @is_first_to_go(key) }
-
-  if @bookings.count_under(owner) >= max_bookings_each {
-    owned = @bookings.all().under(owner).to_list()
-    prove every id: BookingId {
-      if @bookings.row((owner, id)) is some(plan) { owned.has(((owner, id), plan)) }
-    }
-
-    return first_to_finish(owned)
-  }
-
-  if @bookings.size() >= max_bookings { first_to_finish(@bookings.all().to_list()) } else { none }
-}
-
-fn first_to_finish(bookings: [(Key, Plan)]) -> (Key, Plan)? {
-  claim if result is some(first) {
-    bookings.has(first) and every (_, plan) in bookings { first.1.finish() <= plan.finish() }
-  }
-
-  bookings.min_by(((_, plan)) => plan.finish())
-}
-
-spec fn State.adds_no_load_to(self, before: State) -> Bool {
-  every machine: Text {
-    every resource: Resource {
-      every minute: Minute {
-        @load(machine, resource, minute) <= before.load(machine, resource, minute)
-      }
-    }
-  }
-}
-
-// Whether the load is always that of the other state and the plan together.
-spec fn State.has_load_of(self, other: State, plan: Plan) -> Bool {
-  every machine: Text {
-    every resource: Resource {
-      every minute: Minute {
-        @load(machine, resource, minute)
-          == other.load(machine, resource, minute) + plan.load(machine, resource, minute)
-      }
-    }
-  }
 }
