@@ -1,4 +1,5 @@
-// The saved bookings. Only this module can change them.
+// The saved bookings, and the operations on them. Only this module can change them. Its parts have
+// the rules that every saved change keeps, the quotas, and the spec functions on load.
 import server/saved_state
 import server/store
 import ./cluster { Cluster, is_listed, Machine }
@@ -8,7 +9,7 @@ import ./refusal { Refusal }
 import ./timeline
 import ./units { clock_minute, last_minute, Minute, RunningTime }
 
-part state/quotas, state/load
+part state/rules, state/quotas, state/load
 
 pub type BookingId = distinct Int
 
@@ -37,103 +38,6 @@ pub data Overbooked { machine: Text }
 pub State is store.Tables
 
 pub const database = saved_state.Database<State>.new()
-
-pub State is saved_state.Stored {
-  fn rules(before: State, after: State, edit tx: saved_state.Tx) {
-    now = clock_minute(tx.now)
-    bookings = after.bookings
-
-    only_extended = bookings.all_changes(before.bookings, ((owner, _), was, plan) => {
-      (some(shorter), some(longer)) = (was, plan) else return true
-      longer.extends(shorter) and owner == tx.user_id and not shorter.has_ended(now)
-    })
-
-    tx.guard_rule("a booking is altered only when its owner extends it", only_extended)
-
-    terms_follow = bookings.all_changes(before.bookings, (key, was, plan) => {
-      (some(shorter), some(longer)) =
-        (was, plan) else return after.terms.has(key) == (plan is not none)
-      job = before.terms.get(key) else return not after.terms.has(key)
-      after.terms.get(key) is some(kept)
-        and kept.extends(job, longer.demand.processors, longer.finish() - shorter.finish())
-    })
-
-    terms_stand = after.terms.all_changes(
-      before.terms,
-      (key, _, _) => bookings.get(key) != before.bookings.get(key),
-    )
-    tx.guard_rule("terms come, go and grow with their booking", terms_follow and terms_stand)
-    if not tx.skips_proof {
-      proved require if before.has_counted_ids() { only_extended and after.has_counted_ids() }
-      proved require if before.has_counted_ids() { terms_follow and terms_stand }
-    }
-
-    adds_none = bookings.all_changes(before.bookings, (_, was, _) => was is not none)
-    fairly_removed = bookings.all_changes(before.bookings, (key, was, kept) => {
-      (some(plan), none) = (was, kept) else return true
-      is_replaced = plan.start() > now
-        and bookings.size() == before.bookings.size()
-        and bookings.all_changes(before.bookings, (other, had, _) => had is none or other == key)
-      is_given_up = key.0 == tx.user_id and (adds_none or is_replaced)
-      is_given_up or (plan.has_ended(now) and before.is_at_a_quota(key.0))
-    })
-
-    kept_fairly_removed =
-      tx.keeps_rule("a booking stays until it's given up, or ended and in the way", fairly_removed)
-    proved require kept_fairly_removed
-
-    // The user is "" in a change that's made for nobody.
-    fairly_added = bookings.all_changes(before.bookings, ((owner, _), was, added) => {
-      (none, some(plan)) = (was, added) else return true
-      owner == tx.user_id and owner != "" and plan.start() > now
-    })
-
-    kept_fairly_added =
-      tx.keeps_rule("a new booking is the caller's own, and hasn't begun", fairly_added)
-    proved require kept_fairly_added
-
-    is_set_once =
-      before.setup.get(only_row) is not some(cluster) or after.setup.get(only_row) == cluster
-    kept_is_set_once = tx.keeps_rule("the cluster never changes once it's set", is_set_once)
-    proved require kept_is_set_once
-
-    // Guarding these would mean reading every booking again, so they're only proved.
-    if not tx.skips_proof {
-      proved require after.overfills_nothing_since(before)
-      proved require every key: Key {
-        if before.bookings.row(key) is not none and after.bookings.row(key) is none {
-          (key.0 == tx.user_id and (adds_none or after.is_move_of(key, before, now)))
-            or before.is_first_to_go(key)
-        }
-      }
-
-      proved require after.machines() == before.machines() or after.fits_cluster_from(now)
-      proved require every key: Key {
-        if before.bookings.row(key) is none and after.bookings.row(key) is some(added) {
-          every piece in added.pieces { is_listed(piece.machine, after.machines()) }
-        }
-      }
-    }
-  }
-}
-
-// Whether one new booking has taken the place of this one, which hadn't begun, and no other has
-// gone.
-spec fn State.is_move_of(self, key: Key, before: State, now: Int) -> Bool {
-  before.bookings.row(key) is some(plan)
-    and plan.start() > now
-    and @bookings.count_in(:all) == before.bookings.count_in(:all)
-    and every other: Key {
-      other == key or before.bookings.row(other) is none or @bookings.row(other) is not none
-    }
-}
-
-// No booking has an id that's still to be given out.
-spec fn State.has_counted_ids(self) -> Bool {
-  every key: Key { @bookings.row(key) is none or Int(key.1) <= @last_id }
-}
-
-pub proof fn new_state_has_counted_ids() { claim State {}.has_counted_ids() }
 
 // There are none until the cluster is set, so nothing can be booked before then.
 pub spec fn State.machines(self) -> [Machine] {
