@@ -155,6 +155,13 @@ pub fn State.book(edit self, owner: Str, plan: Plan, job: Job, now: Minute) -> B
   @add(owner, plan, job)
 }
 
+// To its owner, a booking that has ended is missing.
+fn State.unended_booking(self, key: Key, now: Minute) -> Plan {
+  plan = @bookings.get(key) else fail Refusal.missing
+  if plan.has_ended(now) { fail Refusal.missing }
+  plan
+}
+
 // The booking that this owner may move.
 fn State.movable(self, owner: Str, id: BookingId, now: Minute) -> Plan {
   claim match @bookings.row((owner, id)) {
@@ -164,8 +171,7 @@ fn State.movable(self, owner: Str, id: BookingId, now: Minute) -> Plan {
     some(plan) => succeeds and result == plan
   }
 
-  plan = @bookings.get((owner, id)) else fail Refusal.missing
-  if plan.has_ended(now) { fail Refusal.missing }
+  plan = @unended_booking((owner, id), now)
   if plan.start() <= now { fail Refusal.begun }
   plan
 }
@@ -245,12 +251,6 @@ pub fn State.move(
 ) -> BookingId {
   require owner != ""
 
-  // No time that the booking has gained since the move began is given up.
-  claim if succeeds {
-    (old @bookings).row((owner, original.id)) is some(replaced)
-      and every piece in replaced.pieces { piece.is_within(original.plan.pieces) }
-  }
-
   // The owner is left with exactly one of the two bookings, and no other changes.
   claim if fails { identical(self, old self) }
   claim if succeeds {
@@ -274,7 +274,8 @@ pub fn State.move(
 
   claim @overfills_nothing_since(old self)
 
-  // It's refused only for a reason that's true, and the first of these is given.
+  // It's refused only for a reason that's true, and the first of these is given. Because of
+  // :changed, no time that the booking has gained since the move began is given up.
   claim match (old @bookings).row((owner, original.id)) {
     none => fails :missing
     some(current) if current.finish() <= now => fails :missing
@@ -331,8 +332,7 @@ pub fn State.extend(edit self, owner: Str, id: BookingId, extra: RunningTime, no
   }
 
   key: Key = (owner, id)
-  plan = @bookings.get(key) else fail Refusal.missing
-  if plan.has_ended(now) { fail Refusal.missing }
+  plan = @unended_booking(key, now)
   longer = plan.extended(extra) else fail Refusal.length
 
   // Only the added time needs room. The rest is promised, even if it's past and the machine has
@@ -409,7 +409,6 @@ pub fn State.cancel(edit self, owner: Str, id: BookingId, now: Minute) {
   claim @bookings.differs_only_at(old @bookings, (owner, id))
   claim @adds_no_load_to(old self)
 
-  plan = @bookings.get((owner, id)) else fail Refusal.missing
-  if plan.has_ended(now) { fail Refusal.missing }
+  _ = @unended_booking((owner, id), now)
   @remove((owner, id))
 }
