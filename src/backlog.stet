@@ -7,7 +7,7 @@ pub const max_size = 64 << 10
 // What a batch takes up besides its lines.
 const batch_overhead = 128
 
-// Puts the reads of all connections in order. It's the number that there have been so far.
+// Puts the reads of all connections in order. It's a count of those so far, and not a time.
 pub type Tick = Int
 
 // Whole lines that were read together, each with its newline.
@@ -18,9 +18,12 @@ pub data Lines {
   read_time: MonotonicTime,
 }
 
-// The lines arrived after `quiet_at`, and by `read_at`. Where they have to be put before or after
-// another connection's, they count as having come at `burst_at`.
-type Batch { lines: Lines, quiet_at: Tick, burst_at: Tick, read_at: Tick, answered: Size = 0 }
+// The lines arrived after `quiet_tick`, and by `read_tick`.
+//
+// When two listings have to be put in order, they go by `burst_tick`, the connection's first read
+// after `quiet_tick`. Lines that arrived together can take several reads, with other connections'
+// reads in between, so by `read_tick` they could seem to be later than lines that came after them.
+type Batch { lines: Lines, quiet_tick: Tick, burst_tick: Tick, read_tick: Tick, answered: Size = 0 }
   where answered <= lines.bytes.size
 
 // The first line that hasn't been answered, without its newline.
@@ -35,9 +38,9 @@ fn Batch.has_change(self) -> Bool { @answered < @lines.changes_end }
 pub type Backlog {
   batches: Deque<Batch> = Deque(),
   pub readonly partial_line: List<u8> = [],
-  pub readonly quiet_at: Tick = 0,  // When the socket was last found to hold nothing more.
-  burst_at: Tick? = none,           // The first read since then.
-  is_listing: Bool = false,         // Whether the line that's being answered is a BOOKINGS.
+  pub readonly quiet_tick: Tick = 0,  // When the socket was last found to hold nothing more.
+  burst_tick: Tick? = none,           // The first read since then.
+  is_listing: Bool = false,           // Whether the line that's being answered is a BOOKINGS.
 }
 
 pub fn Backlog.new() -> Backlog { Backlog {} }
@@ -52,16 +55,16 @@ pub fn Backlog.complete_lines(edit self, bytes: [u8]) -> List<u8>? {
   concat([replace(edit @partial_line, rest), ended, "\n"])
 }
 
-pub fn Backlog.add(edit self, take lines: Lines, now: Tick) {
-  burst_at = @burst_at else now
-  @burst_at = burst_at
-  @batches.push_back(Batch { lines, quiet_at: @quiet_at, burst_at, read_at: now })
+pub fn Backlog.add(edit self, take lines: Lines, tick: Tick) {
+  burst_tick = @burst_tick else tick
+  @burst_tick = burst_tick
+  @batches.push_back(Batch { lines, quiet_tick: @quiet_tick, burst_tick, read_tick: tick })
 }
 
 // Call this when all that has arrived has been added.
-pub fn Backlog.note_quiet(edit self, now: Tick) {
-  @quiet_at = now
-  @burst_at = none
+pub fn Backlog.note_quiet(edit self, tick: Tick) {
+  @quiet_tick = tick
+  @burst_tick = none
 }
 
 // The line to answer next. It stays in the backlog until `note_answered`.
@@ -94,7 +97,7 @@ pub fn Backlog.is_full(self) -> Bool {
 // Whether this connection is at a BOOKINGS that has to wait for another of its researcher's.
 pub fn Backlog.waits_for(self, other: Backlog) -> Bool {
   listing = @listing() else return false
-  other.may_change_before(listing.read_at) and not @goes_ahead_of(other)
+  other.may_change_before(listing.read_tick) and not @goes_ahead_of(other)
 }
 
 // The batch of the BOOKINGS that's being answered.
@@ -104,12 +107,14 @@ fn Backlog.listing(self) -> read Batch? {
 
 // Whether a change that may have arrived before that tick is still to be answered.
 fn Backlog.may_change_before(self, tick: Tick) -> Bool {
-  @quiet_at < tick or @batches.any(batch => batch.has_change() and batch.quiet_at < tick)
+  @quiet_tick < tick or @batches.any(batch => batch.has_change() and batch.quiet_tick < tick)
 }
 
 // Listings with changes behind them could wait for each other forever, so the earlier goes first.
+// A full backlog counts as having a change. It reads nothing more until its listing is answered, so
+// the other listing can't learn whether there's one in its socket, and waits as if there were.
 fn Backlog.goes_ahead_of(self, other: Backlog) -> Bool {
   mine = @listing() else return false
   theirs = other.listing() else return false
-  mine.burst_at < theirs.burst_at and (@is_full() or @batches.any(batch => batch.has_change()))
+  mine.burst_tick < theirs.burst_tick and (@is_full() or @batches.any(batch => batch.has_change()))
 }

@@ -1,6 +1,6 @@
-fn Backlog.receive(edit self, bytes: [u8], now: Tick = 1, changes_end: Size = 0) {
+fn Backlog.receive(edit self, bytes: [u8], tick: Tick = 1, changes_end: Size = 0) {
   whole = @complete_lines(bytes) else return
-  @add(Lines { bytes: whole, changes_end, has_listing: false, read_time: Clock.monotonic() }, now)
+  @add(Lines { bytes: whole, changes_end, has_listing: false, read_time: Clock.monotonic() }, tick)
 }
 
 test "a backlog gives back the lines that were sent, however they were split" (
@@ -34,13 +34,13 @@ test "a backlog fills up, whether its bytes come together or one at a time" {
   expect backlog.is_full()
 }
 
-// A connection whose socket was empty at `quiet_at`, and then gave these requests at `read_at`.
+// A connection whose socket was empty at `quiet_tick`, and then gave these requests at `read_tick`.
 // It's at the first of them, and has been found empty again at tick 9.
-fn connection(requests: [Str], quiet_at: Tick, read_at: Tick) -> Backlog {
+fn connection(requests: [Str], quiet_tick: Tick, read_tick: Tick) -> Backlog {
   var backlog = Backlog()
-  backlog.note_quiet(quiet_at)
+  backlog.note_quiet(quiet_tick)
   for request in requests {
-    backlog.receive("{request}\n", read_at, if request == "change" { 7 } else { 0 })
+    backlog.receive("{request}\n", read_tick, if request == "change" { 7 } else { 0 })
   }
 
   backlog.note_quiet(9)
@@ -49,8 +49,8 @@ fn connection(requests: [Str], quiet_at: Tick, read_at: Tick) -> Backlog {
 }
 
 // Whether a listing that was read at tick 5 waits for the other connection.
-fn waits(own: Str, other: Str, quiet_at: Tick, read_at: Tick) -> Bool {
-  theirs = connection(other.words().list(), quiet_at, read_at)
+fn waits(own: Str, other: Str, quiet_tick: Tick, read_tick: Tick) -> Bool {
+  theirs = connection(other.words().list(), quiet_tick, read_tick)
   connection(own.words().list(), 0, 5).waits_for(theirs)
 }
 
@@ -67,7 +67,7 @@ test waits {
 
 test "a listing waits for a connection until all that had reached it has been read" {
   var other = Backlog()
-  quiet_at = each(4, 5)
-  other.note_quiet(quiet_at)
-  expect connection(["list"], 0, 5).waits_for(other) == (quiet_at == 4)
+  quiet_tick = each(4, 5)
+  other.note_quiet(quiet_tick)
+  expect connection(["list"], 0, 5).waits_for(other) == (quiet_tick == 4)
 }

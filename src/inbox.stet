@@ -128,9 +128,13 @@ pub shared port Backlogs = Connections {
 
 default Backlogs = Connections {}
 
-type Researcher { backlogs: Map<Int, Backlog> = Map(), last_roll_call: Tick = 0 }
+type Researcher { backlogs: Map<Int, Backlog> = Map(), roll_call_tick: Tick = 0 }
 
-type Connections { researchers: Map<Text, Researcher> = Map(), last_number: Int = 0, now: Tick = 0 }
+type Connections {
+  researchers: Map<Text, Researcher> = Map(),
+  last_number: Int = 0,
+  last_tick: Tick = 0,
+}
 
 fn Connections.researcher(self, key: Key) -> edit Researcher {
   @researchers.get(key.owner) else panic("a researcher who has signed in is remembered")
@@ -157,24 +161,24 @@ fn Connections.complete_lines(edit self, key: Key, bytes: [u8]) -> List<u8>? {
 }
 
 fn Connections.add(edit self, key: Key, take lines: Lines) {
-  @now += 1
+  @last_tick += 1
   if lines.has_listing {
-    @researcher(key).last_roll_call = @now
+    @researcher(key).roll_call_tick = @last_tick
     wake(roll_calls, key)
   }
 
-  @backlog(key).add(lines, @now)
+  @backlog(key).add(lines, @last_tick)
   wake(progress, key)
 }
 
 fn Connections.note_quiet(edit self, key: Key) {
   if @is_called(key) { wake(progress, key) }
-  @backlog(key).note_quiet(@now)
+  @backlog(key).note_quiet(@last_tick)
 }
 
 // Whether the connection has yet to answer the last roll call.
 fn Connections.is_called(self, key: Key) -> Bool {
-  @backlog(key).quiet_at < @researcher(key).last_roll_call
+  @backlog(key).quiet_tick < @researcher(key).roll_call_tick
 }
 
 fn Connections.is_full(self, key: Key) -> Bool { @backlog(key).is_full() }
