@@ -11,6 +11,7 @@ import ./backlog
 import ./commands { Lab }
 import ./doubts
 import ./inbox { Inbox, max_line_size, max_line_time }
+import ./intake
 import ./negotiation { Negotiation }
 import ./newcomers
 import ./protocol
@@ -93,7 +94,7 @@ fn converse(edit connection: listener.Connection, lab: Lab, caller: auth.Verifie
     if protocol.is_quit(line) { return connection.send("OK bye\n") }
     tasks.cancel_when(
       () => answer(edit connection, inbox, lab, caller, edit negotiation, line),
-      () => inbox.read_ahead(socket),
+      () => intake.read_ahead(inbox.key, socket),
     ) catch error.Error(failure) {
       // Closing withdraws the offers, so that a job which was saved after all isn't booked twice.
       Log.line("can't save a change: {failure}")
