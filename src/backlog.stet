@@ -1,4 +1,5 @@
-// What has been read from one connection and not yet answered, and what a BOOKINGS has to wait for.
+// What has been read from one connection and not yet answered, and which of that a BOOKINGS has to
+// wait for. turns.stet has the whole of a listing's wait.
 must only panic explicitly
 
 // Reading ahead stops once a backlog takes up this much memory.

@@ -4,7 +4,6 @@ import tasks
 import server/listener
 import ./connections { Connections, Key }
 import ./intake
-import ./newcomers
 
 pub const max_line_size = 4_096
 
@@ -53,15 +52,6 @@ fn Inbox.wait_for_input(self, edit connection: listener.Connection, timeout: Dur
 fn give_up(edit connection: listener.Connection, reason: listener.EndReason) {
   connection.mark_idle()
   fail reason
-}
-
-// Call this for a BOOKINGS. It waits until every change that came before it on the researcher's
-// other connections has been answered or dropped, and returns false if the deadline comes first.
-pub fn Inbox.wait_for_earlier_changes(self, deadline: MonotonicTime) -> Bool {
-  newcomers.wait_for_lull(Connections.read_time(@key))
-  newest = Connections.note_listing(@key)
-  changed = @key.progress()
-  changed.wait_until(deadline - Clock.monotonic(), () => not Connections.waits(@key, newest))
 }
 
 pub fn Inbox.note_answered(self) { Connections.note_answered(@key) }

@@ -17,8 +17,8 @@ import ./state { database, Overbooked }
 import ./talk
 import ./units { clock_minute }
 
-// Bookings are only made, moved, extended or canceled by a request on a connection, so the claims
-// of these two functions cover them all.
+// Bookings are only made, moved, extended or canceled by a request on a connection. So the claims
+// of talk.handle_connection, talk.answer and commands.run cover them all.
 claim never uses state.State.book except [commands.run]
 claim never uses state.State.move except [commands.run]
 claim never uses state.State.extend except [commands.run]

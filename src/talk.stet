@@ -17,15 +17,13 @@ import ./newcomers
 import ./protocol
 import ./refusal { Refusal }
 import ./replies
+import ./turns
 
 // How long a silent caller stays connected after their offers have lapsed.
 const patience = 15m
 
 // Everyone shares the server's connections and memory, so nobody may take them all.
 const connections_each = slots.Limit { name: "connections", max_per_key: 64 }
-
-// How long a request may wait for the same researcher's earlier ones.
-const max_wait_for_turn = 30s
 
 pub const options: listener.Options = listener.Options {
   request_read_timeout: max_line_time,
@@ -61,7 +59,7 @@ pub fn handle_connection(edit connection: listener.Connection, lab: Lab, tokens:
   claim before commands.run(_, caller, _, request) {
     request is not :bookings
       or after Inbox.next_line returned _ {
-        Inbox.wait_for_earlier_changes returned true
+        turns.wait_for_earlier_changes returned true
           and doubts.remain_for(owner: caller.user) returned false
       }
   }
@@ -118,7 +116,9 @@ fn answer(
 
   reply = {
     request = protocol.parse(line)
-    run_in_turn(inbox, lab, caller, edit negotiation, request)
+    turns.run(caller.user, inbox.key, request, () => {
+      commands.run(lab, caller, edit negotiation, request)
+    })
   } catch Refusal(refusal) {
     replies.refused(refusal)
   }
@@ -126,29 +126,6 @@ fn answer(
   inbox.note_answered()
   connection.send(reply)
   connection.flush()  // A confirmation mustn't wait for the requests that are behind it.
-}
-
-// A researcher's requests run one at a time, whichever connections they came on, and a listing
-// comes after the changes that arrived before it. So a caller who connects again after getting no
-// reply sees what became of their requests.
-fn run_in_turn(
-  inbox: Inbox,
-  lab: Lab,
-  caller: auth.VerifiedUser,
-  edit negotiation: Negotiation,
-  request: protocol.Request,
-) -> Text {
-  deadline = Clock.monotonic() + max_wait_for_turn
-  if request is :bookings and not inbox.wait_for_earlier_changes(deadline) { fail Refusal.busy }
-
-  slots.run_when_free(caller.user, () => 1, deadline - Clock.monotonic(), () => {
-    if request is :bookings and doubts.remain_for(caller.user, deadline - Clock.monotonic()) {
-      fail Refusal.busy
-    }
-
-    if not request.is_change() { return commands.run(lab, caller, edit negotiation, request) }
-    doubts.watch(caller.user, () => commands.run(lab, caller, edit negotiation, request))
-  }) else fail Refusal.busy
 }
 
 fn identify(socket: net.Conn, line: Str, tokens: config.Tokens) -> auth.VerifiedUser {
