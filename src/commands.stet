@@ -1,17 +1,18 @@
 // Carries out a caller's requests, against the clock and the saved bookings.
 import cores
+import error
 import server/auth { VerifiedUser }
 import server/rules
 import server/saved_state
 import ./cluster { Cluster }
 import ./job { Job }
-import ./negotiation { Negotiation }
+import ./negotiation { Goal, Negotiation }
 import ./offers { Quote }
 import ./plan { Plan }
 import ./protocol { Request }
 import ./refusal { Refusal }
 import ./replies
-import ./state { BookingId, database, Original, State }
+import ./state { BookingId, database, State }
 import ./units { clock_minute, Minute, RunningTime }
 
 // The most bookings that one SOONER checks.
@@ -38,20 +39,21 @@ pub fn run(
   claim before State.book(_, _, plan, job, _) {
     request is :accept(number)
       and (old negotiation).open_offer(number) == plan
-      and (old negotiation).job == job
-      and (old negotiation).replaces is none
+      and (old negotiation).goal == Goal { job }
   }
 
   // The same goes for a move, and the booking that it replaces is the one that the offer was for.
   claim before State.move(_, _, original, plan, job, _) {
     request is :accept(number)
       and (old negotiation).open_offer(number) == plan
-      and (old negotiation).job == job
-      and (old negotiation).replaces == original
+      and (old negotiation).goal == Goal { job, replaces: original }
   }
 
   // Bookings that have ended get their chance to make way for a new one, but not for a move.
-  claim if (old negotiation).replaces is not none { State.free_a_place never called }
+  claim if (old negotiation).goal is some(goal) and goal.replaces is not none {
+    State.free_a_place never called
+  }
+
   claim before State.book(_, owner, _, _, now) { State.free_a_place(owner: owner, now: now) called }
 
   // Only CANCEL cancels, and it cancels the booking that it names.
@@ -76,31 +78,22 @@ pub fn run(
     owner == caller.user and any Clock.now returned now { minute == clock_minute(now) }
   }
 
-  // Offers are for the job that the caller described, with any refinements.
-  claim before make_offers(_, _, _, job, _) {
-    match request {
-      :job(described) => job == described
-      :move(named, terms) => any State.begin_move(_, owner, id, given, _) returned found {
-        owner == caller.user and Int(id) == named and given == terms and found.1 == job
-      }
-      :refine(terms) => (old negotiation).job is some(earlier) and earlier.refined(terms) == job
-      else => (old negotiation).job == job
-    }
+  // Offers are only made for the goal that the request asks for, and no other is remembered.
+  claim before make_offers(_, _, _, goal) {
+    asks_for(request, goal, caller.user, (old negotiation).goal)
   }
 
-  // Offers are for moving a booking only if MOVE named it, and no JOB has come since. The booking
-  // is remembered as MOVE found it, along with the terms.
-  claim negotiation.job is none or match request {
-    :job(_) if succeeds => negotiation.replaces is none
-    :move(named, _) if succeeds => any State.begin_move returned found {
-      negotiation.replaces == found.0 and negotiation.job == found.1 and Int(found.0.id) == named
+  claim if negotiation.goal is some(goal) {
+    if succeeds {
+      asks_for(request, goal, caller.user, (old negotiation).goal)
+    } else {
+      (old negotiation).goal == goal
     }
-    else => negotiation.replaces == (old negotiation).replaces
   }
 
   // A move ends when it's refused because its booking was extended.
   claim if fails Refusal(refusal) and refusal is :changed and request is :refine(_) | :accept(_) {
-    negotiation.job is none and negotiation.has_withdrawn(old negotiation)
+    negotiation.goal is none and negotiation.has_withdrawn(old negotiation)
   }
 
   // SOONER and EXTEND leave the offers open, and so does a MOVE that's refused.
@@ -156,35 +149,23 @@ pub fn run(
     or negotiation.offers.is_empty()
     or (succeeds and result.starts_with(replies.offers(negotiation)))
     or (succeeds
-      and negotiation.replaces is not none
+      and negotiation.goal is some(goal)
+      and goal.replaces is not none
       and result.contains(replies.offers(negotiation)))
 
   match request {
-    :job(job) => bargain(lab, caller, edit negotiation, job, none)
+    :job(job) => bargain(lab, caller, edit negotiation, Goal { job })
     :move(number, terms) => {
       now = clock_minute(Clock.now())
       (original, job) = database.state().begin_move(caller.user, BookingId(number), terms, now)
-      bargain(lab, caller, edit negotiation, job, original)
+      bargain(lab, caller, edit negotiation, Goal { job, replaces: original })
     }
-    :refine(terms) => {
-      job = negotiation.job else fail Refusal.job
-      bargain(
-        lab,
-        caller,
-        edit negotiation,
-        job.refined(terms),
-        negotiation.replaces,
-      ) catch Refusal(refusal) {
-        negotiation.note_refusal(refusal)
-        fail refusal
-      }
-    }
+    :refine(terms) => go_on(edit negotiation, (edit ongoing, goal) => {
+      bargain(lab, caller, edit ongoing, Goal { ..goal, job: goal.job.refined(terms) })
+    })
     :accept(number) => {
       plan = negotiation.offer(number)
-      accept(lab, caller, edit negotiation, plan) catch Refusal(refusal) {
-        negotiation.note_refusal(refusal)
-        fail refusal
-      }
+      go_on(edit negotiation, (edit ongoing, goal) => accept(lab, caller, edit ongoing, goal, plan))
     }
     :abandon => {
       negotiation.end()
@@ -204,28 +185,49 @@ pub fn run(
   }
 }
 
-fn bargain(
-  lab: Lab,
-  caller: VerifiedUser,
+// Whether the request asks for this goal, when the one before it was `earlier`. So a booking is
+// only being moved if MOVE named it and no JOB has come since, and it's remembered as MOVE found
+// it.
+spec fn asks_for(request: Request, goal: Goal, user: Str, earlier: Goal?) -> Bool {
+  match request {
+    :job(described) => goal.job == described and goal.replaces is none
+    :move(named, terms) => any State.begin_move(_, owner, id, given, _) returned found {
+      owner == user
+        and Int(id) == named
+        and given == terms
+        and found.0.id == id
+        and goal.replaces == found.0
+        and goal.job == found.1
+    }
+    :refine(terms) =>
+      earlier is some(was) and goal.job == was.job.refined(terms) and goal.replaces == was.replaces
+    else => earlier == goal
+  }
+}
+
+// Takes a step toward the goal that's under way, as REFINE and ACCEPT do. A move is over if the
+// step finds that its booking has gone, begun or been extended.
+fn go_on(
   edit negotiation: Negotiation,
-  job: Job,
-  replaces: Original?,
+  step: fn(edit Negotiation, Goal) -> Text fails Refusal | error.Error,
 ) -> Text {
-  listing = make_offers(lab, caller, edit negotiation, job, replaces)
+  goal = negotiation.goal else fail Refusal.job
+  step(edit negotiation, goal) catch Refusal(refusal) {
+    if refusal is :missing | :begun | :changed { negotiation.end() }
+    fail refusal
+  }
+}
+
+fn bargain(lab: Lab, caller: VerifiedUser, edit negotiation: Negotiation, goal: Goal) -> Text {
+  listing = make_offers(lab, caller, edit negotiation, goal)
   "{listing}OK offers={negotiation.offers.size}\n"
 }
 
 // Starts a new round, and returns the lines that describe it.
-fn make_offers(
-  lab: Lab,
-  caller: VerifiedUser,
-  edit negotiation: Negotiation,
-  job: Job,
-  replaces: Original?,
-) -> Text {
+fn make_offers(lab: Lab, caller: VerifiedUser, edit negotiation: Negotiation, goal: Goal) -> Text {
   // The offers are this job's quote, among the saved bookings apart from any that it replaces.
   claim before offers.quote(cluster, booked, quoted, _, _) {
-    cluster == lab.cluster and quoted == job and match replaces {
+    cluster == lab.cluster and quoted == goal.job and match goal.replaces {
       some(original) => State.plans_without(owner: caller.user, id: original.id) returned booked
       none => State.plans returned booked and State.plans_without never called
     }
@@ -234,10 +236,10 @@ fn make_offers(
   // The booking that's shown beside them is that one, and it's the caller's and hasn't begun or
   // been extended.
   claim before replies.moving(id, current, shown) {
-    replaces is some(original)
+    goal.replaces is some(original)
       and original.id == id
       and original.plan == current
-      and shown == job
+      and shown == goal.job
       and any State.check_move(_, owner, checked, minute) returned _ {
         owner == caller.user
           and checked == original
@@ -249,15 +251,16 @@ fn make_offers(
     any Clock.now returned now { start == lab.earliest_start(now) }
   }
 
-  claim if succeeds and replaces is not none { replies.moving called }
-  claim if succeeds { negotiation.job == job and negotiation.replaces == replaces }
+  claim if succeeds and goal.replaces is not none { replies.moving called }
+  claim if succeeds { negotiation.goal == goal }
   claim if succeeds {
     any offers.quote returned made { negotiation.offers == made.offers }
   }
 
+  job = goal.job
   now = Clock.now()
   saved = database.state()
-  (heading, booked) = if replaces is some(original) {
+  (heading, booked) = if goal.replaces is some(original) {
     saved.check_move(caller.user, original, clock_minute(now))
     (replies.moving(original.id, original.plan, job), saved.plans_without(caller.user, original.id))
   } else {
@@ -265,7 +268,7 @@ fn make_offers(
   }
 
   quote = lab.quote(booked, job, now)
-  negotiation.propose(job, replaces, quote)
+  negotiation.propose(goal, quote)
   heading
     + replies.offers(negotiation)
     + replies.openings(quote.openings)
@@ -303,9 +306,13 @@ fn Lab.quote(self, booked: [Plan], job: Job, now: Moment) -> Quote {
     else fail Refusal.busy
 }
 
-fn accept(lab: Lab, caller: VerifiedUser, edit negotiation: Negotiation, plan: Plan) -> Text {
-  job = negotiation.job else panic("an open offer has a job")
-  replaces = negotiation.replaces
+fn accept(
+  lab: Lab,
+  caller: VerifiedUser,
+  edit negotiation: Negotiation,
+  goal: Goal,
+  plan: Plan,
+) -> Text {
   id = database.change(rules.verified_user(caller), (state, tx) => {
     // Only State.book or State.move refuses an offer, and it's told the time of this change.
     claim succeeds or State.book failed _ or State.move failed _
@@ -313,18 +320,21 @@ fn accept(lab: Lab, caller: VerifiedUser, edit negotiation: Negotiation, plan: P
     claim before State.move(_, _, _, _, _, minute) { minute == clock_minute((old tx).now) }
 
     now = clock_minute(tx.now)
-    if replaces is some(original) { return state.move(tx.user_id, original, plan, job, now) }
+    if goal.replaces is some(original) {
+      return state.move(tx.user_id, original, plan, goal.job, now)
+    }
+
     state.free_a_place(tx.user_id, now)
-    state.book(tx.user_id, plan, job, now)
+    state.book(tx.user_id, plan, goal.job, now)
   }) catch Refusal(refusal) {
     if refusal is not (:taken | :late) { fail refusal }
 
     // The caller never gets different times without agreeing to them, so they choose again.
-    return make_offers(lab, caller, edit negotiation, job, replaces) + replies.refused(refusal)
+    return make_offers(lab, caller, edit negotiation, goal) + replies.refused(refusal)
   }
 
   negotiation.end()
-  replies.booked(id, plan, replaces?.id)
+  replies.booked(id, plan, goal.replaces?.id)
 }
 
 fn extend(caller: VerifiedUser, id: BookingId, extra: RunningTime) -> Text {

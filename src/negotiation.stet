@@ -5,16 +5,18 @@ import ./plan { Plan }
 import ./refusal { Refusal }
 import ./state { Original }
 
+// What the offers are for: a job, and if this is a move, the booking that it would replace.
+pub data Goal { job: Job, replaces: Original? = none }
+
 // Offers are numbered from `first_number`. A number is never used twice, so that a caller who
 // answers an earlier round can't get an offer that they didn't mean.
 // It can't be copied, so spent offers can't be brought back from a copy.
 pub unique type Negotiation {
-  pub readonly job: Job? = none,
-  pub readonly replaces: Original? = none,  // The booking that's being moved, if this is a move.
+  pub readonly goal: Goal? = none,
   pub readonly offers: List<Plan> = [],
   pub readonly first_number: Size = 1,
 }
-  claim @offers.is_empty() or @job is not none
+  claim @offers.is_empty() or @goal is not none
 
 pub fn Negotiation.new() -> Negotiation { Negotiation {} }
 
@@ -43,13 +45,12 @@ pub fn Negotiation.offer(self, number: Int) -> Plan {
 }
 
 // Starts a new round, whose offers replace any that were open.
-pub fn Negotiation.propose(edit self, job: Job, replaces: Original?, quote: Quote) {
-  claim @job == job and @replaces == replaces
+pub fn Negotiation.propose(edit self, goal: Goal, quote: Quote) {
+  claim @goal == goal
   claim @offers == quote.offers and @first_number == old @first_number + old @offers.size
 
   @withdraw_offers()
-  @job = job
-  @replaces = replaces
+  @goal = goal
   @offers = quote.offers
 }
 
@@ -68,14 +69,7 @@ pub fn Negotiation.end(edit self) {
   claim @offers.is_empty() and @first_number == old @first_number + old @offers.size
 
   @withdraw_offers()
-  @job = none
-  @replaces = none
-}
-
-// Call this when going on with the job was refused. A move is over once its booking has gone, begun
-// or been extended.
-pub fn Negotiation.note_refusal(edit self, refusal: Refusal) {
-  if refusal is :missing | :begun | :changed { @end() }
+  @goal = none
 }
 
 fn Negotiation.withdraw_offers(edit self) {
