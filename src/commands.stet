@@ -35,107 +35,50 @@ pub fn run(
   edit negotiation: Negotiation,
   request: Request,
 ) -> Text {
-  // Only ACCEPT books, and it books the offer that's open under its number, with its terms.
-  claim before State.book(_, _, plan, job, _) {
-    request is :accept(number)
-      and (old negotiation).open_offer(number) == plan
-      and (old negotiation).goal == Goal { job }
-  }
-
-  // The same goes for a move, and the booking that it replaces is the one that the offer was for.
-  claim before State.move(_, _, original, plan, job, _) {
-    request is :accept(number)
-      and (old negotiation).open_offer(number) == plan
-      and (old negotiation).goal == Goal { job, replaces: original }
-  }
-
-  // Bookings that have ended get their chance to make way for a new one, but not for a move.
-  claim if (old negotiation).goal is some(goal) and goal.replaces is not none {
-    State.free_a_place never called
-  }
-
-  claim before State.book(_, owner, _, _, now) { State.free_a_place(owner: owner, now: now) called }
-
-  // Only CANCEL cancels, and it cancels the booking that it names.
-  claim before State.cancel(_, _, id, _) { request is :cancel(named) and Int(id) == named }
-
-  // Only EXTEND extends, and it extends the booking that it names by the time that it gives.
-  claim before State.extend(_, _, id, extra, _) {
-    request is :extend(named, asked) and Int(id) == named and extra == asked
-  }
-
-  // Only ACCEPT, EXTEND and CANCEL make a change. They make just one, which is made for the caller.
+  // Only ACCEPT, EXTEND and CANCEL make a change, and a listing waits for each of those. They make
+  // just one, which is made for the caller.
   claim before saved_state.Database.change { request is :accept(_) | :extend(_, _) | :cancel(_) }
+  claim before saved_state.Database.change { request.is_change() }
   claim saved_state.Database.change.calls.size <= 1
   claim before rules.verified_user(who) { who.user == caller.user }
   claim never uses rules.no_caller
 
-  // Every request that makes a change is one that a listing waits for.
-  claim before saved_state.Database.change { request.is_change() }
+  // Only ACCEPT accepts, only EXTEND extends and only CANCEL cancels, and each does so to what it
+  // names. `accept` and `extend` have the claims on how they do it.
+  claim before accept(_, _, given, number) {
+    request == :accept(number) and identical(given, old negotiation)
+  }
+
+  claim before extend(_, id, extra) { request == :extend(Int(id), extra) }
+  claim before State.cancel(_, _, id, _) { request == :cancel(Int(id)) }
+  claim if request is :accept(_) { accept called and (fails or accept returned result) }
+  claim if request is :extend(_, _) { extend called and (fails or extend returned result) }
 
   // Only the caller's bookings are listed, as they stand now.
-  claim before State.bookings_of(_, owner, minute) {
-    owner == caller.user and any Clock.now returned now { minute == clock_minute(now) }
-  }
+  claim before State.bookings_of(_, owner, minute) { owner == caller.user and is_now(minute) }
 
-  // Offers are only made for the goal that the request asks for, and no other is remembered.
-  claim before make_offers(_, _, _, goal) {
-    asks_for(request, goal, caller.user, (old negotiation).goal)
-  }
-
+  // The rest are about offers. They're only made for the goal that the request asks for, and no
+  // other is remembered.
+  spec earlier = old negotiation.goal
+  claim before make_offers(_, _, _, goal) { asks_for(request, goal, caller.user, earlier) }
   claim if negotiation.goal is some(goal) {
-    if succeeds {
-      asks_for(request, goal, caller.user, (old negotiation).goal)
-    } else {
-      (old negotiation).goal == goal
-    }
+    if succeeds { asks_for(request, goal, caller.user, earlier) } else { earlier == goal }
   }
 
-  // A move ends when it's refused because its booking was extended.
-  claim if fails Refusal(refusal) and refusal is :changed and request is :refine(_) | :accept(_) {
-    negotiation.goal is none and negotiation.has_withdrawn(old negotiation)
-  }
+  // None is opened without being shown, and a number never comes to mean another.
+  claim identical(negotiation, old negotiation) or negotiation.has_withdrawn(old negotiation)
+  claim identical(negotiation, old negotiation)
+    or negotiation.offers.is_empty()
+    or (succeeds and result.starts_with(replies.offers(negotiation)))
+    or (succeeds and negotiation.is_moving() and result.contains(replies.offers(negotiation)))
 
-  // SOONER and EXTEND leave the offers open, and so does a MOVE that's refused.
+  // SOONER and EXTEND leave them open, and so does a MOVE that's refused.
   claim if request is :sooner | :extend(_, _) or (fails and request is :move(_, _)) {
     identical(negotiation, old negotiation)
   }
 
-  // An open offer always gets as far as the store.
-  claim if request is :accept(number) and (old negotiation).open_offer(number) is not none {
-    saved_state.Database.change called
-  }
-
-  // A booking is confirmed only once it's saved, and as it was offered.
-  claim if succeeds and request is :accept(number) {
-    not saved_state.Database.change returned _ or any replies.booked(_, plan, _) returned reply {
-      result == reply and (old negotiation).open_offer(number) == plan
-    }
-  }
-
-  claim before replies.booked(id, plan, replaces) {
-    saved_state.Database<State>.change<BookingId> returned id and match replaces {
-      some(old_id) => any State.move(_, _, original, moved, _, _) returned _ {
-        original.id == old_id and moved == plan
-      }
-      none => State.book(plan: plan) returned _
-    }
-  }
-
-  // An EXTEND always gets as far as the store. It's confirmed only once it's saved, and as saved.
-  claim if request is :extend(_, _) { saved_state.Database.change called }
-  claim if succeeds and request is :extend(_, _) {
-    any replies.extended returned reply { result == reply }
-  }
-
-  claim before replies.extended(id, plan) {
-    saved_state.Database<State>.change<Plan> returned plan and State.extend(id: id) returned plan
-  }
-
-  // A number never comes to mean another offer.
-  claim identical(negotiation, old negotiation) or negotiation.has_withdrawn(old negotiation)
-
-  // Offers end when they're replaced or abandoned, or when one of them is booked.
+  // They end when they're replaced or abandoned, when one is booked, or when a move is refused
+  // because its booking was extended.
   claim if succeeds and request is :job(_) | :move(_, _) | :refine(_) | :abandon | :accept(_) {
     negotiation.has_withdrawn(old negotiation)
   }
@@ -144,14 +87,9 @@ pub fn run(
     negotiation.has_withdrawn(old negotiation) and negotiation.offers.is_empty()
   }
 
-  // No offer is opened without being shown.
-  claim identical(negotiation, old negotiation)
-    or negotiation.offers.is_empty()
-    or (succeeds and result.starts_with(replies.offers(negotiation)))
-    or (succeeds
-      and negotiation.goal is some(goal)
-      and goal.replaces is not none
-      and result.contains(replies.offers(negotiation)))
+  claim if fails Refusal(refusal) and refusal is :changed and request is :refine(_) | :accept(_) {
+    negotiation.goal is none and negotiation.has_withdrawn(old negotiation)
+  }
 
   match request {
     :job(job) => bargain(lab, caller, edit negotiation, Goal { job })
@@ -163,10 +101,7 @@ pub fn run(
     :refine(terms) => go_on(edit negotiation, (edit ongoing, goal) => {
       bargain(lab, caller, edit ongoing, Goal { ..goal, job: goal.job.refined(terms) })
     })
-    :accept(number) => {
-      plan = negotiation.offer(number)
-      go_on(edit negotiation, (edit ongoing, goal) => accept(lab, caller, edit ongoing, goal, plan))
-    }
+    :accept(number) => accept(lab, caller, edit negotiation, number)
     :abandon => {
       negotiation.end()
       "OK abandoned\n"
@@ -183,6 +118,11 @@ pub fn run(
       "OK canceled\n"
     }
   }
+}
+
+// Whether the clock has been read, and gave this minute.
+spec fn is_now(minute: Int) -> Bool {
+  any Clock.now returned now { minute == clock_minute(now) }
 }
 
 // Whether the request asks for this goal, when the one before it was `earlier`. So a booking is
@@ -241,9 +181,7 @@ fn make_offers(lab: Lab, caller: VerifiedUser, edit negotiation: Negotiation, go
       and original.plan == current
       and shown == goal.job
       and any State.check_move(_, owner, checked, minute) returned _ {
-        owner == caller.user
-          and checked == original
-          and any Clock.now returned now { minute == clock_minute(now) }
+        owner == caller.user and checked == original and is_now(minute)
       }
   }
 
@@ -279,9 +217,7 @@ fn make_offers(lab: Lab, caller: VerifiedUser, edit negotiation: Negotiation, go
 fn find_sooner(lab: Lab, caller: VerifiedUser) -> Text {
   // Only the caller's bookings are checked, as they stand now.
   claim before State.next_to_begin(_, owner, minute, limit) {
-    owner == caller.user
-      and limit == 100
-      and any Clock.now returned now { minute == clock_minute(now) }
+    owner == caller.user and limit == 100 and is_now(minute)
   }
 
   // Others may book meanwhile, but every booking is judged against the same calendar and time.
@@ -306,7 +242,45 @@ fn Lab.quote(self, booked: [Plan], job: Job, now: Moment) -> Quote {
     else fail Refusal.busy
 }
 
-fn accept(
+fn accept(lab: Lab, caller: VerifiedUser, edit negotiation: Negotiation, number: Int) -> Text {
+  // It books the offer that's open under this number, with its terms.
+  spec offer = (old negotiation).open_offer(number)
+  claim before State.book(_, _, plan, job, _) {
+    offer == plan and (old negotiation).goal == Goal { job }
+  }
+
+  // The same goes for a move, and the booking that it replaces is the one that the offer was for.
+  claim before State.move(_, _, original, plan, job, _) {
+    offer == plan and (old negotiation).goal == Goal { job, replaces: original }
+  }
+
+  // Bookings that have ended get their chance to make way for a new one, but not for a move.
+  claim before State.book(_, owner, _, _, now) { State.free_a_place(owner: owner, now: now) called }
+  claim if (old negotiation).is_moving() { State.free_a_place never called }
+
+  // An open offer always gets as far as the store, and any other is refused.
+  claim if offer is none { fails } else { saved_state.Database.change called }
+
+  // A booking is confirmed only once it's saved, and as it was offered.
+  claim if succeeds {
+    not saved_state.Database.change returned _
+      or any replies.booked(_, plan, _) returned reply { result == reply and offer == plan }
+  }
+
+  claim before replies.booked(id, plan, replaces) {
+    saved_state.Database<State>.change<BookingId> returned id and match replaces {
+      some(old_id) => any State.move(_, _, original, moved, _, _) returned _ {
+        original.id == old_id and moved == plan
+      }
+      none => State.book(plan: plan) returned _
+    }
+  }
+
+  plan = negotiation.offer(number)
+  go_on(edit negotiation, (edit ongoing, goal) => book(lab, caller, edit ongoing, goal, plan))
+}
+
+fn book(
   lab: Lab,
   caller: VerifiedUser,
   edit negotiation: Negotiation,
@@ -338,6 +312,16 @@ fn accept(
 }
 
 fn extend(caller: VerifiedUser, id: BookingId, extra: RunningTime) -> Text {
+  // It always gets as far as the store, and extends this booking by this much.
+  claim saved_state.Database.change called
+  claim before State.extend(_, _, extended, added, _) { extended == id and added == extra }
+
+  // It's confirmed only once it's saved, and as saved.
+  claim if succeeds { replies.extended returned result }
+  claim before replies.extended(shown, plan) {
+    saved_state.Database<State>.change<Plan> returned plan and State.extend(id: shown) returned plan
+  }
+
   longer = database.change(rules.verified_user(caller), (state, tx) => {
     // Only State.extend refuses it, and it's told whose change this is, and when.
     claim succeeds or State.extend failed _

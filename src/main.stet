@@ -13,16 +13,23 @@ import server/saved_state
 import ./cluster { Cluster }
 import ./commands { Lab }
 import ./doubts
+import ./replies
 import ./state { database, Overbooked }
 import ./talk
 import ./units { clock_minute }
 
-// Bookings are only made, moved, extended or canceled by a request on a connection. So the claims
-// of talk.handle_connection, talk.answer and commands.run cover them all.
-claim never uses state.State.book except [commands.run]
-claim never uses state.State.move except [commands.run]
-claim never uses state.State.extend except [commands.run]
+// Bookings are only made, moved, extended or canceled by a request on a connection, and each has
+// one route. So the claims of talk.handle_connection, talk.answer and the functions named here
+// cover them all.
+claim never uses state.State.book except [commands.accept]
+claim never uses state.State.move except [commands.accept]
+claim never uses state.State.free_a_place except [commands.accept]
+claim never uses replies.booked except [commands.accept]
+claim never uses state.State.extend except [commands.extend]
+claim never uses replies.extended except [commands.extend]
 claim never uses state.State.cancel except [commands.run]
+claim never uses commands.accept except [commands.run]
+claim never uses commands.extend except [commands.run]
 claim never uses commands.run except [talk.handle_connection]
 
 claim never uses saved_state.Database.change except [

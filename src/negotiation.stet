@@ -28,6 +28,10 @@ pub spec fn Negotiation.open_offer(self, number: Int) -> Plan? {
   }
 }
 
+pub spec fn Negotiation.is_moving(self) -> Bool {
+  @goal is some(goal) and goal.replaces is not none
+}
+
 // Whether all the numbers that `earlier` had given out are now spent.
 pub spec fn Negotiation.has_withdrawn(self, earlier: Negotiation) -> Bool {
   @first_number >= earlier.first_number + earlier.offers.size
