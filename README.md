@@ -1,94 +1,89 @@
 # Bargaining for Cluster Time
-A TCP server that answers a request for cluster time with counteroffers. You say how much memory a job needs, how long it takes at several sizes and whether it can pause. It shows what would finish when, and saves the offer that you accept as a promise. It keeps the calendar, and doesn't launch jobs.
+This is a TCP server for researchers who share a lab's cluster. A large job may have to wait for days when a slightly different one could start now, so the server answers each request for time with counteroffers. You say how much memory a job needs, how long it takes at several sizes and whether it can pause. It shows what would finish when, and saves the offer that you accept as a promise. It keeps the calendar, and doesn't launch jobs.
 
-## Running it
-List the machines in cluster.json, and give each researcher a token, as `name:token,name:token`.
+## Trying it
+Run these commands at the top of the project. They build the server, and start it in an empty folder with the project's cluster.json. That lists two machines: oak has 64 processors, and elm has 16.
 
     stet build
-    export TOKENS="ann:$(openssl rand -hex 16)"; echo "$TOKENS"
-    tmp/main --listen 127.0.0.1:7000 --cluster cluster.json
+    project=$PWD
+    cd "$(mktemp -d)"
+    export TOKENS=ann:ann-0123456789abcdef
+    "$project/tmp/main" --listen 127.0.0.1:7000 --cluster "$project/cluster.json" --lapse 1h
 
-`--data DIR` is where bookings are saved (data by default), and `--lapse TIME` is how long a silence ends a caller's offers (2m). Once there are bookings, set `DATA_THERE=1`, or a wrong folder starts an empty calendar and their room is promised again. Data from before bookings kept their terms opens as it is, but once a booking has terms, those older builds refuse it.
+It notes that it has no data or backup yet, and prints `listening on 127.0.0.1:7000`. In another terminal, connect with any line-based client, such as `nc 127.0.0.1 7000`. Type the lines that are marked `>`, without that mark. The jobs here ask to start in March 2040, so you'll get these very replies on any day before then. Without `after=`, a job starts as soon as it can.
 
-### Limits
-- **A booking's length isn't limited.** One ACCEPT or EXTEND can take a whole machine until the year 9999.
-- **No operator can cancel a booking.** Only its owner can, and it stays after their token is withdrawn.
-- **Tokens aren't encrypted.** Whoever can read the traffic can act as any researcher, so use a trusted network or an SSH tunnel.
-- **The server's clock is believed.** While it's ahead, bookings seem to have begun or ended, and they come back when it's put right. But if a quota is full at the time, each new booking removes for good the one that finishes first, if that seems to have ended.
-- **A fast clock lets a shrunken cluster through.** At startup, only bookings that haven't ended by the clock are checked against cluster.json. So with the clock years ahead, the server starts even with oak cut to 32 processors under a 64-processor booking. Once the clock is put right, it lists that booking as promised, with no warning. **Restart the server once the clock is right.** It then refuses a cluster that's too small for its bookings.
-- **Damage to the data folder can lose confirmed changes,** and the server may then start as usual. That happens if the saved data is cut short after a kill, a crash or a power cut, or if the folder is swapped for a copy while the server runs.
-- **BOOKINGS can miss an earlier change in two cases,** because the server only learns of a line by reading it. The change is then made after a listing that lacks it.
-  - The change's connection is still in line to be let in. That happens if the server is overloaded, or once BOOKINGS has waited 250 ms for a crowd.
-  - Two of a researcher's connections each have a BOOKINGS with a change behind it, and the server can't tell which came first. That takes lines that arrive between two of its reads, usually well under a millisecond apart, or over 64 KB of unanswered lines on one connection. In such a tie, the connection that was read first goes first, and nobody gets `ERR busy` for it.
+### Booking a job
+Sign in within a minute of connecting, and book all of oak for three days from noon.
 
-To copy or move the data safely:
-1. Stop the server with SIGTERM, and wait for it to exit with code 0. If it was killed or ended any other way, start it on the same folder and stop it again. After a clean stop, data that's been cut short is refused.
-2. Copy or move the whole folder, as with `cp -a`, and check a copy with `diff -r`. Never move, replace or write to the folder while the server runs.
-3. Start the server with `DATA_THERE=1`, and `--data` naming the folder that it should use. A copy lacks whatever is confirmed after it was made, so don't go back to an older one unless you mean to lose that.
-
-To free a departed researcher's bookings, put a new token in TOKENS under exactly their name, and restart the server. Sign in with it, send `BOOKINGS`, and `CANCEL` each one. Then take the token out, and restart again.
-
-## A dialogue
-Connect with any line-based client, such as `nc 127.0.0.1 7000`. The lines marked `>` are yours. Here it's just before 09:00. All of oak is booked for three days from noon, and all of elm from 18:00 to 20:00. This job would wait days for 64 processors, but if it takes 16 and can pause, it starts now.
-
-    > LOGIN your-token
+    > LOGIN ann-0123456789abcdef
     OK hello ann
-    > JOB memory=100G sizes=64:4h,16:17h
-    OFFER 3 finish=2027-03-02T13:00Z processors=16 memory=100G processor-hours=272.00
-      PIECE machine=elm start=2027-03-01T20:00Z end=2027-03-02T13:00Z
-    OFFER 4 finish=2027-03-04T16:00Z processors=64 memory=100G processor-hours=256.00
-      PIECE machine=oak start=2027-03-04T12:00Z end=2027-03-04T16:00Z
-    GAP processors=64 length=2h58m machine=oak start=2027-03-01T09:02Z end=2027-03-01T12:00Z
-    GAP processors=16 length=8h58m machine=elm start=2027-03-01T09:02Z end=2027-03-01T18:00Z
-    OK offers=2
-    > REFINE restart=10m
-    OFFER 5 finish=2027-03-02T04:20Z processors=16 memory=100G processor-hours=277.33
-      PIECE machine=elm start=2027-03-01T09:00Z end=2027-03-01T18:00Z
-      PIECE machine=elm start=2027-03-01T20:00Z end=2027-03-02T04:20Z
-    OFFER 6 finish=2027-03-02T13:00Z processors=16 memory=100G processor-hours=272.00
-      PIECE machine=elm start=2027-03-01T20:00Z end=2027-03-02T13:00Z
-    OFFER 7 finish=2027-03-04T16:00Z processors=64 memory=100G processor-hours=256.00
-      PIECE machine=oak start=2027-03-04T12:00Z end=2027-03-04T16:00Z
-    GAP processors=64 length=2h58m machine=oak start=2027-03-01T09:02Z end=2027-03-01T12:00Z
-    GAP processors=16 length=8h58m machine=elm start=2027-03-01T09:02Z end=2027-03-01T18:00Z
-    OK offers=3
-    > ACCEPT 5
-    BOOKING 3 finish=2027-03-02T04:20Z processors=16 memory=100G processor-hours=277.33
-      PIECE machine=elm start=2027-03-01T09:00Z end=2027-03-01T18:00Z
-      PIECE machine=elm start=2027-03-01T20:00Z end=2027-03-02T04:20Z
-    OK booking=3
-
-## Moving a booking
-Canceling a booking moves no other. `SOONER` tells you which of yours could now finish sooner, and `MOVE` bargains over one again while you keep it. Here the booking ahead of yours has been canceled.
-
-    > SOONER
-    SOONER 2 finish=2030-03-01T04:00Z processors=64 memory=100G processor-hours=256.00
-    OK sooner=1 checked=1
-    > MOVE 2
-    CURRENT 2 finish=2030-03-01T06:00Z processors=64 memory=100G processor-hours=256.00
-      PIECE machine=oak start=2030-03-01T02:00Z end=2030-03-01T06:00Z
-    TERMS memory=100G sizes=64:4h restart=never pieces=16 after=2030-03-01T00:00Z by=any
-    OFFER 1 finish=2030-03-01T04:00Z processors=64 memory=100G processor-hours=256.00
-      PIECE machine=oak start=2030-03-01T00:00Z end=2030-03-01T04:00Z
+    > JOB memory=100G sizes=64:3d after=2040-03-01T12:00Z
+    OFFER 1 finish=2040-03-04T12:00Z processors=64 memory=100G processor-hours=4608.00
+      PIECE machine=oak start=2040-03-01T12:00Z end=2040-03-04T12:00Z
     OK offers=1
     > ACCEPT 1
-    BOOKING 4 finish=2030-03-01T04:00Z processors=64 memory=100G processor-hours=256.00
-      PIECE machine=oak start=2030-03-01T00:00Z end=2030-03-01T04:00Z
-    OK booking=4 replaces=2
+    BOOKING 1 finish=2040-03-04T12:00Z processors=64 memory=100G processor-hours=4608.00
+      PIECE machine=oak start=2040-03-01T12:00Z end=2040-03-04T12:00Z
+    OK booking=1
 
-The offers are those that JOB would get if the booking were canceled, so they may be later than it. A booking that has begun can't be moved (`ERR begun`). One that was saved before terms were kept needs `memory=` and `sizes=`, and SOONER skips it. SOONER judges each booking alone, so two of its lines may count on the same room.
+Now describe a job that's ready at 09:00 that day, and takes 4 hours on 64 processors or 18 hours on 16. It would wait three days for 64, but it can start at once on 16. The `GAP` line says that a run of three hours on 64 would start at once too.
 
-## Extending a booking
-`EXTEND` adds time to a booking of yours, whether or not it has begun. Its last piece ends that much later, on the same machine, with no restart time added.
+    > JOB memory=100G sizes=64:4h,16:18h after=2040-03-01T09:00Z
+    OFFER 2 finish=2040-03-02T03:00Z processors=16 memory=100G processor-hours=288.00
+      PIECE machine=elm start=2040-03-01T09:00Z end=2040-03-02T03:00Z
+    OFFER 3 finish=2040-03-04T16:00Z processors=64 memory=100G processor-hours=256.00
+      PIECE machine=oak start=2040-03-04T12:00Z end=2040-03-04T16:00Z
+    GAP processors=64 length=3h machine=oak start=2040-03-01T09:00Z end=2040-03-01T12:00Z
+    OK offers=2
 
-    > EXTEND 4 30m
-    BOOKING 4 finish=2030-03-01T04:30Z processors=64 memory=100G processor-hours=288.00
-      PIECE machine=oak start=2030-03-01T00:00Z end=2030-03-01T04:30Z
-    OK extended=4
+Suppose that the job can pause, and takes ten minutes to get going each time. It can then do most of its work in that gap. Say so, and accept the offer that divides it.
 
-There's no bargaining, and nobody is moved to make way. If the machine lacks room for any of the extra time, you get `ERR room` and nothing changes, though a shorter time may fit. The booking's remembered sizes become just the one that's booked, with the time added. Its other terms stay, and `by` doesn't limit an extension.
+    > REFINE restart=10m
+    OFFER 4 finish=2040-03-02T03:00Z processors=16 memory=100G processor-hours=288.00
+      PIECE machine=elm start=2040-03-01T09:00Z end=2040-03-02T03:00Z
+    OFFER 5 finish=2040-03-04T13:20Z processors=64 memory=100G processor-hours=277.33
+      PIECE machine=oak start=2040-03-01T09:00Z end=2040-03-01T12:00Z
+      PIECE machine=oak start=2040-03-04T12:00Z end=2040-03-04T13:20Z
+    OFFER 6 finish=2040-03-04T16:00Z processors=64 memory=100G processor-hours=256.00
+      PIECE machine=oak start=2040-03-04T12:00Z end=2040-03-04T16:00Z
+    GAP processors=64 length=3h machine=oak start=2040-03-01T09:00Z end=2040-03-01T12:00Z
+    OK offers=3
+    > ACCEPT 5
+    BOOKING 2 finish=2040-03-04T13:20Z processors=64 memory=100G processor-hours=277.33
+      PIECE machine=oak start=2040-03-01T09:00Z end=2040-03-01T12:00Z
+      PIECE machine=oak start=2040-03-04T12:00Z end=2040-03-04T13:20Z
+    OK booking=2
 
-Extending a booking ends every move of it that's under way, on any connection, since that move's offers lack the extra time. Its REFINE, or an ACCEPT of one of its open offers, gets `ERR changed`, books nothing, and drops the job and its offers. Send `MOVE` again. All your other offers stay open, and a refused EXTEND ends nothing.
+### Moving a booking
+Canceling a booking moves no other. `SOONER` tells you which of yours could now finish sooner, and `MOVE` bargains over one again while you keep it. Cancel the three days, and move the divided job into their room.
+
+    > CANCEL 1
+    OK canceled
+    > SOONER
+    SOONER 2 finish=2040-03-01T13:00Z processors=64 memory=100G processor-hours=256.00
+    OK sooner=1 checked=1
+    > MOVE 2
+    CURRENT 2 finish=2040-03-04T13:20Z processors=64 memory=100G processor-hours=277.33
+      PIECE machine=oak start=2040-03-01T09:00Z end=2040-03-01T12:00Z
+      PIECE machine=oak start=2040-03-04T12:00Z end=2040-03-04T13:20Z
+    TERMS memory=100G sizes=64:4h,16:18h restart=10m pieces=16 after=2040-03-01T09:00Z by=any
+    OFFER 7 finish=2040-03-01T13:00Z processors=64 memory=100G processor-hours=256.00
+      PIECE machine=oak start=2040-03-01T09:00Z end=2040-03-01T13:00Z
+    OK offers=1
+    > ACCEPT 7
+    BOOKING 3 finish=2040-03-01T13:00Z processors=64 memory=100G processor-hours=256.00
+      PIECE machine=oak start=2040-03-01T09:00Z end=2040-03-01T13:00Z
+    OK booking=3 replaces=2
+
+### Extending a booking
+`EXTEND` adds time to the end of a booking. Give the job that you moved another half hour, and leave. Ctrl-C in the first terminal then stops the server.
+
+    > EXTEND 3 30m
+    BOOKING 3 finish=2040-03-01T13:30Z processors=64 memory=100G processor-hours=288.00
+      PIECE machine=oak start=2040-03-01T09:00Z end=2040-03-01T13:30Z
+    OK extended=3
+    > QUIT
+    OK bye
 
 ## The protocol
 A request is one line, in either case. You may send several at once, and they're answered in order, even if you then close your sending side. A reply ends with a line that begins `OK`, or `ERR` and a word for the reason (src/refusal.stet lists them).
@@ -116,13 +111,47 @@ A request is one line, in either case. You may send several at once, and they're
 
 A `GAP` line isn't an offer. It's the longest earlier gap for that size, which you can ask for by refining the running time to its length. A `TOO-BIG` line names a size that no machine could ever hold.
 
+### Moves and extensions
+A move's offers are those that JOB would get if the booking were canceled, so they may be later than it. Accepting one makes a new booking, with the terms that the offer was made for. A booking that has begun can't be moved (`ERR begun`). One that was saved before terms were kept needs `memory=` and `sizes=`, even once it's extended, and SOONER skips it. SOONER judges each booking alone, so two of its lines may count on the same room.
+
+You can extend a booking whether or not it has begun. Its last piece ends that much later, on the same machine, with no restart time added. There's no bargaining, and nobody is moved to make way. If the machine lacks room for any of the extra time, you get `ERR room` and nothing changes, though a shorter time may fit. The booking's remembered sizes become just the one that's booked, with the time added. Its other terms stay, and `by` doesn't limit an extension.
+
+Extending a booking ends every move of it that's under way, on any connection, since that move's offers lack the extra time. Its REFINE, or an ACCEPT of one of its open offers, gets `ERR changed`, books nothing, and drops the job and its offers. Send `MOVE` again. All your other offers stay open, and a refused EXTEND ends nothing.
+
+### When you get no reply
 After `ERR down`, or no reply, an ACCEPT, an EXTEND or a CANCEL may or may not have been saved. An EXTEND that's sent twice adds its time twice, so connect again and check BOOKINGS first.
 
-**BOOKINGS is the last word** on every request that reached the server before it, on any of your connections: the change either shows, or is never made. A line that's still on its way through the network can't be counted, and the limits give two more cases that it can miss.
+**BOOKINGS is the last word** on every request that reached the server before it, on any of your connections: the change either shows, or is never made. A line that's still on its way through the network can't be counted, and the [limits](#limits) give two more cases that it can miss.
 
 BOOKINGS gets `ERR busy`, and the connection stays open, in two cases. Ask again later, and don't repeat the change until you have a listing.
 - It has waited 30 seconds for your earlier requests.
 - The disk has failed, and the server can't tell whether a change of yours was saved. It lists again once the disk has recovered or the server has restarted.
+
+## Running it for a lab
+List your machines in a file like cluster.json, and give each researcher a random token. TOKENS holds them all, as `name:token,name:token`.
+
+    export TOKENS="ann:$(openssl rand -hex 16)"; echo "$TOKENS"
+    tmp/main --listen 127.0.0.1:7000 --cluster cluster.json
+
+`--data DIR` is where bookings are saved (data by default). `--lapse TIME` is how long a silence ends a caller's offers, from 1s to 24h (2m by default). Once there are bookings, set `DATA_THERE=1`, or a wrong folder starts an empty calendar and their room is promised again. Data from before bookings kept their terms opens as it is, but once a booking has terms, those older builds refuse it.
+
+### Limits
+- **A booking's length isn't limited.** One ACCEPT or EXTEND can take a whole machine until the year 9999.
+- **No operator can cancel a booking.** Only its owner can, and it stays after their token is withdrawn.
+- **Tokens aren't encrypted.** Whoever can read the traffic can act as any researcher, so use a trusted network or an SSH tunnel.
+- **The server's clock is believed.** While it's ahead, bookings seem to have begun or ended, and they come back when it's put right. But if a quota is full at the time, each new booking removes for good the one that finishes first, if that seems to have ended.
+- **A fast clock lets a shrunken cluster through.** At startup, only bookings that haven't ended by the clock are checked against cluster.json. So with the clock years ahead, the server starts even with oak cut to 32 processors under a 64-processor booking. Once the clock is put right, it lists that booking as promised, with no warning. **Restart the server once the clock is right.** It then refuses a cluster that's too small for its bookings.
+- **Damage to the data folder can lose confirmed changes,** and the server may then start as usual. That happens if the saved data is cut short after a kill, a crash or a power cut, or if the folder is swapped for a copy while the server runs.
+- **BOOKINGS can miss an earlier change in two cases,** because the server only learns of a line by reading it. The change is then made after a listing that lacks it.
+  - The change's connection is still in line to be let in. That happens if the server is overloaded, or once BOOKINGS has waited 250 ms for a crowd.
+  - Two of a researcher's connections each have a BOOKINGS with a change behind it, and the server can't tell which came first. That takes lines that arrive between two of its reads, usually well under a millisecond apart, or over 64 KB of unanswered lines on one connection. In such a tie, the connection that was read first goes first, and nobody gets `ERR busy` for it.
+
+To copy or move the data safely:
+1. Stop the server with SIGTERM, and wait for it to exit with code 0. If it was killed or ended any other way, start it on the same folder and stop it again. After a clean stop, data that's been cut short is refused.
+2. Copy or move the whole folder, as with `cp -a`, and check a copy with `diff -r`. Never move, replace or write to the folder while the server runs.
+3. Start the server with `DATA_THERE=1`, and `--data` naming the folder that it should use. A copy lacks whatever is confirmed after it was made, so don't go back to an older one unless you mean to lose that.
+
+To free a departed researcher's bookings, put a new token in TOKENS under exactly their name, and restart the server. Sign in with it, send `BOOKINGS`, and `CANCEL` each one. Then take the token out, and restart again.
 
 ## What's proved
 The proofs assume that the store, which saves the bookings, and the server's other libraries work as documented. They don't rule out a panic, which closes that caller's connection. "Begun" and "ended" are by the server's clock.
