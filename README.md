@@ -142,7 +142,7 @@ List your machines in a file like cluster.json, and give each researcher a rando
 - **The server's clock is believed.** While it's ahead, bookings seem to have begun or ended, and they come back when it's put right. But if a quota is full at the time, each new booking removes for good the one that finishes first, if that seems to have ended.
 - **A fast clock lets a shrunken cluster through.** At startup, only bookings that haven't ended by the clock are checked against cluster.json. So with the clock years ahead, the server starts even with oak cut to 32 processors under a 64-processor booking. Once the clock is put right, it lists that booking as promised, with no warning. **Restart the server once the clock is right.** It then refuses a cluster that's too small for its bookings.
 - **Damage to the data folder can lose confirmed changes,** and the server may then start as usual. That happens if the saved data is cut short after a kill, a crash or a power cut, or if the folder is swapped for a copy while the server runs.
-- **BOOKINGS can miss an earlier change in two cases,** because the server only learns of a line by reading it. The change is then made after a listing that lacks it.
+- **BOOKINGS can miss an earlier change in two cases,** because the server only learns of a line by reading it. The change may then be made after a listing that lacks it.
   - The change's connection is still in line to be let in. That happens if the server is overloaded, or once BOOKINGS has waited 250 ms for a crowd.
   - Two of a researcher's connections each have a BOOKINGS with a change behind it, and the server can't tell which came first. That takes lines that arrive between two of its reads, usually well under a millisecond apart, or over 64 KB of unanswered lines on one connection. In such a tie, the connection that was read first goes first, and nobody gets `ERR busy` for it.
 
@@ -156,61 +156,38 @@ To free a departed researcher's bookings, put a new token in TOKENS under exactl
 ## What's proved
 The proofs assume that the store, which saves the bookings, and the server's other libraries work as documented. They don't rule out a panic, which closes that caller's connection. "Begun" and "ended" are by the server's clock.
 
-**Every saved change,** whichever code makes it (`State.rules`):
-- It takes no machine over its processors or memory in any minute.
-- It adds a booking only for the researcher who asked, in the future, and on listed machines.
-- It alters a booking only for its owner, before it has ended, and only by making the last piece end later.
-- A new booking has terms, which go when it does. Only an extension changes them: it leaves just the booked size, and adds the same time to that.
-- It removes a booking in only three cases:
-  - Its owner gives it up, and books nothing.
-  - Its owner swaps it for exactly one new booking, before it begins.
-  - It has ended, and a quota is full. Even if the clock is wrong, no booking in that quota finishes sooner.
-- The machines are set once in each run, and only if they have room for all that's booked from then on.
+These are proved of **every saved change,** whichever code makes it:
+- It takes no machine over its processors or memory. A new booking is the caller's own, in the future, and on a listed machine.
+- It removes a booking only if its owner cancels or moves it, or if it has ended and finishes first in a full quota.
+- It alters a booking or its terms only when the owner extends it. This assumes that no saved booking has a number that's still to be given out, which is proved of data that this server writes from an empty start, but isn't checked when data is loaded.
 
-The rules on altering a booking and on its terms assume that no saved booking has a number that's still to be given out. That's proved of data that this server writes from an empty start, but isn't checked when data is loaded.
+These are proved of **offers,** given the bookings as they stood when the offers were made:
+- Every offer is in free room, keeps to `after` and `by`, and gives the job its memory and its whole running time. It's divided only if the job can pause, and each piece then has the restart time too.
+- None finishes sooner than another while using fewer processor hours.
+- Wherever a size could run in one piece, some offer finishes no later and uses no more processor hours.
 
-**Offers,** given the bookings as they stood when the offers were made (`offers.quote`):
-- Every offer and every GAP is in free room on a listed machine, keeps to `after` and `by`, and starts at least a lapse period from now.
-- Every offer has the job's memory, and the processors and whole running time of one of its sizes. It's divided only if the job can pause, into no more pieces than allowed. The pieces don't overlap, and each has the restart time added.
-- Among a job's offers, none finishes sooner than another while using fewer processor hours.
-- Wherever one of the job's sizes could run in one piece, there's an offer that finishes no later and uses no more processor hours. That divided offers are found, and finish as soon as they could, is only tested.
+These are proved of **requests,** once they're parsed and have their turn:
+- Only ACCEPT, EXTEND and CANCEL change what's saved. They act for whoever signed in, and touch no other booking that hasn't ended.
+- ACCEPT books only the offer that's open under that number. An offer books nothing once it's been replaced, abandoned, booked or found to have lapsed.
+- A move swaps the old booking for the new one or changes nothing, and never replaces a booking that was extended after the move began.
+- An extension adds exactly the time that you give, or changes nothing.
+- An ACCEPT or an EXTEND is confirmed only once it's saved. Unless it can't be saved, the store refuses it only for a reason that's true, such as a lack of room.
 
-**Requests,** once they're parsed and have their turn (`talk.handle_connection`, `commands.run` and `State`'s methods):
-- Only ACCEPT books, only EXTEND extends and only CANCEL cancels. No other request changes what's saved, and each of those changes is made for whoever signed in.
-- ACCEPT books the offer that's open under that number on that connection, with the terms that it was made for. Booking a JOB's offer changes no other booking that hasn't ended.
-- On one connection, an offer's number never comes to mean another offer. It books nothing once the offers have been replaced, abandoned or found to have lapsed, or one of them has been booked. A lapse is looked for before each request.
-- MOVE starts from the booking's saved terms, and shows only a booking of your own that hasn't begun. Its offers are worked out with just that booking's room freed.
-- A booking is replaced only when you accept an offer for moving it. The new booking is added and the old removed, or neither, and no other booking or its terms change.
-- A move replaces its booking, or gets new offers, only while the booking is just as MOVE found it. So a move that began before an extension never replaces the extended booking. After `ERR changed`, its job and offers are dropped.
-- EXTEND adds the time that you give to the booking that you name, or changes nothing. A booking without terms gains none.
-- CANCEL removes the booking that you name. Neither it nor EXTEND changes another booking that hasn't ended.
-- An ACCEPT or an EXTEND is confirmed only once it's saved. After a change that may or may not have been saved, that connection runs no more requests.
-- SOONER, EXTEND and a refused MOVE leave your connection's offers and their numbers as they were, though those for moving an extended booking can no longer be booked.
-- BOOKINGS looks up just your bookings that haven't ended, and only after passing its two checks, for earlier changes and for changes in doubt. That those checks find them all is only tested.
-- SOONER checks at most 100, which are your own, have terms and haven't begun.
+## What's only tested
+**Each request's change is proved right, but not that it's made just once,** or that you're told the store's answer. Those are only tested, and so are these:
+- Bookings survive crashes and disk faults, and older data opens.
+- A token signs in the right person, and the store knows them by the same name.
+- A researcher's requests take turns, and callers who race get the right answers. BOOKINGS is the last word on earlier changes, apart from the two cases in the limits, and is refused while one is in doubt.
+- Lines are read, terms are merged, silences are timed and replies are written correctly.
+- Divided offers are found, and finish as soon as they could. The order of offers, the choice of GAP and what SOONER reports are right.
+- An owner's CANCEL goes through, an ended booking makes way at a quota, and a move is dropped once its booking has gone or begun.
+- The server reads its cluster file and starts, and keeps to its limits on connections.
 
-**Refusals.** An EXTEND, or an ACCEPT of an open offer, always reaches the store. Unless it can't be saved, the store refuses it only for these reasons, and gives the first that applies:
-- A JOB's offer: its start has passed, a quota is reached, or it doesn't fit.
-- A move's offer: the booking is missing or has ended, the booking has begun, the booking has been extended since MOVE, the offer's start has passed, or it doesn't fit once the booking's room is freed.
-- An extension: the booking is missing or has ended, it would end after the year 9999, or its machine lacks room for the extra time.
-
-**Each request's change is proved right, but not that it's made just once.** So it's only tested that one EXTEND doesn't add its time twice, and that one ACCEPT doesn't book a JOB's offer twice. It's also only tested that you're told the store's answer, so that a saved change doesn't get a refusal.
-
-While the server runs, the store also checks who may add, alter or remove a booking and when, that terms follow their booking, and that the machines stay as they were set. Room is checked as each booking is made, moved or extended, and at startup.
-
-**The rest is only tested.** That includes:
-- that bookings, terms, moves and extensions survive crashes and disk faults, and that older data opens
-- that a token signs in the right person, and that the store knows them by the same name
-- that BOOKINGS is the last word on earlier requests, that listings don't wait for each other forever, and that one is refused just while a change is in doubt
-- callers who race, the limit on each researcher's connections, and that their requests take turns
-- the text of requests and replies, how REFINE and MOVE merge terms, cutting a caller's bytes into lines, and timing a silence
-- the order of offers, which GAP is shown, which bookings SOONER picks and what it reports of them
-- the order of MOVE's own refusals, and that a move is dropped once its booking has gone or begun
-- that an owner's CANCEL goes through, and that an ended booking makes way at a quota
-- reading the machines from their file, and that the server starts if they have enough room
+Take anything that isn't listed as proved to be only tested. `stet prove --list-claims` gives every claim in full, and `stet test --scripts` runs the tests.
 
 ## The code
-- **talk**, **protocol**, **replies** and **notation** handle a connection's text. **commands** carries out each request, and **negotiation** keeps a caller's open offers.
-- **inbox** reads a caller's lines as they arrive, **backlog** and **newcomers** say what a BOOKINGS has to wait for, and **doubts** remembers whose change may or may not have been saved.
+- **talk**, **inbox**, **protocol**, **replies** and **notation** handle a connection's text. **commands** carries out each request, and **negotiation** keeps a caller's open offers.
+- **turns** says when a request may run, and explains how a BOOKINGS waits. It relies on **intake**, **backlog**, **connections**, **newcomers** and **doubts**.
 - **timeline** finds each machine's gaps, **placement** and **routes** fit a run into them, and **offers** chooses what to show.
-- **state** holds the saved bookings and their terms, checks each new one for itself, and has the rules that every saved change keeps.
+- **state** holds the saved bookings and their terms, and checks each new one for itself. Its parts in src/state/ have the rules that every saved change keeps, the quotas and the spec functions on load.
+- The tests in src/scenes/ run the whole server in a simulation, with a file for each subject. The scripts in test/ run the built program.
